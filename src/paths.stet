@@ -1,0 +1,61 @@
+// Gives each file one name, however its path was spelled, and refuses names that make would
+// misread.
+
+pub table Flaw | reason: Str {
+  not_a_file   | "it doesn't end with a file's name"
+  goes_back_up | "it has .. after a folder, and where that leads depends on symbolic links"
+  has_control  | "it has a control character"
+  has_wildcard | "make would treat its *, ?, [ or \\ as part of a wildcard"
+  bad_start    | "make treats a leading ~ as a home folder, and a leading -l as a library"
+  bad_end      | "make misreads a name that ends with a space, & or )"
+  is_special   | "it's the name of a special target"
+}
+
+const special_targets: List<Text> = [
+  ".DEFAULT", ".DELETE_ON_ERROR", ".EXPORT_ALL_VARIABLES", ".IGNORE", ".INTERMEDIATE",
+  ".LOW_RESOLUTION_TIME", ".NOTINTERMEDIATE", ".NOTPARALLEL", ".ONESHELL", ".PHONY", ".POSIX",
+  ".PRECIOUS", ".SECONDARY", ".SECONDEXPANSION", ".SILENT", ".SUFFIXES", ".WAIT",
+]
+
+const wildcards = ascii_set("*?[\\")
+
+// Returns the path without its "." parts and repeated slashes.
+pub fn canonical(path: Str) -> Text fails Flaw {
+  if path.split('/').last() is some("" | "." | "..") { fail :not_a_file }
+
+  var name = if path.starts_with("/") { "/" } else { "" }
+  var may_go_up = name.is_empty()
+  for part in path.split('/') {
+    if part is "" | "." { continue }
+    if part != ".." { may_go_up = false } else if not may_go_up { fail :goes_back_up }
+    if not name.is_empty() and name != "/" { name.push('/') }
+    name.add(part)
+  }
+
+  if flaw_for_make(name) is some(flaw) { fail flaw }
+  name
+}
+
+// Make has no way to escape these that works both before and after the file exists.
+fn flaw_for_make(name: Str) -> Flaw? {
+  if name.bytes.any(byte => byte < ' ') { return :has_control }
+  if name.find_in(wildcards) is not none { return :has_wildcard }
+  if name.starts_with("~") or name.starts_with("-l") { return :bad_start }
+  if name.bytes.last() is some(' ' | '&' | ')') { return :bad_end }
+  if special_targets.any(special => special == name) { return :is_special }
+  none
+}
+
+// The folders in a canonical path, innermost first. It leaves out / and .., which always exist.
+pub fn folders(name: Str) -> List<Str> {
+  var found = List<Str>(), rest = name
+  while rest.cut_last('/') is (folder, some(_)) {
+    decreases rest.size
+
+    if folder is "" | ".." or folder.ends_with("/..") { break }
+    found.push(folder)
+    rest = folder
+  }
+
+  found
+}
