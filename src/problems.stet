@@ -1,0 +1,30 @@
+// The reasons why a list of steps can't become a build file.
+
+import ./paths
+
+// A step's position in the caller's list, and its name, which needn't be unique.
+pub data StepId { index: Size, name: Text }
+
+StepId is Shown {
+  fn text(self) -> Text { "step {@index} ({@name})" }
+}
+
+pub type Problem =
+  | no_program(step: StepId)
+  | program_needs_folder(step: StepId, path: Text)
+  | no_output(step: StepId)
+  | bad_word(step: StepId, word: Text)
+  | bad_path(step: StepId, path: Text, flaw: paths.Flaw)
+
+pub Problem is Shown {
+  fn text(self) -> Text {
+    match self {
+      :no_program(step) => "{step} has to begin with a program, as a word or an input"
+      :program_needs_folder(step, path) =>
+        "{step} would look for {path} on the PATH, so write ./{path} to run that file"
+      :no_output(step) => "{step} has no output, so make couldn't tell when to run it"
+      :bad_word(step, word) => "{step} has a line break or a NUL in the word \"{word}\""
+      :bad_path(step, path, flaw) => "{step} can't use the path \"{path}\": {flaw.reason}"
+    }
+  }
+}

@@ -1,0 +1,100 @@
+// Steps as the caller describes them, and the checks that need only one step.
+
+import shlex
+import ./paths
+import ./problems { Problem, StepId }
+
+// A part of a command. The program gets each word and path exactly as it's written here, and
+// nothing in it is expanded by make or the shell.
+pub type Argument =
+  | word(Text)
+  | input(Text)
+  | output(Text)
+  // One word that ends with a path, such as --out=gen/a.c.
+  | joined_input(prefix: Text, path: Text)
+  | joined_output(prefix: Text, path: Text)
+  // The shell's < and >.
+  | stdin(Text)
+  | stdout(Text)
+  // A file that the program uses without being told its name, such as a header.
+  | hidden_input(Text)
+  | hidden_output(Text)
+
+// The name is only used in messages. The command begins with its program.
+pub data Step { name: Text, command: List<Argument> }
+
+// A step that has been checked. Its files have their canonical names, and its words are quoted for
+// the shell.
+pub data Job { id: StepId, inputs: List<Text>, outputs: List<Text>, words: List<Text> }
+
+pub fn Argument.input_path(self) -> Str? {
+  match self {
+    :input(path) | :joined_input(_, path) | :stdin(path) | :hidden_input(path) => path
+    :word(_) | :output(_) | :joined_output(_, _) | :stdout(_) | :hidden_output(_) => none
+  }
+}
+
+pub fn Argument.output_path(self) -> Str? {
+  match self {
+    :output(path) | :joined_output(_, path) | :stdout(path) | :hidden_output(path) => path
+    :word(_) | :input(_) | :joined_input(_, _) | :stdin(_) | :hidden_input(_) => none
+  }
+}
+
+pub fn Job.of(step: Step, index: Size) -> Job fails Problem {
+  id = StepId { index, name: step.name }
+  var inputs = List<Text>(), outputs = Set<Text>()
+  for argument in step.command {
+    if argument.input_path() is some(path) { inputs.push(file_name(path, id)) }
+    if argument.output_path() is some(path) { outputs.add(file_name(path, id)) }
+  }
+
+  words = shell_words(step.command, id)
+  if outputs.is_empty() { fail :no_output(id) }
+  Job { id, inputs, outputs: outputs.keys(), words }
+}
+
+fn file_name(path: Str, id: StepId) -> Text fails Problem {
+  paths.canonical(path) catch flaw { fail :bad_path(id, path, flaw) }
+}
+
+fn shell_words(command: [Argument], id: StepId) -> List<Text> fails Problem {
+  var words: List<Text> = match command.first() {
+    some(:word(program)) if not program.is_empty() => [quote_program(program, id)]
+    some(:input(path)) if path.has('/') => [quote_program(path, id)]
+    some(:input(path)) => fail :program_needs_folder(id, path)
+    else => fail :no_program(id)
+  }
+
+  for argument in command[1..] {
+    match argument {
+      :word(word) | :input(word) | :output(word) => words.push(quote(word, id))
+      :joined_input(prefix, path) | :joined_output(prefix, path) =>
+        words.push(quote(prefix + path, id))
+      :stdin(path) => words.append(["<", quote(path, id)])
+      :stdout(path) => words.append([">", quote(path, id)])
+      :hidden_input(_) | :hidden_output(_) => {}
+    }
+  }
+
+  words
+}
+
+fn quote(word: Str, id: StepId) -> Text fails Problem {
+  // Make ends a command at a line break, even inside quotes, and no argument can hold a NUL.
+  if word.has('\n') or word.has(0) { fail :bad_word(id, word) }
+  shlex.quote(word)
+}
+
+const shell_keywords: List<Text> = [
+  "case", "coproc", "do", "done", "elif", "else", "esac", "fi", "for", "function", "if", "in",
+  "select", "then", "time", "until", "while",
+]
+
+// At the start of a command, make would remove a bare @, - or +, and the shell would obey a
+// keyword.
+fn quote_program(program: Str, id: StepId) -> Text fails Problem {
+  word = quote(program, id)
+  is_special = word.get(0) is some('@' | '-' | '+') or shell_keywords.has(word)
+  if is_special { "'{word}'" } else { word }
+}
