@@ -9,12 +9,18 @@ StepId is Shown {
   fn text(self) -> Text { "step {@index} ({@name})" }
 }
 
+// A step in a cycle. It reads a file that the next step writes, or the first if it's the last.
+pub data Link { step: StepId, needs: Text }
+
 pub type Problem =
   | no_program(step: StepId)
   | program_needs_folder(step: StepId, path: Text)
   | no_output(step: StepId)
   | bad_word(step: StepId, word: Text)
   | bad_path(step: StepId, path: Text, flaw: paths.Flaw)
+  | two_producers(file: Text, first: StepId, second: StepId)
+  | cycle(links: List<Link>)
+  | file_is_folder(file: Text, inner: Text)
 
 pub Problem is Shown {
   fn text(self) -> Text {
@@ -25,6 +31,16 @@ pub Problem is Shown {
       :no_output(step) => "{step} has no output, so make couldn't tell when to run it"
       :bad_word(step, word) => "{step} has a line break or a NUL in the word \"{word}\""
       :bad_path(step, path, flaw) => "{step} can't use the path \"{path}\": {flaw.reason}"
+      :two_producers(file, first, second) => "{file} is written by both {first} and {second}"
+      :cycle(links) => describe_cycle(links)
+      :file_is_folder(file, inner) =>
+        "{file} is given as a file, but it's a folder that holds {inner}, so name its files instead"
     }
   }
+}
+
+fn describe_cycle(links: [Link]) -> Text {
+  first = links.first() else return "cycle"
+  waits = links.map(link => "{link.step} needs {link.needs} from ")
+  "cycle: {waits.join("")}{first.step}"
 }
