@@ -1,0 +1,32 @@
+import ./problems { StepId }
+
+fn job(take inputs: List<Text>, take outputs: List<Text>) -> Job {
+  Job { id: StepId { index: 0, name: "gen" }, inputs, outputs, words: ["gen"] }
+}
+
+test "a job with one output needs no marker" {
+  one = job(["a.c", "a.h"], ["a.o"])
+  expect choose_targets([one], []) == ["a.o"] and markers([one], ["a.o"]).is_empty()
+  expect Rule.of(one, "a.o")
+    == Rule { target: "a.o", prerequisites: ["a.c", "a.h"], recipe: [["gen"]] }
+}
+
+test "a job with several outputs runs in its marker's rule" {
+  two = job(["a.y"], ["a.c", "-a h"])
+  targets = choose_targets([two], [])
+  expect targets == ["a.c.marker"]
+  rule = Rule.of(two, targets[0])
+  expect rule.prerequisites == ["a.y"]
+  expect rule.recipe.map(line => line.join(" "))
+    == ["@rm -f a.c.marker", "gen", "@touch a.c.marker"]
+
+  waiting = markers([two], targets).flat_map(marker => marker.rules())
+  expect waiting.map(each => each.target) == two.outputs
+  expect waiting.all(each => each.prerequisites == ["a.c.marker"])
+  expect waiting[1].recipe[0].join(" ") == "@touch -c './-a h'"
+}
+
+test "a marker never takes the name of an input, an output, a folder or a target" {
+  jobs = [job(["a.marker"], ["a", "b"]), job(["a.marker__/x"], ["a.marker_"])]
+  expect choose_targets(jobs, ["a.marker___"]) == ["a.marker____", "a.marker_"]
+}
