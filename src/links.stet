@@ -69,3 +69,10 @@ fn links_of(cycle: [u32], jobs: [Job], producers: Map<Text, Size>) -> List<Link>
     Link { step: job.id, needs }
   })
 }
+
+// The outputs that no job reads.
+pub fn final_outputs(jobs: [Job]) -> List<Text> {
+  var inputs = Set<Text>()
+  for job in jobs { inputs.extend(job.inputs) }
+  jobs.flat_map(job => job.outputs.filter(output => not inputs.has(output)))
+}

@@ -11,10 +11,12 @@ pub table Flaw | reason: Str {
   is_special   | "it's the name of a special target"
 }
 
+// These are make's own, apart from .FORCE, which the written file declares.
 const special_targets: List<Text> = [
-  ".DEFAULT", ".DELETE_ON_ERROR", ".EXPORT_ALL_VARIABLES", ".IGNORE", ".INTERMEDIATE",
-  ".LOW_RESOLUTION_TIME", ".NOTINTERMEDIATE", ".NOTPARALLEL", ".ONESHELL", ".PHONY", ".POSIX",
-  ".PRECIOUS", ".SECONDARY", ".SECONDEXPANSION", ".SILENT", ".SUFFIXES", ".WAIT",
+  ".DEFAULT", ".DELETE_ON_ERROR", ".EXPORT_ALL_VARIABLES", ".FORCE", ".IGNORE",
+  ".INTERMEDIATE", ".LOW_RESOLUTION_TIME", ".NOTINTERMEDIATE", ".NOTPARALLEL", ".ONESHELL",
+  ".PHONY", ".POSIX", ".PRECIOUS", ".SECONDARY", ".SECONDEXPANSION", ".SILENT", ".SUFFIXES",
+  ".WAIT",
 ]
 
 const wildcards = ascii_set("*?[\\")

@@ -21,6 +21,8 @@ pub type Problem =
   | two_producers(file: Text, first: StepId, second: StepId)
   | cycle(links: List<Link>)
   | file_is_folder(file: Text, inner: Text)
+  | bad_target(name: Text, flaw: paths.Flaw)
+  | target_is_taken(name: Text)
 
 pub Problem is Shown {
   fn text(self) -> Text {
@@ -35,6 +37,9 @@ pub Problem is Shown {
       :cycle(links) => describe_cycle(links)
       :file_is_folder(file, inner) =>
         "{file} is given as a file, but it's a folder that holds {inner}, so name its files instead"
+      :bad_target(name, flaw) => "a target can't be called \"{name}\": {flaw.reason}"
+      :target_is_taken(name) =>
+        "the target {name} is also a file or a target, so rename it in Options"
     }
   }
 }

@@ -36,7 +36,7 @@ fn new_marker(job: Job, edit taken: Set<Text>) -> Text {
   file
 }
 
-pub fn Rule.of(job: Job, target: Str) -> Rule {
+pub fn rule_for(job: Job, target: Str) -> Rule {
   if job.outputs.size == 1 {
     return Rule { target, prerequisites: job.inputs, recipe: [job.words] }
   }

@@ -7,7 +7,7 @@ fn job(take inputs: List<Text>, take outputs: List<Text>) -> Job {
 test "a job with one output needs no marker" {
   one = job(["a.c", "a.h"], ["a.o"])
   expect choose_targets([one], []) == ["a.o"] and markers([one], ["a.o"]).is_empty()
-  expect Rule.of(one, "a.o")
+  expect rule_for(one, "a.o")
     == Rule { target: "a.o", prerequisites: ["a.c", "a.h"], recipe: [["gen"]] }
 }
 
@@ -15,7 +15,7 @@ test "a job with several outputs runs in its marker's rule" {
   two = job(["a.y"], ["a.c", "-a h"])
   targets = choose_targets([two], [])
   expect targets == ["a.c.marker"]
-  rule = Rule.of(two, targets[0])
+  rule = rule_for(two, targets[0])
   expect rule.prerequisites == ["a.y"]
   expect rule.recipe.map(line => line.join(" "))
     == ["@rm -f a.c.marker", "gen", "@touch a.c.marker"]

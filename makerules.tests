@@ -1,0 +1,53 @@
+fn step(take command: List<Argument>) -> Step { Step { name: "step", command } }
+
+fn copy_step(from: Str, to: Str) -> Step { step([:word("cp"), :input(from), :output(to)]) }
+
+test "a whole makefile" {
+  parser = step([:word("yacc"), :input("a.y"), :output("gen/a.c"), :hidden_output("gen/a.h")])
+  link = step([:word("cc"), :input("./gen/a.c"), :word("-o"), :output("app")])
+  expect plan([link, parser]).text().replace("\t", "--->") == """
+    # Generated by makerules. Change the steps, and not this file.
+    MAKEFLAGS += --no-builtin-rules
+    unexport MAKEFLAGS
+    .SUFFIXES:
+    .DELETE_ON_ERROR:
+
+    all: app gen/a.h
+    .PHONY: all
+
+    app: gen/a.c
+    --->cc ./gen/a.c -o app
+
+    gen/a.c.marker: a.y
+    --->@rm -f gen/a.c.marker
+    --->yacc a.y gen/a.c
+    --->@touch gen/a.c.marker
+
+    gen/a.c: gen/a.c.marker
+    --->@touch -c gen/a.c
+
+    gen/a.h: gen/a.c.marker
+    --->@touch -c gen/a.h
+
+    # Run a step again if one of its outputs is missing.
+    gen/a.c.marker: $(if $(wildcard gen/a.c),,.FORCE) $(if $(wildcard gen/a.h),,.FORCE)
+    .PHONY: .FORCE
+
+    """
+}
+
+test "no steps make a file that does nothing" {
+  expect plan([]).text().contains("\nall:\n.PHONY: all\n")
+}
+
+test "two spellings of a file are one file" {
+  expect plan([copy_step("a", "x/b"), copy_step("c", "./x//b")]) fails :two_producers("x/b", _, _)
+  expect plan([copy_step("./a", "b"), copy_step(".//b", "a")]) fails :cycle([_, _])
+}
+
+test "the default target can be renamed, and can't be a file" {
+  steps_with_all = [each(copy_step("all", "b"), copy_step("a", "./all"))]
+  expect plan(steps_with_all) fails :target_is_taken("all")
+  expect plan(steps_with_all, Options { default_target: "build" }).default_rule.target == "build"
+  expect plan([], Options { default_target: "" }) fails :bad_target("", :not_a_file)
+}
