@@ -1,0 +1,84 @@
+// Runs small builds through the real make, and then changes, deletes and breaks things.
+
+import makerules { Step }
+import ./support/project { Project, script, with_project }
+
+fn main() {
+  with_project(several_outputs)
+  with_project(failed_commands)
+  with_project(old_dates)
+  with_project(built_in_rules)
+  with_project(generated_program)
+}
+
+fn copy_step(from: Str, to: Str) -> Step {
+  Step { name: "copy", command: [:word("cp"), :input(from), :output(to)] }
+}
+
+fn several_outputs(project: Project) {
+  split = script(`echo run >> log; sleep 0.1; for out in "$2" "$3"; do cp "$1" "$out"; done`, [
+    :input("source"),
+    :output("a"),
+    :output("b"),
+  ])
+
+  _ = project.generate([copy_step("a", "x"), copy_step("b", "y"), split])
+  project.check("echo 1 > source; make -s -j8; make -q; cat log x y", "run\n1\n1\n")
+
+  // Asking for one output mustn't hide the change from the other's consumer.
+  project.age()
+  project.check("rm log; echo 2 > source; make -s x; make -s -j8; cat log x y", "run\n2\n2\n")
+
+  for lost in ["a", "b", "a b", "a.marker"] {
+    project.age()
+    project.check("rm log {lost}; make -s -j8; make -q; cat log a b", "run\n2\n2\n")
+  }
+}
+
+fn failed_commands(project: Project) {
+  write =
+    `for out; do echo half > "$out"; done; test ! -e broken; for out; do echo whole > "$out"; done`
+  _ = project.generate([
+    script(write, [:output("one")]),
+    script(write, [:output("a"), :output("b")]),
+  ])
+
+  // The second round starts from a marker that's up to date.
+  for prepare in ["true", "rm one b"] {
+    if project.attempt("{prepare}; touch broken; make -k").code != 2 { panic("make should fail") }
+    project.check("rm broken; make -s; cat one a b", "whole\nwhole\nwhole\n")
+  }
+}
+
+fn old_dates(project: Project) {
+  unpack = script(`cp "$1" a; cp "$1" b; touch -t 199001010000 a b`, [
+    :input("archive"),
+    :hidden_output("a"),
+    :hidden_output("b"),
+  ])
+
+  _ = project.generate([unpack, copy_step("b", "x")])
+  project.check("echo 1 > archive; make -s; make -q; cat x", "1\n")
+  project.age()
+  project.check("echo 2 > archive; make -s; make -q; cat x", "2\n")
+}
+
+// Make has a rule of its own that would replace the source `tool` with a copy of tool.sh.
+fn built_in_rules(project: Project) {
+  inner = Step {
+    name: "inner make",
+    command: [:word("make"), :word("-sf/dev/null"), :output("other")],
+  }
+
+  _ = project.generate([copy_step("tool", "x"), inner])
+  _ = project.run("echo mine > tool; echo inner > other.sh")
+  project.age()
+  project.check("echo theirs > tool.sh; make > log; cat tool x other", "mine\nmine\ninner\n")
+}
+
+fn generated_program(project: Project) {
+  use = Step { name: "use", command: [:input("./tool"), :stdin("text"), :stdout("loud")] }
+  make_tool = script(`printf '#!/bin/sh\ntr a-z A-Z' > "$1"; chmod +x "$1"`, [:output("tool")])
+  _ = project.generate([use, make_tool])
+  project.check("echo hi > text; make -s; cat loud", "HI\n")
+}

@@ -1,0 +1,51 @@
+// A temporary folder in which the scripts run the real make.
+
+import exec
+import io
+import makerules { Argument, Step }
+import shlex
+
+pub type Project { folder: Path }
+
+pub data Outcome { code: Int, printed: Text }
+
+pub fn with_project<E>(work: fn(Project) fails E | io.Error) {
+  io.with_temp_folder(folder => work(Project { folder }))
+}
+
+// Writes the makefile for some steps, and returns its text.
+pub fn Project.generate(self, steps: [Step]) -> Text {
+  text = makerules.plan(steps).text()
+  io.save("{@folder}/Makefile", text, durable: false)
+  text
+}
+
+pub fn Project.attempt(self, line: Str) -> Outcome {
+  script = "exec 2>&1; cd {shlex.quote(@folder.display())} || exit; set -e; {line}"
+  result = exec.run(exec.any_shell("/bin/sh", script))
+  Outcome { code: result.code(), printed: result.unchecked_output.utf8_lossy() }
+}
+
+// Runs a shell line that has to succeed, and returns what it printed.
+pub fn Project.run(self, line: Str) -> Text {
+  outcome = @attempt(line)
+  if outcome.code != 0 {
+    panic("{line} exited with {outcome.code}: {outcome.printed}")
+  }
+
+  outcome.printed
+}
+
+pub fn Project.check(self, line: Str, expected: Str) {
+  printed = @run(line)
+  if printed != expected { panic("{line} printed {printed} and not {expected}") }
+}
+
+// Makes every file older, so that a change is newer however coarse the file system's clock is.
+pub fn Project.age(self) { _ = @run("find . -exec touch -t 200001010000 \{} +") }
+
+// A step that runs a shell script, whose $1, $2 and so on are the arguments.
+pub fn script(text: Str, arguments: [Argument]) -> Step {
+  start: List<Argument> = [:word("sh"), :word("-ec"), :word(text), :word("sh")]
+  Step { name: text, command: start + arguments }
+}
