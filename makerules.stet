@@ -5,6 +5,7 @@
 
 pub module
 
+import ./src/folders
 import ./src/links
 import ./src/makefile
 import ./src/paths
@@ -22,6 +23,7 @@ pub type Flaw = paths.Flaw
 
 pub type Rule = rules.Rule
 pub type Marker = rules.Marker
+pub type Folder = folders.Folder
 
 // The names of the targets that aren't files.
 pub data Options { default_target: Text = "all" }
@@ -31,6 +33,7 @@ pub type BuildFile {
   pub readonly default_rule: Rule,
   pub readonly rules: List<Rule>,
   pub readonly markers: List<Marker>,
+  pub readonly folders: List<Folder>,
 }
 
 // Works out the rules for some steps, which may be in any order.
@@ -51,6 +54,7 @@ pub fn plan(all_steps: [Step], options: Options = Options {}) -> BuildFile fails
     },
     rules: step_rules + markers.flat_map(marker => marker.rules()),
     markers,
+    folders: folders.needed(jobs, targets),
   }
 }
 
@@ -65,5 +69,6 @@ pub fn BuildFile.text(self) -> Text {
   var sections: List<Text> = [makefile.phony(@default_rule)]
   for rule in @rules { sections.push(makefile.rule(rule)) }
   if not @markers.is_empty() { sections.push(makefile.missing_output_checks(@markers)) }
+  for folder in @folders { sections.push(makefile.folder(folder)) }
   makefile.file(sections)
 }

@@ -33,6 +33,10 @@ test "a whole makefile" {
     gen/a.c.marker: $(if $(wildcard gen/a.c),,.FORCE) $(if $(wildcard gen/a.h),,.FORCE)
     .PHONY: .FORCE
 
+    gen/a.c.marker: | gen/.
+    gen/.:
+    --->@mkdir -p gen
+
     """
 }
 
@@ -50,4 +54,12 @@ test "the default target can be renamed, and can't be a file" {
   expect plan(steps_with_all) fails :target_is_taken("all")
   expect plan(steps_with_all, Options { default_target: "build" }).default_rule.target == "build"
   expect plan([], Options { default_target: "" }) fails :bad_target("", :not_a_file)
+}
+
+test "a step waits for the folder of each of its outputs" {
+  several = step([:word("gen"), :output("a/x"), :output("a/y"), :output("b/c/z"), :output("../w")])
+  expect plan([several, copy_step("src/in", "a/out")]).folders == [
+    Folder { path: "a", targets: ["a/x.marker", "a/out"] },
+    Folder { path: "b/c", targets: ["a/x.marker"] },
+  ]
 }

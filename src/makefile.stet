@@ -1,6 +1,7 @@
 // The syntax of GNU make. Everything that's escaped for make is escaped here.
 
-import ./rules { Marker, Rule }
+import ./folders { Folder }
+import ./rules { Marker, Rule, operand }
 
 // A source is never remade by one of make's own rules, as a.c would be from an a.y beside it. A
 // command that runs another make still gets those. A failed command leaves no output that looks
@@ -85,6 +86,8 @@ fn wrapped(words: [Text]) -> Text {
   out
 }
 
+fn target_list(files: [Text]) -> Text { wrapped(files.map(file => name(file, :target))) }
+
 // The rest of a rule's first line, after its colon.
 fn after_colon(words: [Text]) -> Text {
   if words.is_empty() { "\n" } else { " {wrapped(words)}\n" }
@@ -99,6 +102,14 @@ pub fn rule(rule: Rule) -> Text {
 // A rule whose target isn't a file.
 pub fn phony(action: Rule) -> Text {
   "{rule(action)}.PHONY: {name(action.target, :prerequisite)}\n"
+}
+
+// The prerequisite is order-only, since a folder's date changes whenever a file is added to it. The
+// /. keeps its name apart from every other target, so a folder can be called "all".
+pub fn folder(folder: Folder) -> Text {
+  target = "{folder.path}/."
+  create = Rule { target, prerequisites: [], recipe: [["@mkdir", "-p", operand(folder.path)]] }
+  "{target_list(folder.targets)}: | {name(target, :prerequisite)}\n{rule(create)}"
 }
 
 // A marker that's up to date says nothing of an output that has been deleted since, so its step is

@@ -9,6 +9,7 @@ fn main() {
   with_project(old_dates)
   with_project(built_in_rules)
   with_project(generated_program)
+  with_project(new_folders)
 }
 
 fn copy_step(from: Str, to: Str) -> Step {
@@ -81,4 +82,13 @@ fn generated_program(project: Project) {
   make_tool = script(`printf '#!/bin/sh\ntr a-z A-Z' > "$1"; chmod +x "$1"`, [:output("tool")])
   _ = project.generate([use, make_tool])
   project.check("echo hi > text; make -s; cat loud", "HI\n")
+}
+
+fn new_folders(project: Project) {
+  _ = project.generate([copy_step("source", "all/deep/a"), copy_step("all/deep/a", "all/b")])
+  project.check("echo 1 > source; make -s -j8; cat all/b", "1\n")
+
+  // A new file in a folder doesn't make the outputs there stale.
+  project.age()
+  project.check("touch all/other all/deep/other; make -q; rm -r all; make -s; cat all/b", "1\n")
 }
