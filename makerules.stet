@@ -5,6 +5,7 @@
 
 pub module
 
+import ./src/cleanup
 import ./src/folders
 import ./src/links
 import ./src/makefile
@@ -24,9 +25,10 @@ pub type Flaw = paths.Flaw
 pub type Rule = rules.Rule
 pub type Marker = rules.Marker
 pub type Folder = folders.Folder
+pub type Cleanup = cleanup.Cleanup
 
 // The names of the targets that aren't files.
-pub data Options { default_target: Text = "all" }
+pub data Options { default_target: Text = "all", clean_target: Text = "clean" }
 
 pub type BuildFile {
   // Builds the outputs that no step reads, and so all of the others.
@@ -34,6 +36,7 @@ pub type BuildFile {
   pub readonly rules: List<Rule>,
   pub readonly markers: List<Marker>,
   pub readonly folders: List<Folder>,
+  pub readonly cleanup: Cleanup,
 }
 
 // Works out the rules for some steps, which may be in any order.
@@ -43,18 +46,23 @@ pub fn plan(all_steps: [Step], options: Options = Options {}) -> BuildFile fails
   links.check(jobs)
 
   default_target = phony_target(options.default_target, jobs)
-  targets = rules.choose_targets(jobs, [default_target])
+  clean_target = phony_target(options.clean_target, jobs)
+  if clean_target == default_target { fail :target_is_taken(clean_target) }
+
+  targets = rules.choose_targets(jobs, [default_target, clean_target])
   markers = rules.markers(jobs, targets)
   step_rules = List.filled_by(jobs.size, index => rules.rule_for(jobs[index], targets[index]))
+  all_rules = step_rules + markers.flat_map(marker => marker.rules())
   BuildFile {
     default_rule: Rule {
       target: default_target,
       prerequisites: links.final_outputs(jobs),
       recipe: [],
     },
-    rules: step_rules + markers.flat_map(marker => marker.rules()),
+    rules: all_rules,
     markers,
     folders: folders.needed(jobs, targets),
+    cleanup: cleanup.for_rules(clean_target, all_rules),
   }
 }
 
@@ -70,5 +78,6 @@ pub fn BuildFile.text(self) -> Text {
   for rule in @rules { sections.push(makefile.rule(rule)) }
   if not @markers.is_empty() { sections.push(makefile.missing_output_checks(@markers)) }
   for folder in @folders { sections.push(makefile.folder(folder)) }
+  sections.push(makefile.phony(@cleanup.rule()))
   makefile.file(sections)
 }

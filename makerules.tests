@@ -37,6 +37,11 @@ test "a whole makefile" {
     gen/.:
     --->@mkdir -p gen
 
+    clean:
+    --->rm -f app gen/a.c.marker gen/a.c gen/a.h
+    --->@rmdir gen 2>/dev/null || true
+    .PHONY: clean
+
     """
 }
 
@@ -62,4 +67,11 @@ test "a step waits for the folder of each of its outputs" {
     Folder { path: "a", targets: ["a/x.marker", "a/out"] },
     Folder { path: "b/c", targets: ["a/x.marker"] },
   ]
+}
+
+test "the clean target can be renamed, and can't be a file or the default target" {
+  writes_clean = [copy_step("a", "clean")]
+  expect plan(writes_clean) fails :target_is_taken("clean")
+  expect plan(writes_clean, Options { clean_target: "tidy" }).cleanup.target == "tidy"
+  expect plan([], Options { clean_target: "./all" }) fails :target_is_taken("all")
 }

@@ -10,6 +10,7 @@ fn main() {
   with_project(built_in_rules)
   with_project(generated_program)
   with_project(new_folders)
+  with_project(cleaning)
 }
 
 fn copy_step(from: Str, to: Str) -> Step {
@@ -91,4 +92,16 @@ fn new_folders(project: Project) {
   // A new file in a folder doesn't make the outputs there stale.
   project.age()
   project.check("touch all/other all/deep/other; make -q; rm -r all; make -s; cat all/b", "1\n")
+}
+
+fn cleaning(project: Project) {
+  pair =
+    script(`touch "$1" "$2"`, [:output("clean/deep/a"), :output("src/b"), :hidden_input("src/in")])
+  _ = project.generate([pair, copy_step("src/b", "out/c")])
+  _ = project.run("mkdir src; touch src/in; make -s clean; make -s; touch out/mine")
+  project.check(
+    "make -s clean; find . | LC_ALL=C sort",
+    ".\n./Makefile\n./out\n./out/mine\n./src\n./src/in\n",
+  )
+  project.check("make -s; make -s clean all; make -q; ls clean/deep", "a\na.marker\n")
 }

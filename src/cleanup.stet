@@ -1,0 +1,47 @@
+// The target that removes what a build made.
+
+import ./paths
+import ./rules { Rule, operand }
+
+// The folders are removed only if they're empty, and each comes before the one that it's in.
+pub data Cleanup { target: Text, files: List<Text>, folders: List<Text> }
+
+// Linux limits a line that's passed to the shell to 128 KB.
+const max_line_bytes = 32_000
+
+// Removes the target of each of these rules.
+pub fn for_rules(target: Str, all_rules: [Rule]) -> Cleanup {
+  files = all_rules.map(rule => rule.target)
+
+  // A folder outside the project, such as /usr/local/bin, may be wanted even when it's empty.
+  var inside = Set<Text>()
+  for file in files {
+    if file.starts_with("/") or file.starts_with("../") { continue }
+    for folder in paths.folders(file) { inside.add(folder) }
+  }
+
+  Cleanup { target, files, folders: inside.keys().sorted_by(folder => -folder.count("/")) }
+}
+
+pub fn Cleanup.rule(self) -> Rule {
+  remove_files = lines(["rm", "-f"], @files, [])
+  remove_folders = lines(["@rmdir"], @folders, ["2>/dev/null", "||", "true"])
+  Rule { target: @target, prerequisites: [], recipe: remove_files + remove_folders }
+}
+
+// As many commands as it takes to name all of the files.
+fn lines(start: [Text], files: [Text], end: [Text]) -> List<List<Text>> {
+  var batches = List<List<Text>>(), size = 0
+  for file in files {
+    word = operand(file)
+    if batches.is_empty() or size + word.size > max_line_bytes {
+      batches.push([])
+      size = 0
+    }
+
+    size += word.size + 1
+    batches[batches.size - 1].push(word)
+  }
+
+  batches.map(batch => start + batch + end)
+}
