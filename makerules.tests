@@ -15,6 +15,9 @@ test "a whole makefile" {
     all: app gen/a.h
     .PHONY: all
 
+    gen/a.c gen/a.h: gen/%: gen/a.c.marker
+    --->@touch -c gen/$*
+
     app: gen/a.c
     --->cc ./gen/a.c -o app
 
@@ -22,12 +25,6 @@ test "a whole makefile" {
     --->@rm -f gen/a.c.marker
     --->yacc a.y gen/a.c
     --->@touch gen/a.c.marker
-
-    gen/a.c: gen/a.c.marker
-    --->@touch -c gen/a.c
-
-    gen/a.h: gen/a.c.marker
-    --->@touch -c gen/a.h
 
     # Run a step again if one of its outputs is missing.
     gen/a.c.marker: $(if $(wildcard gen/a.c),,.FORCE) $(if $(wildcard gen/a.h),,.FORCE)
@@ -74,4 +71,20 @@ test "the clean target can be renamed, and can't be a file or the default target
   expect plan(writes_clean) fails :target_is_taken("clean")
   expect plan(writes_clean, Options { clean_target: "tidy" }).cleanup.target == "tidy"
   expect plan([], Options { clean_target: "./all" }) fails :target_is_taken("all")
+}
+
+test "steps with several outputs are factored too" {
+  stems_given: List<Text> = ["sql", "json"]
+  parsers = stems_given.map(stem => step([
+    :word("yacc"),
+    :input("{stem}.y"),
+    :output("{stem}.tab.c"),
+    :hidden_output("{stem}.tab.h"),
+  ]))
+
+  build = plan(parsers)
+  expect build.rules.is_empty()
+  expect build.text().contains(
+    "sql.tab.c.marker json.tab.c.marker: %.tab.c.marker: %.y\n\t@rm -f $*.tab.c.marker\n\tyacc $*.y $*.tab.c\n"
+  )
 }

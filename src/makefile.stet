@@ -1,6 +1,7 @@
 // The syntax of GNU make. Everything that's escaped for make is escaped here.
 
 import ./folders { Folder }
+import ./patterns { PatternRule, Template }
 import ./rules { Marker, Rule, operand }
 
 // A source is never remade by one of make's own rules, as a.c would be from an a.y beside it. A
@@ -93,10 +94,38 @@ fn after_colon(words: [Text]) -> Text {
   if words.is_empty() { "\n" } else { " {wrapped(words)}\n" }
 }
 
+fn recipe_line(words: [Text]) -> Text { "\t{words.join(" ")}\n" }
+
+fn recipe_text(text: Str) -> Text { text.replace("$", "$$") }
+
 pub fn rule(rule: Rule) -> Text {
   prerequisites = rule.prerequisites.map(file => name(file, :prerequisite))
-  recipe = rule.recipe.map(words => "\t{words.join(" ").replace("$", "$$")}\n")
+  recipe = rule.recipe.map(line => recipe_line(line.map(text => recipe_text(text))))
   "{name(rule.target, :target)}:{after_colon(prerequisites)}{recipe.join("")}"
+}
+
+// A static pattern rule, which lists the targets that it's for.
+pub fn pattern_rule(rule: PatternRule) -> Text {
+  pattern = rule.pattern
+  targets = target_list(rule.stems.map(stem => pattern.target.expand(stem)))
+  prerequisites = pattern.prerequisites.map(file => name_pattern(file, :prerequisite))
+  recipe = pattern.recipe.map(line => recipe_line(line.map(word_pattern)))
+  "{targets}: {name_pattern(pattern.target, :target)}:{after_colon(prerequisites)}{recipe.join("")}"
+}
+
+fn name_pattern(template: Template, place: Place) -> Text {
+  match template {
+    :fixed(file) => name(file, place)
+    :around(before, after) => "{escaped(before, place)}%{escaped(after, place)}"
+  }
+}
+
+// The word was quoted before its stem was cut out, so make's $* needs no quotes of its own.
+fn word_pattern(template: Template) -> Text {
+  match template {
+    :fixed(text) => recipe_text(text)
+    :around(before, after) => "{recipe_text(before)}$*{recipe_text(after)}"
+  }
 }
 
 // A rule whose target isn't a file.
