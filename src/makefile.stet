@@ -32,7 +32,7 @@ const directives: List<Text> = [
 ]
 
 // Make's escapes depend on where a name stands.
-type Place = target | prerequisite | wildcard
+type Place = target | prerequisite | order_only | wildcard
 
 table escape(character: Char, place: Place) -> Str? {
   '$' | _             => "$$"
@@ -138,7 +138,7 @@ pub fn phony(action: Rule) -> Text {
 pub fn folder(folder: Folder) -> Text {
   target = "{folder.path}/."
   create = Rule { target, prerequisites: [], recipe: [["@mkdir", "-p", operand(folder.path)]] }
-  "{target_list(folder.targets)}: | {name(target, :prerequisite)}\n{rule(create)}"
+  "{target_list(folder.targets)}: | {name(target, :order_only)}\n{rule(create)}"
 }
 
 // A marker that's up to date says nothing of an output that has been deleted since, so its step is

@@ -1,0 +1,98 @@
+// Puts every punctuation mark in every part of a name or a word, and checks what the real make
+// does.
+
+import makerules { Argument, Step }
+import shlex
+import tasks
+import ./support/project { Project, script, with_project }
+
+fn main() {
+  var odd: List<Text> = [
+    "define", "export", "include", "override", "private", "vpath", "-", "a  b", ".c.o", "é",
+    "$(x)y", "$*", "a (1) b", "a := b", "a: b", "a%b%c", "'a'",
+  ]
+
+  for byte in u8(' ')..='~' {
+    if byte.is_letter() or byte.is_digit() or byte == '/' { continue }
+    odd.append(["{Char(byte)}a", "a{Char(byte)}b", "a{Char(byte)}"])
+  }
+
+  with_project(project => check_words(project, odd))
+
+  // The count shows that names aren't passing by being refused.
+  accepted = odd.flat_map(text => layouts(text)).filter(((first, _)) => is_accepted(first))
+  if accepted.size != 0 {
+    Log.line("{accepted.size} of {odd.size * 3} layouts were accepted")
+  }
+
+  _ = tasks.map(
+    accepted,
+    4,
+    ((first, second)) => with_project(project => check_names(project, first, second)),
+  )
+}
+
+// Pairs of names, each of which puts the text in a different part of a pattern.
+fn layouts(text: Str) -> List<(Text, Text)> {
+  [("{text}", "plain"), ("{text}/one", "{text}/two"), ("one.{text}", "two.{text}")]
+}
+
+fn is_accepted(file: Str) -> Bool {
+  _ = makerules.plan([Step { name: "try", command: [:word("true"), :output(file)] }]) catch _ {
+    return false
+  }
+
+  true
+}
+
+// The names are used in turn as sources, as only outputs and as one of several outputs.
+fn check_names(project: Project, first: Str, second: Str) {
+  files = "{shlex.quote("./{first}")} {shlex.quote("./{second}")}"
+  collect =
+    script(`cat "./$1" "./$2" > result`, [:input(first), :input(second), :hidden_output("result")])
+  _ = project.generate([
+    collect,
+    copy_step(first, "out/{first}"),
+    copy_step(second, "out/{second}"),
+  ])
+  _ = project.run(`for file in ` + files + `; do mkdir -p "${file%/*}"; echo 1 > "$file"; done`)
+  project.check("make -s; make -q; cat result; cd out; cat {files}", "1\n1\n1\n1\n")
+  project.age()
+  project.check("echo 2 | tee {files}; make -s; cat result; cd out; cat {files}", "2\n2\n2\n2\n2\n")
+  project.check(
+    "make -s clean; cat {files}; mkdir in; mv ./* .[!.]* in 2>/dev/null || true",
+    "2\n2\n",
+  )
+
+  singles = [copy_step("in/{first}", first), copy_step("in/{second}", second)]
+  pairs = [pair_step(first), pair_step(second)]
+  for makers in [singles, pairs] {
+    _ = project.generate([collect] + makers)
+    project.check("make -s; make -q; cat result", "2\n2\n")
+    project.check("rm {files}; make -s; make -q; cat {files}", "2\n2\n")
+    project.check("make -s clean; ls -A", "Makefile\nin\n")
+  }
+}
+
+fn copy_step(from: Str, to: Str) -> Step { script(`cp "./$1" "./$2"`, [:input(from), :output(to)]) }
+
+fn pair_step(file: Str) -> Step {
+  script(`cp "./$1" "./$2"; touch "./$3"`, [
+    :input("in/{file}"),
+    :output(file),
+    :output("{file}.2"),
+  ])
+}
+
+// Make runs a simple command by itself, and passes one with a redirection to the shell.
+fn check_words(project: Project, odd: [Text]) {
+  words = odd + ["", "\t", "\r", "\\\\", "\\'", "$$", "a\\ b", "`false`"]
+  arguments = words.map(word => Argument.word(word))
+  _ = project.generate([
+    script(`printf '%s\n' "$@" > direct`, arguments + [:hidden_output("direct")]),
+    script(`printf '%s\n' "$@"`, arguments + [:stdout("shell")]),
+  ])
+
+  expected = words.join("\n") + "\n"
+  project.check("make -s; cat direct shell", expected + expected)
+}
