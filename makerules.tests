@@ -88,3 +88,69 @@ test "steps with several outputs are factored too" {
     "sql.tab.c.marker json.tab.c.marker: %.tab.c.marker: %.y\n\t@rm -f $*.tab.c.marker\n\tyacc $*.y $*.tab.c\n"
   )
 }
+
+// With so few files, generated steps often share them. Some have two spellings.
+table File | spelling: Str | canonical: Str {
+  a_source | "a.c"         | "a.c"
+  b_source | "./b.c"       | "b.c"
+  a_object | "out/a.o"     | "out/a.o"
+  a_again  | "out//a.o"    | "out/a.o"
+  b_object | "out/b.o"     | "out/b.o"
+  a_header | "a.h"         | "a.h"
+  b_header | "b.h"         | "b.h"
+  a_marker | "a.h.marker"  | "a.h.marker"
+}
+
+data Sketch { input: File?, header: File?, output: File, second_output: File? }
+
+fn Sketch.inputs(self) -> List<File> { [@input, @header].filter_map(file => file) }
+
+fn Sketch.outputs(self) -> List<File> { [some(@output), @second_output].filter_map(file => file) }
+
+fn Sketch.step(self) -> Step {
+  inputs = @inputs().map(file => Argument.input(file.spelling))
+  step([Argument.word("tool")] + inputs + @outputs().map(file => Argument.output(file.spelling)))
+}
+
+fn names(files: [File]) -> List<Text> { files.map(file => "{file.canonical}") }
+
+test "a plan is refused for a true reason, or else has each step's rule" (
+  first: Sketch,
+  second: Sketch,
+  third: Sketch?,
+) {
+  sketches = [some(first), some(second), third].filter_map(sketch => sketch)
+  build = plan(sketches.map(sketch => sketch.step())) catch problem {
+    match problem {
+      :two_producers(file, a, b) => {
+        expect a.index != b.index
+        expect [a.index, b.index].all(at => names(sketches[at].outputs()).has(file))
+      }
+      :cycle(cycle) => for at, link in cycle {
+        expect names(sketches[link.step.index].inputs()).has(link.needs)
+        expect names(sketches[cycle[(at + 1) % cycle.size].step.index].outputs()).has(link.needs)
+      }
+      else => panic("{problem}")
+    }
+
+    return
+  }
+
+  by_target = Map.of(build.expanded(), rule => (rule.target, rule))
+  expect by_target.size == build.expanded().size
+  expect build.cleanup.files.sorted() == by_target.keys().sorted()
+  var files = Set<Text>(), outputs = Set<Text>()
+  for sketch in sketches {
+    files.extend(names(sketch.inputs() + sketch.outputs()))
+    outputs.extend(names(sketch.outputs()))
+    command = (sketch.inputs() + sketch.outputs()).map(file => "{file.spelling}")
+    for output in names(sketch.outputs()) {
+      is_only = Set.of(names(sketch.outputs())).size == 1
+      rule = if is_only { by_target[output] } else { by_target[by_target[output].prerequisites[0]] }
+      expect rule.prerequisites == names(sketch.inputs())
+      expect rule.recipe.filter(line => not line[0].starts_with("@")) == [["tool"] + command]
+    }
+  }
+
+  expect build.cleanup.files.all(file => outputs.has(file) or not files.has(file))
+}
