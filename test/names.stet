@@ -18,11 +18,12 @@ fn main() {
   }
 
   with_project(project => check_words(project, odd))
+  with_project(check_programs)
 
-  // The count shows that names aren't passing by being refused.
+  // The rest are 39 with one of *?[\, 6 that end with a space, & or ), and 2 that begin with ~.
   accepted = odd.flat_map(text => layouts(text)).filter(((first, _)) => is_accepted(first))
-  if accepted.size != 0 {
-    Log.line("{accepted.size} of {odd.size * 3} layouts were accepted")
+  if accepted.size != 292 {
+    panic("{accepted.size} of {odd.size * 3} layouts were accepted")
   }
 
   _ = tasks.map(
@@ -67,7 +68,7 @@ fn check_names(project: Project, first: Str, second: Str) {
   singles = [copy_step("in/{first}", first), copy_step("in/{second}", second)]
   pairs = [pair_step(first), pair_step(second)]
   for makers in [singles, pairs] {
-    _ = project.generate([collect] + makers)
+    _ = project.generate([copy collect] + makers)
     project.check("make -s; make -q; cat result", "2\n2\n")
     project.check("rm {files}; make -s; make -q; cat {files}", "2\n2\n")
     project.check("make -s clean; ls -A", "Makefile\nin\n")
@@ -95,4 +96,21 @@ fn check_words(project: Project, odd: [Text]) {
 
   expected = words.join("\n") + "\n"
   project.check("make -s; cat direct shell", expected + expected)
+}
+
+fn check_programs(project: Project) {
+  for program in ["@x", "-x", "+x", "if", "time", "A=b", "a b", "#x", "!"] {
+    _ = project.generate([
+      Step { name: "direct", command: [:word(program), :word("one"), :hidden_output("a")] },
+      Step {
+        name: "shell",
+        command: [:word(program), :word("two"), :stdin("/dev/null"), :hidden_output("b")],
+      },
+    ])
+
+    _ = project.run(
+      `printf '#!/bin/sh\necho "$@"' > tool; chmod +x tool; mv tool ./` + shlex.quote(program)
+    )
+    project.check(`PATH="$PWD:$PATH" make -s`, "one\ntwo\n")
+  }
 }

@@ -3,7 +3,6 @@
 import exec
 import io
 import makerules { Argument, Step }
-import shlex
 
 pub type Project { folder: Path }
 
@@ -21,8 +20,8 @@ pub fn Project.generate(self, steps: [Step]) -> Text {
 }
 
 pub fn Project.attempt(self, line: Str) -> Outcome {
-  script = "exec 2>&1; cd {shlex.quote(@folder.display())} || exit; set -e; {line}"
-  result = exec.run(exec.any_shell("/bin/sh", script))
+  runner = `exec 2>&1; cd "$1"; eval "$2"`
+  result = exec.run(exec.any_command(["/bin/sh", "-ec", runner, "sh", @folder.display(), line]))
   Outcome { code: result.code(), printed: result.unchecked_output.utf8_lossy() }
 }
 
