@@ -24,6 +24,8 @@ pub fn Template.expand(self, stem: Str) -> Text {
 }
 
 pub fn Pattern.expand(self, stem: Str) -> Rule {
+  claim @gives(stem, result)
+
   Rule {
     target: @target.expand(stem),
     prerequisites: expand_all(@prerequisites, stem),
@@ -35,20 +37,63 @@ fn expand_all(templates: [Template], stem: Str) -> List<Text> {
   templates.map(template => template.expand(stem))
 }
 
+spec fn Template.gives(self, stem: Str, text: Text) -> Bool {
+  match self {
+    :fixed(whole) => text == whole
+    :around(before, after) => text.bytes == before.bytes + stem.bytes + after.bytes
+  }
+}
+
+spec fn all_give(templates: [Template], stem: Str, texts: [Text]) -> Bool {
+  texts.size == templates.size
+    and every at, template in templates { template.gives(stem, texts[at]) }
+}
+
+// Whether putting the stem in each of the pattern's gaps gives exactly this rule.
+pub spec fn Pattern.gives(self, stem: Str, rule: Rule) -> Bool {
+  @target.gives(stem, rule.target)
+    and all_give(@prerequisites, stem, rule.prerequisites)
+    and rule.recipe.size == @recipe.size
+    and every at, line in @recipe { all_give(line, stem, rule.recipe[at]) }
+}
+
+spec fn any_gives(patterns: [PatternRule], rule: Rule) -> Bool {
+  any each in patterns {
+    any stem in each.stems { each.pattern.gives(stem, rule) }
+  }
+}
+
+// Whether the rule is there, as it is or as a pattern and one of its stems.
+pub spec fn includes(explicit: [Rule], patterns: [PatternRule], rule: Rule) -> Bool {
+  explicit.has(rule) or any_gives(patterns, rule)
+}
+
+spec fn stem_count(patterns: [PatternRule]) -> Int { patterns.sum(each => each.stems.size) }
+
 // Replaces rules by the proposed patterns. A rule stays as it is unless a pattern gives it back
 // exactly, so a wrong guess can only make the file longer.
 pub fn factor(rules: [Rule], proposals: [Proposal]) -> Factored {
+  // No rule is lost, changed, added or repeated.
+  claim every rule in rules { includes(result.rules, result.patterns, rule) }
+  claim every rule: Rule {
+    if includes(result.rules, result.patterns, rule) { rules.has(rule) }
+  }
+
+  claim result.rules.size + stem_count(result.patterns) == rules.size
+
   var is_replaced = List.filled(rules.size, false), patterns = List<PatternRule>()
   for proposal in proposals {
-    var stems = List<Text>()
-    for member in proposal.members {
-      if not is_replaced[member.index]
-          and proposal.pattern.expand(member.stem) == rules[member.index] {
-        is_replaced[member.index] = true
-        stems.push(member.stem)
-      }
+    invariant is_replaced.size == rules.size
+    invariant is_replaced.count(flag => flag) == stem_count(patterns)
+    invariant every index, rule in rules {
+      if is_replaced[index] { any_gives(patterns, rule) }
     }
 
+    invariant every rule: Rule {
+      if any_gives(patterns, rule) { rules.has(rule) }
+    }
+
+    stems = accept(proposal, rules, edit is_replaced)
     if not stems.is_empty() {
       patterns.push(PatternRule { pattern: proposal.pattern, stems })
     }
@@ -56,8 +101,65 @@ pub fn factor(rules: [Rule], proposals: [Proposal]) -> Factored {
 
   var explicit = List<Rule>()
   for index, rule in rules {
+    invariant explicit.size + is_replaced[..index].count(flag => flag) == index
+    invariant every at in 0..index { is_replaced[at] or explicit.has(rules[at]) }
+    invariant every kept in explicit { rules.has(kept) }
+
     if not is_replaced[index] { explicit.push(rule) }
   }
 
   Factored { rules: explicit, patterns }
+}
+
+// Marks the members that the pattern gives back, and returns their stems.
+fn accept(proposal: Proposal, rules: [Rule], edit is_replaced: List<Bool>) -> List<Text> {
+  require is_replaced.size == rules.size
+  claim is_replaced.size == rules.size
+  claim is_replaced.count(flag => flag) == (old is_replaced).count(flag => flag) + result.size
+  claim every index, rule in rules {
+    if is_replaced[index] and not (old is_replaced)[index] {
+      any stem in result { proposal.pattern.gives(stem, rule) }
+    }
+  }
+
+  claim every stem in result {
+    every rule: Rule {
+      if proposal.pattern.gives(stem, rule) { rules.has(rule) }
+    }
+  }
+
+  var stems = List<Text>()
+  for member in proposal.members {
+    invariant is_replaced.size == rules.size
+    invariant is_replaced.count(flag => flag) == (old is_replaced).count(flag => flag) + stems.size
+    invariant every index, rule in rules {
+      if is_replaced[index] and not (old is_replaced)[index] {
+        any stem in stems { proposal.pattern.gives(stem, rule) }
+      }
+    }
+
+    invariant every stem in stems {
+      every rule: Rule {
+        if proposal.pattern.gives(stem, rule) { rules.has(rule) }
+      }
+    }
+
+    if is_replaced[member.index] { continue }
+    if proposal.pattern.expand(member.stem) == rules[member.index] {
+      prove every rule: Rule {
+        if proposal.pattern.gives(member.stem, rule) { rule == rules[member.index] }
+      } by {
+        gives_one_rule(proposal.pattern, member.stem, rule, rules[member.index])
+      }
+
+      is_replaced[member.index] = true
+      stems.push(member.stem)
+    }
+  }
+
+  stems
+}
+
+proof fn gives_one_rule(pattern: Pattern, stem: Str, a: Rule, b: Rule) {
+  claim if pattern.gives(stem, a) and pattern.gives(stem, b) { a == b }
 }
