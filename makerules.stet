@@ -50,7 +50,7 @@ pub type BuildFile {
 pub fn plan(all_steps: [Step], options: Options = Options {}) -> BuildFile fails Problem {
   var jobs = List<steps.Job>()
   for index, step in all_steps { jobs.push(steps.Job.of(step, index)) }
-  links.check(jobs)
+  _ = links.check(jobs)
 
   default_target = phony_target(options.default_target, jobs)
   clean_target = phony_target(options.clean_target, jobs)

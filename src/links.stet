@@ -5,14 +5,49 @@ import ./paths
 import ./problems { Link, Problem }
 import ./steps { Job }
 
-pub fn check(jobs: [Job]) fails Problem {
+pub spec fn have_one_producer(jobs: [Job]) -> Bool {
+  every a, first in jobs {
+    every b, second in jobs {
+      every file in first.outputs {
+        if second.outputs.has(file) { a == b }
+      }
+    }
+  }
+}
+
+// Whether the order has every job, and has each one after the producers of its inputs.
+pub spec fn can_run_in(order: [u32], jobs: [Job]) -> Bool {
+  (every index in 0..jobs.size {
+    any listed in order { Int(listed) == index }
+  })
+    and every at, consumer in order {
+      consumer < jobs.size and every index, job in jobs {
+        if jobs[consumer].inputs.any(file => job.outputs.has(file)) {
+          any earlier in 0..at { Int(order[earlier]) == index }
+        }
+      }
+    }
+}
+
+// Returns an order in which the jobs could run.
+pub fn check(jobs: [Job]) -> List<u32> fails Problem {
+  claim if succeeds { have_one_producer(jobs) and can_run_in(result, jobs) }
+
   producers = find_producers(jobs)
   check_folders(jobs, producers)
-  check_order(jobs, producers)
+  find_order(jobs, producers)
+}
+
+spec fn lists_producers(producers: Map<Text, Size>, jobs: [Job]) -> Bool {
+  (every index, job in jobs {
+    every file in job.outputs { producers.get(file) == index }
+  }) and every file, index in producers { index < jobs.size and jobs[index].outputs.has(file) }
 }
 
 // Returns the index of the job that writes each file.
 fn find_producers(jobs: [Job]) -> Map<Text, Size> fails Problem {
+  claim if succeeds { lists_producers(result, jobs) }
+
   var producers = Map<Text, Size>()
   for index, job in jobs {
     for file in job.outputs {
@@ -48,16 +83,37 @@ fn check_folders(jobs: [Job], producers: Map<Text, Size>) fails Problem {
   }
 }
 
-fn check_order(jobs: [Job], producers: Map<Text, Size>) fails Problem {
+fn find_order(jobs: [Job], producers: Map<Text, Size>) -> List<u32> fails Problem {
+  proved require lists_producers(producers, jobs)
+  claim if succeeds { can_run_in(result, jobs) }
+
   var edges = List<(Int, Int)>()
   for index, job in jobs {
-    for input in job.inputs {
+    invariant every done in 0..index { has_edges(edges, done, jobs[done].inputs, producers) }
+
+    for at, input in job.inputs {
+      invariant every done in 0..index { has_edges(edges, done, jobs[done].inputs, producers) }
+      invariant has_edges(edges, index, job.inputs[..at], producers)
+
       if producers.get(input) is some(producer) { edges.push((index, producer)) }
     }
   }
 
   needs = graph.Graph.from_edges(jobs.size, edges) else panic("over 2^30 steps or links")
-  _ = needs.reverse_toposort() catch cycle { fail :cycle(links_of(cycle.nodes, jobs, producers)) }
+  needs.reverse_toposort() catch cycle { fail :cycle(links_of(cycle.nodes, jobs, producers)) }
+}
+
+spec fn has_edges(
+  edges: [(Int, Int)],
+  job: Int,
+  inputs: [Text],
+  producers: Map<Text, Size>,
+) -> Bool {
+  every input in inputs {
+    if producers.get(input) is some(producer) {
+      any edge in edges { edge.0 == job and edge.1 == producer }
+    }
+  }
 }
 
 fn links_of(cycle: [u32], jobs: [Job], producers: Map<Text, Size>) -> List<Link> {

@@ -14,7 +14,7 @@ fn jobs_of(lines: [Str]) -> List<Job> {
 }
 
 fn verdict(lines: [Str]) -> Text {
-  check(jobs_of(lines)) catch problem { return "{problem}" }
+  _ = check(jobs_of(lines)) catch problem { return "{problem}" }
   "ok"
 }
 
@@ -65,7 +65,7 @@ test "every way to link four jobs is refused exactly if they can't all run" {
     })
 
     jobs = jobs_of(lines.map(line => line[..]))
-    check(jobs) catch problem {
+    _ = check(jobs) catch problem {
       :cycle(links) = problem else panic("{problem}")
       expect not can_all_run(jobs) and not links.is_empty()
       expect Set.of(links.map(link => link.step.index)).size == links.size

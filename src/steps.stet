@@ -41,10 +41,37 @@ pub fn Argument.output_path(self) -> Str? {
   }
 }
 
+// Whether `file` is the canonical name of `path`.
+spec fn is_named(path: Str, file: Text) -> Bool {
+  paths.canonical(path) returns name and name == file
+}
+
+pub spec fn reads(command: [Argument], file: Text) -> Bool {
+  any argument in command { argument.input_path() is some(path) and is_named(path, file) }
+}
+
+pub spec fn writes(command: [Argument], file: Text) -> Bool {
+  any argument in command {
+    argument.output_path() is some(path) and is_named(path, file)
+  }
+}
+
+// The job has just the files that the step mentions.
+pub spec fn is_job_for(job: Job, step: Step) -> Bool {
+  (every file: Text { job.inputs.has(file) == reads(step.command, file) })
+    and (every file: Text { job.outputs.has(file) == writes(step.command, file) })
+    and job.outputs.size > 0
+}
+
 pub fn Job.of(step: Step, index: Size) -> Job fails Problem {
+  claim if succeeds { is_job_for(result, step) and result.id.index == index }
+
   id = StepId { index, name: step.name }
   var inputs = List<Text>(), outputs = Set<Text>()
-  for argument in step.command {
+  for at, argument in step.command {
+    invariant every file: Text { inputs.has(file) == reads(step.command[..at], file) }
+    invariant every file: Text { outputs.has(file) == writes(step.command[..at], file) }
+
     if argument.input_path() is some(path) { inputs.push(file_name(path, id)) }
     if argument.output_path() is some(path) { outputs.add(file_name(path, id)) }
   }
@@ -55,6 +82,8 @@ pub fn Job.of(step: Step, index: Size) -> Job fails Problem {
 }
 
 fn file_name(path: Str, id: StepId) -> Text fails Problem {
+  claim if succeeds { paths.canonical(path) returns name and name == result }
+
   paths.canonical(path) catch flaw { fail :bad_path(id, path, flaw) }
 }
 
