@@ -48,20 +48,66 @@ pub type BuildFile {
 
 // Works out the rules for some steps, which may be in any order.
 pub fn plan(all_steps: [Step], options: Options = Options {}) -> BuildFile fails Problem {
-  var jobs = List<steps.Job>()
-  for index, step in all_steps { jobs.push(steps.Job.of(step, index)) }
-  _ = links.check(jobs)
+  // No file has two producers.
+  claim if succeeds {
+    every a, first in all_steps {
+      every b, second in all_steps {
+        every file: Text {
+          if first.writes(file) and second.writes(file) { a == b }
+        }
+      }
+    }
+  }
+
+  // Two steps are only blamed for a file if both of them write it.
+  claim if fails :two_producers(file, first, second) {
+    first.index < second.index < all_steps.size
+      and all_steps[first.index].writes(file)
+      and all_steps[second.index].writes(file)
+  }
+
+  // There's no cycle, since the steps have an order with each one after the producers of its
+  // inputs.
+  claim if succeeds {
+    any order: List<u32> { can_run_in(order, all_steps) }
+  }
+
+  // Each step has a rule that all of its outputs lead to, whose prerequisites are just its inputs.
+  claim if succeeds {
+    every step in all_steps {
+      any rule: Rule { result.carries_out(step, rule) }
+    }
+  }
+
+  // Cleaning lists every output, and no file that steps only read.
+  claim if succeeds {
+    every step in all_steps {
+      every file: Text {
+        if step.writes(file) { result.cleanup.files.has(file) }
+      }
+    }
+  }
+
+  claim if succeeds {
+    every file in result.cleanup.files {
+      if any step in all_steps { step.reads(file) } {
+        any step in all_steps { step.writes(file) }
+      }
+    }
+  }
+
+  jobs = steps.jobs_for(all_steps)
+  order = links.check(jobs)
+  prove can_run_in(order, all_steps)
 
   default_target = phony_target(options.default_target, jobs)
   clean_target = phony_target(options.clean_target, jobs)
   if clean_target == default_target { fail :target_is_taken(clean_target) }
 
   targets = rules.choose_targets(jobs, [default_target, clean_target])
-  markers = rules.markers(jobs, targets)
-  step_rules = List.filled_by(jobs.size, index => rules.rule_for(jobs[index], targets[index]))
-  all_rules = step_rules + markers.flat_map(marker => marker.rules())
+  all_rules = rules.for_jobs(jobs, targets)
   factored = patterns.factor(all_rules, stems.propose(all_rules))
-  BuildFile {
+  build = BuildFile {
     default_rule: Rule {
       target: default_target,
       prerequisites: links.final_outputs(jobs),
@@ -69,10 +115,56 @@ pub fn plan(all_steps: [Step], options: Options = Options {}) -> BuildFile fails
     },
     rules: factored.rules,
     patterns: factored.patterns,
-    markers,
+    markers: rules.markers(jobs, targets),
     folders: folders.needed(jobs, targets),
     cleanup: cleanup.for_rules(clean_target, all_rules),
   }
+
+  prove every index, step in all_steps {
+    any rule: Rule { build.carries_out(step, rule) }
+  } by {
+    survives_factoring(step, jobs[index], all_rules, build)
+  }
+
+  prove every index, step in all_steps {
+    every file: Text {
+      if step.writes(file) { build.cleanup.files.has(file) }
+    }
+  } by {
+    outputs_are_targets(step, jobs[index], all_rules, build.cleanup.files)
+  }
+
+  build
+}
+
+spec fn can_run_in(order: [u32], all: [Step]) -> Bool {
+  (every index in 0..all.size {
+    any listed in order { Int(listed) == index }
+  })
+    and every at, consumer in order {
+      consumer < all.size and every index, step in all {
+        every file: Text {
+          if all[consumer].reads(file) and step.writes(file) {
+            any earlier in 0..at { Int(order[earlier]) == index }
+          }
+        }
+      }
+    }
+}
+
+spec fn BuildFile.includes(self, rule: Rule) -> Bool { patterns.includes(@rules, @patterns, rule) }
+
+spec fn BuildFile.carries_out(self, step: Step, rule: Rule) -> Bool {
+  @includes(rule)
+    and (any line in rule.recipe { step.is_quoted_as(line) })
+    and (every file: Text { rule.prerequisites.has(file) == step.reads(file) })
+    and every file: Text {
+      if step.writes(file) and rule.target != file {
+        any waiting: Rule {
+          @includes(waiting) and waiting.target == file and waiting.prerequisites.has(rule.target)
+        }
+      }
+    }
 }
 
 fn phony_target(given: Str, jobs: [steps.Job]) -> Text fails Problem {
@@ -95,4 +187,22 @@ pub fn BuildFile.text(self) -> Text {
   for folder in @folders { sections.push(makefile.folder(folder)) }
   sections.push(makefile.phony(@cleanup.rule()))
   makefile.file(sections)
+}
+
+proof fn survives_factoring(step: Step, job: steps.Job, all: [Rule], build: BuildFile) {
+  require steps.is_job_for(job, step), rules.has_rule_for(job, all)
+  require every rule in all { build.includes(rule) }
+  claim any rule: Rule { build.carries_out(step, rule) }
+
+  prove every rule in all {
+    if rules.is_rule_for(rule, job, all) { build.carries_out(step, rule) }
+  }
+}
+
+proof fn outputs_are_targets(step: Step, job: steps.Job, all: [Rule], files: [Text]) {
+  require steps.is_job_for(job, step), rules.has_rule_for(job, all)
+  require files == all.map(rule => rule.target)
+  claim every file: Text {
+    if step.writes(file) { files.has(file) }
+  }
 }

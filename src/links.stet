@@ -2,7 +2,7 @@
 
 import graph
 import ./paths
-import ./problems { Link, Problem }
+import ./problems { Link, Problem, StepId }
 import ./steps { Job }
 
 pub spec fn have_one_producer(jobs: [Job]) -> Bool {
@@ -12,6 +12,14 @@ pub spec fn have_one_producer(jobs: [Job]) -> Bool {
         if second.outputs.has(file) { a == b }
       }
     }
+  }
+}
+
+pub spec fn both_write(file: Text, first: StepId, second: StepId, jobs: [Job]) -> Bool {
+  any b, later in jobs {
+    later.id == second
+      and later.outputs.has(file)
+      and any earlier in jobs[..b] { earlier.id == first and earlier.outputs.has(file) }
   }
 }
 
@@ -32,6 +40,7 @@ pub spec fn can_run_in(order: [u32], jobs: [Job]) -> Bool {
 // Returns an order in which the jobs could run.
 pub fn check(jobs: [Job]) -> List<u32> fails Problem {
   claim if succeeds { have_one_producer(jobs) and can_run_in(result, jobs) }
+  claim if fails :two_producers(file, first, second) { both_write(file, first, second, jobs) }
 
   producers = find_producers(jobs)
   check_folders(jobs, producers)
@@ -47,11 +56,17 @@ spec fn lists_producers(producers: Map<Text, Size>, jobs: [Job]) -> Bool {
 // Returns the index of the job that writes each file.
 fn find_producers(jobs: [Job]) -> Map<Text, Size> fails Problem {
   claim if succeeds { lists_producers(result, jobs) }
+  claim if fails :two_producers(file, first, second) { both_write(file, first, second, jobs) }
 
   var producers = Map<Text, Size>()
   for index, job in jobs {
+    invariant every file, at in producers { at < index and jobs[at].outputs.has(file) }
+
     for file in job.outputs {
+      invariant every known, at in producers { at <= index and jobs[at].outputs.has(known) }
+
       if producers.get(file) is some(first) and first != index {
+        prove jobs[..index][first] == jobs[first]
         fail :two_producers(file, jobs[first].id, job.id)
       }
 

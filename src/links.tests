@@ -1,5 +1,3 @@
-import ./problems { StepId }
-
 // Each line is a job, written as "outputs: inputs".
 fn jobs_of(lines: [Str]) -> List<Job> {
   List.filled_by(lines.size, index => {

@@ -14,37 +14,136 @@ pub data Marker { file: Text, outputs: List<Text> }
 
 // Returns the target of each job's rule, which is its only output or else a new marker file.
 pub fn choose_targets(jobs: [Job], reserved: [Text]) -> List<Text> {
-  var taken = Set.of(reserved), targets = List<Text>()
-  for job in jobs {
-    for file in job.inputs + job.outputs {
-      taken.add(file)
-      for folder in paths.folders(file) { taken.add(folder) }
-    }
-  }
+  claim result.size == jobs.size
+  claim every index, target in result { is_target_for(target, jobs[index], jobs) }
 
-  for job in jobs {
+  var taken = names_in_use(jobs), targets = List<Text>()
+  taken.extend(reserved)
+  for at, job in jobs {
+    invariant every other in jobs {
+      every file in other.inputs { taken.has(file) }
+    }
+
+    invariant targets.size == at
+    invariant every index, target in targets { is_target_for(target, jobs[index], jobs) }
+
     targets.push(if job.outputs.size == 1 { job.outputs[0] } else { new_marker(job, edit taken) })
   }
 
   targets
 }
 
+spec fn is_target_for(target: Text, job: Job, jobs: [Job]) -> Bool {
+  if job.outputs.size == 1 {
+    target == job.outputs[0]
+  } else {
+    every other in jobs { not other.inputs.has(target) }
+  }
+}
+
+fn names_in_use(jobs: [Job]) -> Set<Text> {
+  claim every job in jobs {
+    every file in job.inputs { result.has(file) }
+  }
+
+  var names = Set<Text>()
+  for job in jobs {
+    names.extend(job.inputs)
+    names.extend(job.outputs)
+    for file in job.inputs + job.outputs {
+      for folder in paths.folders(file) { names.add(folder) }
+    }
+  }
+
+  names
+}
+
 fn new_marker(job: Job, edit taken: Set<Text>) -> Text {
+  claim not (old taken).has(result)
+  claim every file in old taken { taken.has(file) }
+
   var file = "{job.outputs[0]}.marker"
   while taken.has(file) { file.push('_') }
   taken.add(file)
   file
 }
 
-pub fn rule_for(job: Job, target: Str) -> Rule {
-  if job.outputs.size == 1 {
-    return Rule { target, prerequisites: job.inputs, recipe: [job.words] }
+// Whether asking make for the file leads to this rule, directly or through a marker.
+pub spec fn leads_to(file: Text, rule: Rule, all: [Rule]) -> Bool {
+  rule.target == file or any waiting in all {
+    waiting.target == file and waiting.prerequisites.has(rule.target)
+  }
+}
+
+pub spec fn is_rule_for(rule: Rule, job: Job, all: [Rule]) -> Bool {
+  rule.prerequisites == job.inputs
+    and rule.recipe.has(job.words)
+    and every file in job.outputs { leads_to(file, rule, all) }
+}
+
+pub spec fn has_rule_for(job: Job, all: [Rule]) -> Bool {
+  any rule in all { is_rule_for(rule, job, all) }
+}
+
+// Whether some job reads the file, and none writes it.
+pub spec fn is_source(file: Text, jobs: [Job]) -> Bool {
+  (any job in jobs { job.inputs.has(file) }) and not any job in jobs { job.outputs.has(file) }
+}
+
+// The rule for each job's target, and for each output that waits for a marker.
+pub fn for_jobs(jobs: [Job], targets: [Text]) -> List<Rule> {
+  require targets.size == jobs.size
+  proved require every index, target in targets { is_target_for(target, jobs[index], jobs) }
+  claim every job in jobs { has_rule_for(job, result) }
+  claim every rule in result { not is_source(rule.target, jobs) }
+
+  var all = List<Rule>()
+  for index, job in jobs {
+    invariant every done in 0..index { has_rule_for(jobs[done], all) }
+    invariant every rule in all { not is_source(rule.target, jobs) }
+
+    spec before = all
+    own = for_job(job, targets[index])
+    spec added = own
+    all.append(own)
+    prove every done in 0..index { has_rule_for(jobs[done], all) } by {
+      keeps_rule(jobs[done], before, all)
+    }
+
+    proof keeps_rule(job, added, all)
   }
 
-  // The marker goes first, so that a command that fails or is killed never looks finished.
+  all
+}
+
+proof fn keeps_rule(job: Job, few: [Rule], all: [Rule]) {
+  require has_rule_for(job, few), every rule in few { all.has(rule) }
+  claim has_rule_for(job, all)
+}
+
+fn for_job(job: Job, target: Text) -> List<Rule> {
+  proved require if job.outputs.size == 1 { target == job.outputs[0] }
+  claim has_rule_for(job, result)
+  claim every rule in result { rule.target == target or job.outputs.has(rule.target) }
+
+  if job.outputs.size == 1 {
+    return [Rule { target, prerequisites: job.inputs, recipe: [job.words] }]
+  }
+
+  // The marker is removed first, so that a command that fails or is killed never looks finished.
   marker = operand(target)
   recipe: List<List<Text>> = [["@rm", "-f", marker], job.words, ["@touch", marker]]
-  Rule { target, prerequisites: job.inputs, recipe }
+  var own: List<Rule> = [Rule { target, prerequisites: job.inputs, recipe }]
+  own.append(job.outputs.map(output => wait_for_marker(output, target)))
+  own
+}
+
+// The output is touched so that it's no older than the marker. That also rebuilds its consumers
+// when a command such as tar gave it an old date.
+fn wait_for_marker(output: Text, marker: Text) -> Rule {
+  claim result.target == output and result.prerequisites.has(marker)
+
+  Rule { target: output, prerequisites: [marker], recipe: [["@touch", "-c", operand(output)]] }
 }
 
 pub fn markers(jobs: [Job], targets: [Text]) -> List<Marker> {
@@ -58,16 +157,6 @@ pub fn markers(jobs: [Job], targets: [Text]) -> List<Marker> {
   }
 
   found
-}
-
-// Each output waits for the marker, and is then touched so that it's no older. That also rebuilds
-// its consumers when a command such as tar gave it an old date.
-pub fn Marker.rules(self) -> List<Rule> {
-  @outputs.map(output => Rule {
-    target: output,
-    prerequisites: [@file],
-    recipe: [["@touch", "-c", operand(output)]],
-  })
 }
 
 // A file as a shell word that can't be taken for an option, or for standard output.

@@ -7,20 +7,22 @@ fn job(take inputs: List<Text>, take outputs: List<Text>) -> Job {
 test "a job with one output needs no marker" {
   one = job(["a.c", "a.h"], ["a.o"])
   expect choose_targets([one], []) == ["a.o"] and markers([one], ["a.o"]).is_empty()
-  expect rule_for(one, "a.o")
-    == Rule { target: "a.o", prerequisites: ["a.c", "a.h"], recipe: [["gen"]] }
+  expect for_jobs([one], ["a.o"])
+    == [Rule { target: "a.o", prerequisites: ["a.c", "a.h"], recipe: [["gen"]] }]
 }
 
 test "a job with several outputs runs in its marker's rule" {
   two = job(["a.y"], ["a.c", "-a h"])
   targets = choose_targets([two], [])
   expect targets == ["a.c.marker"]
-  rule = rule_for(two, targets[0])
+  expect markers([two], targets) == [Marker { file: "a.c.marker", outputs: two.outputs }]
+  all = for_jobs([two], targets)
+  rule = all[0]
   expect rule.prerequisites == ["a.y"]
   expect rule.recipe.map(line => line.join(" "))
     == ["@rm -f a.c.marker", "gen", "@touch a.c.marker"]
 
-  waiting = markers([two], targets).flat_map(marker => marker.rules())
+  waiting = all[1..]
   expect waiting.map(each => each.target) == two.outputs
   expect waiting.all(each => each.prerequisites == ["a.c.marker"])
   expect waiting[1].recipe[0].join(" ") == "@touch -c './-a h'"

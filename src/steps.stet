@@ -46,31 +46,51 @@ spec fn is_named(path: Str, file: Text) -> Bool {
   paths.canonical(path) returns name and name == file
 }
 
-pub spec fn reads(command: [Argument], file: Text) -> Bool {
+spec fn reads_among(command: [Argument], file: Text) -> Bool {
   any argument in command { argument.input_path() is some(path) and is_named(path, file) }
 }
 
-pub spec fn writes(command: [Argument], file: Text) -> Bool {
+spec fn writes_among(command: [Argument], file: Text) -> Bool {
   any argument in command {
     argument.output_path() is some(path) and is_named(path, file)
   }
 }
 
-// The job has just the files that the step mentions.
-pub spec fn is_job_for(job: Job, step: Step) -> Bool {
-  (every file: Text { job.inputs.has(file) == reads(step.command, file) })
-    and (every file: Text { job.outputs.has(file) == writes(step.command, file) })
-    and job.outputs.size > 0
+pub spec fn Step.reads(self, file: Text) -> Bool { reads_among(@command, file) }
+
+pub spec fn Step.writes(self, file: Text) -> Bool { writes_among(@command, file) }
+
+pub spec fn Step.is_quoted_as(self, line: List<Text>) -> Bool {
+  any id: StepId { shell_words(@command, id) returns words and words == line }
 }
 
-pub fn Job.of(step: Step, index: Size) -> Job fails Problem {
+// The job has the step's command, and just the files that it mentions.
+pub spec fn is_job_for(job: Job, step: Step) -> Bool {
+  (every file: Text { job.inputs.has(file) == step.reads(file) })
+    and (every file: Text { job.outputs.has(file) == step.writes(file) })
+    and job.outputs.size > 0
+    and step.is_quoted_as(job.words)
+}
+
+pub fn jobs_for(steps: [Step]) -> List<Job> fails Problem {
+  claim if succeeds {
+    result.size == steps.size
+      and every index, job in result { is_job_for(job, steps[index]) and job.id.index == index }
+  }
+
+  var jobs = List<Job>()
+  for index, step in steps { jobs.push(Job.of(step, index)) }
+  jobs
+}
+
+fn Job.of(step: Step, index: Size) -> Job fails Problem {
   claim if succeeds { is_job_for(result, step) and result.id.index == index }
 
   id = StepId { index, name: step.name }
   var inputs = List<Text>(), outputs = Set<Text>()
   for at, argument in step.command {
-    invariant every file: Text { inputs.has(file) == reads(step.command[..at], file) }
-    invariant every file: Text { outputs.has(file) == writes(step.command[..at], file) }
+    invariant every file: Text { inputs.has(file) == reads_among(step.command[..at], file) }
+    invariant every file: Text { outputs.has(file) == writes_among(step.command[..at], file) }
 
     if argument.input_path() is some(path) { inputs.push(file_name(path, id)) }
     if argument.output_path() is some(path) { outputs.add(file_name(path, id)) }
