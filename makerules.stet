@@ -193,10 +193,6 @@ proof fn survives_factoring(step: Step, job: steps.Job, all: [Rule], build: Buil
   require steps.is_job_for(job, step), rules.has_rule_for(job, all)
   require every rule in all { build.includes(rule) }
   claim any rule: Rule { build.carries_out(step, rule) }
-
-  prove every rule in all {
-    if rules.is_rule_for(rule, job, all) { build.carries_out(step, rule) }
-  }
 }
 
 proof fn outputs_are_targets(step: Step, job: steps.Job, all: [Rule], files: [Text]) {

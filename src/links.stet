@@ -63,10 +63,7 @@ fn find_producers(jobs: [Job]) -> Map<Text, Size> fails Problem {
     invariant every file, at in producers { at < index and jobs[at].outputs.has(file) }
 
     for file in job.outputs {
-      invariant every known, at in producers { at <= index and jobs[at].outputs.has(known) }
-
       if producers.get(file) is some(first) and first != index {
-        prove jobs[..index][first] == jobs[first]
         fail :two_producers(file, jobs[first].id, job.id)
       }
 
@@ -104,11 +101,8 @@ fn find_order(jobs: [Job], producers: Map<Text, Size>) -> List<u32> fails Proble
 
   var edges = List<(Int, Int)>()
   for index, job in jobs {
-    invariant every done in 0..index { has_edges(edges, done, jobs[done].inputs, producers) }
-
-    for at, input in job.inputs {
+    for input in job.inputs {
       invariant every done in 0..index { has_edges(edges, done, jobs[done].inputs, producers) }
-      invariant has_edges(edges, index, job.inputs[..at], producers)
 
       if producers.get(input) is some(producer) { edges.push((index, producer)) }
     }

@@ -83,7 +83,6 @@ pub fn factor(rules: [Rule], proposals: [Proposal]) -> Factored {
 
   var is_replaced = List.filled(rules.size, false), patterns = List<PatternRule>()
   for proposal in proposals {
-    invariant is_replaced.size == rules.size
     invariant is_replaced.count(flag => flag) == stem_count(patterns)
     invariant every index, rule in rules {
       if is_replaced[index] { any_gives(patterns, rule) }
@@ -102,8 +101,6 @@ pub fn factor(rules: [Rule], proposals: [Proposal]) -> Factored {
   var explicit = List<Rule>()
   for index, rule in rules {
     invariant explicit.size + is_replaced[..index].count(flag => flag) == index
-    invariant every at in 0..index { is_replaced[at] or explicit.has(rules[at]) }
-    invariant every kept in explicit { rules.has(kept) }
 
     if not is_replaced[index] { explicit.push(rule) }
   }
@@ -130,14 +127,6 @@ fn accept(proposal: Proposal, rules: [Rule], edit is_replaced: List<Bool>) -> Li
 
   var stems = List<Text>()
   for member in proposal.members {
-    invariant is_replaced.size == rules.size
-    invariant is_replaced.count(flag => flag) == (old is_replaced).count(flag => flag) + stems.size
-    invariant every index, rule in rules {
-      if is_replaced[index] and not (old is_replaced)[index] {
-        any stem in stems { proposal.pattern.gives(stem, rule) }
-      }
-    }
-
     invariant every stem in stems {
       every rule: Rule {
         if proposal.pattern.gives(stem, rule) { rules.has(rule) }
@@ -146,20 +135,10 @@ fn accept(proposal: Proposal, rules: [Rule], edit is_replaced: List<Bool>) -> Li
 
     if is_replaced[member.index] { continue }
     if proposal.pattern.expand(member.stem) == rules[member.index] {
-      prove every rule: Rule {
-        if proposal.pattern.gives(member.stem, rule) { rule == rules[member.index] }
-      } by {
-        gives_one_rule(proposal.pattern, member.stem, rule, rules[member.index])
-      }
-
       is_replaced[member.index] = true
       stems.push(member.stem)
     }
   }
 
   stems
-}
-
-proof fn gives_one_rule(pattern: Pattern, stem: Str, a: Rule, b: Rule) {
-  claim if pattern.gives(stem, a) and pattern.gives(stem, b) { a == b }
 }

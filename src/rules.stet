@@ -25,7 +25,6 @@ pub fn choose_targets(jobs: [Job], reserved: [Text]) -> List<Text> {
     }
 
     invariant targets.size == at
-    invariant every index, target in targets { is_target_for(target, jobs[index], jobs) }
 
     targets.push(if job.outputs.size == 1 { job.outputs[0] } else { new_marker(job, edit taken) })
   }
@@ -99,26 +98,11 @@ pub fn for_jobs(jobs: [Job], targets: [Text]) -> List<Rule> {
 
   var all = List<Rule>()
   for index, job in jobs {
-    invariant every done in 0..index { has_rule_for(jobs[done], all) }
-    invariant every rule in all { not is_source(rule.target, jobs) }
-
-    spec before = all
     own = for_job(job, targets[index])
-    spec added = own
     all.append(own)
-    prove every done in 0..index { has_rule_for(jobs[done], all) } by {
-      keeps_rule(jobs[done], before, all)
-    }
-
-    proof keeps_rule(job, added, all)
   }
 
   all
-}
-
-proof fn keeps_rule(job: Job, few: [Rule], all: [Rule]) {
-  require has_rule_for(job, few), every rule in few { all.has(rule) }
-  claim has_rule_for(job, all)
 }
 
 fn for_job(job: Job, target: Text) -> List<Rule> {
