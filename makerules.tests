@@ -16,7 +16,7 @@ test "a whole makefile" {
     .PHONY: all
 
     gen/a.c gen/a.h: gen/%: gen/a.c.marker
-    --->@touch -c gen/$*
+    --->@touch -ch gen/$*
 
     app: gen/a.c
     --->cc ./gen/a.c -o app

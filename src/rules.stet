@@ -123,11 +123,12 @@ fn for_job(job: Job, target: Text) -> List<Rule> {
 }
 
 // The output is touched so that it's no older than the marker. That also rebuilds its consumers
-// when a command such as tar gave it an old date.
+// when a command such as tar gave it an old date. With -h, a link to a source leaves the source
+// alone.
 fn wait_for_marker(output: Text, marker: Text) -> Rule {
   claim result.target == output and result.prerequisites.has(marker)
 
-  Rule { target: output, prerequisites: [marker], recipe: [["@touch", "-c", operand(output)]] }
+  Rule { target: output, prerequisites: [marker], recipe: [["@touch", "-ch", operand(output)]] }
 }
 
 pub fn markers(jobs: [Job], targets: [Text]) -> List<Marker> {

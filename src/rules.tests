@@ -25,7 +25,7 @@ test "a job with several outputs runs in its marker's rule" {
   waiting = all[1..]
   expect waiting.map(each => each.target) == two.outputs
   expect waiting.all(each => each.prerequisites == ["a.c.marker"])
-  expect waiting[1].recipe[0].join(" ") == "@touch -c './-a h'"
+  expect waiting[1].recipe[0].join(" ") == "@touch -ch './-a h'"
 }
 
 test "a marker never takes the name of an input, an output, a folder or a target" {

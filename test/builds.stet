@@ -11,6 +11,8 @@ fn main() {
   with_project(generated_program)
   with_project(new_folders)
   with_project(cleaning)
+  with_project(linked_outputs)
+  with_project(outside_folders)
 }
 
 fn copy_step(from: Str, to: Str) -> Step {
@@ -104,4 +106,30 @@ fn cleaning(project: Project) {
     ".\n./Makefile\n./out\n./out/mine\n./src\n./src/in\n",
   )
   project.check("make -s; make -s clean all; make -q; ls clean/deep", "a\na.marker\n")
+}
+
+// If a source were touched through its link, it would be newer than the marker after every build.
+fn linked_outputs(project: Project) {
+  link = script(`ln -s "$1" a; ln -s "$1" b`, [
+    :input("source"),
+    :hidden_output("a"),
+    :hidden_output("b"),
+  ])
+  _ = project.generate([link, copy_step("b", "x")])
+  _ = project.run("echo 1 > source; touch then")
+  project.age()
+  project.check("make -s; make -s; cat x; find source -newer then", "1\n")
+}
+
+fn outside_folders(project: Project) {
+  here = project.run("mkdir work; echo 1 > a.in; echo 2 > b.in; pwd").trim() + "/absolute"
+  _ = project.generate([
+    copy_step("../a.in", "../up/a"),
+    copy_step("../b.in", "../up/b"),
+    copy_step("../up/a", "{here}/a.x"),
+    copy_step("../up/b", "{here}/b.x"),
+  ])
+
+  project.check("(cd work; make -sf ../Makefile); cat absolute/a.x absolute/b.x", "1\n2\n")
+  project.check("(cd work; make -sf ../Makefile clean); find absolute up", "absolute\nup\n")
 }

@@ -20,10 +20,10 @@ fn main() {
   with_project(project => check_words(project, odd))
   with_project(check_programs)
 
-  // The rest are 39 with one of *?[\, 6 that end with a space, & or ), and 2 that begin with ~.
+  // The rest are 52 with one of *?[\, 6 that end with a space, & or ), and 3 that begin with ~.
   accepted = odd.flat_map(text => layouts(text)).filter(((first, _)) => is_accepted(first))
-  if accepted.size != 292 {
-    panic("{accepted.size} of {odd.size * 3} layouts were accepted")
+  if accepted.size != 391 {
+    panic("{accepted.size} of {odd.size * 4} layouts were accepted")
   }
 
   _ = tasks.map(
@@ -35,7 +35,12 @@ fn main() {
 
 // Pairs of names, each of which puts the text in a different part of a pattern.
 fn layouts(text: Str) -> List<(Text, Text)> {
-  [("{text}", "plain"), ("{text}/one", "{text}/two"), ("one.{text}", "two.{text}")]
+  [
+    ("{text}", "plain"),
+    ("{text}/one", "{text}/two"),
+    ("one.{text}", "two.{text}"),
+    ("{text}1.f", "{text}2.f"),
+  ]
 }
 
 fn is_accepted(file: Str) -> Bool {
