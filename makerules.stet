@@ -101,6 +101,10 @@ pub fn plan(all_steps: [Step], options: Options = Options {}) -> BuildFile fails
   prove can_run_in(order, all_steps)
 
   default_target = phony_target(options.default_target, jobs)
+  if default_target.starts_with(".") or default_target.has('%') {
+    fail :bad_target(options.default_target, :not_a_goal)
+  }
+
   clean_target = phony_target(options.clean_target, jobs)
   if clean_target == default_target { fail :target_is_taken(clean_target) }
 

@@ -56,6 +56,7 @@ test "the default target can be renamed, and can't be a file" {
   expect plan(steps_with_all) fails :target_is_taken("all")
   expect plan(steps_with_all, Options { default_target: "build" }).default_rule.target == "build"
   expect plan([], Options { default_target: "" }) fails :bad_target("", :not_a_file)
+  expect plan([], Options { default_target: each(".all", "a%") }) fails :bad_target(_, :not_a_goal)
 }
 
 test "a step waits for the folder of each of its outputs" {

@@ -9,6 +9,8 @@ pub table Flaw | reason: Str {
   bad_start    | "make treats a leading ~ as a home folder, and a leading -l as a library"
   bad_end      | "make misreads a name that ends with a space, & or )"
   is_special   | "it's the name of a special target"
+  is_device    | "it's a device, which cleaning would remove"
+  not_a_goal   | "make passes over a leading . or a % when it chooses its default target"
 }
 
 // These are make's own, apart from .FORCE, which the written file declares.
@@ -46,6 +48,11 @@ fn flaw_for_make(name: Str) -> Flaw? {
   if name.bytes.last() is some(' ' | '&' | ')') { return :bad_end }
   if special_targets.any(special => special == name) { return :is_special }
   none
+}
+
+// /dev/shm is an ordinary folder, which builds use for its speed.
+pub fn is_device(name: Str) -> Bool {
+  name.starts_with("/dev/") and not name.starts_with("/dev/shm/")
 }
 
 // The folders in a canonical path, innermost first. It leaves out / and .., which always exist.

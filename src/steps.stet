@@ -93,7 +93,11 @@ fn Job.of(step: Step, index: Size) -> Job fails Problem {
     invariant every file: Text { outputs.has(file) == writes_among(step.command[..at], file) }
 
     if argument.input_path() is some(path) { inputs.push(file_name(path, id)) }
-    if argument.output_path() is some(path) { outputs.add(file_name(path, id)) }
+    if argument.output_path() is some(path) {
+      file = file_name(path, id)
+      if paths.is_device(file) { fail :bad_path(id, path, :is_device) }
+      outputs.add(file)
+    }
   }
 
   words = shell_words(step.command, id)

@@ -52,3 +52,10 @@ test "the shell reads back the words that were given" (texts: List<Text>) {
   found = job(words.map(word => Argument.word(word)) + [:hidden_output("a")])
   expect shlex.split(found.words.join(" ")) == words
 }
+
+test "a device can be read, but isn't an output" {
+  expect job([:word("cc"), :stdout(each("/dev/null", "//dev/./fd/1"))]) fails :bad_path(
+    _, _, :is_device,
+  )
+  expect job([:word("cc"), :stdin("/dev/null"), :output("/dev/shm/a")]).outputs == ["/dev/shm/a"]
+}
