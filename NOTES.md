@@ -12,3 +12,20 @@
 4. Expanding the pattern rules gives exactly the original commands, and make runs them with exactly the arguments that I gave.
 5. After make succeeds, every output is there and up to date, even one of several that I had deleted, and no step has run twice.
 6. Cleaning removes every file that the build makes, and never a source.
+
+## Other rules that a user would notice
+- A path is refused if it has a control character, `*`, `?`, `[` or `\`, begins with `~` or `-l`, ends with a space, `&` or `)`, or is a special target such as `.PHONY` or `.FORCE`. Make can't name those reliably.
+- A path has to end with a file's name, and may have `..` only at its start, since where `a/../b` leads depends on symbolic links.
+- An output can't be in /dev, apart from /dev/shm, since cleaning would remove it.
+- An input that's the program needs a `/` in its path, or the shell would search the PATH. Commands are never respelled.
+- An input can't be a folder that holds an output, and an output can't be a folder that holds an input or an output.
+- A step that reads its own output is a cycle. One that names an output twice has one output.
+- Only the first problem is reported. A cycle may not be the shortest, and steps are counted from 0.
+- The two target names can't be the same, or a file of any step. The default one can't begin with `.` or have a `%`.
+- A marker is named after its step's first output, with `_` added until no step uses that name.
+- The outputs of a step with a marker are touched after it runs. If one is a hard link, so is the file that it shares. If one is a symbolic link to an older file, `make -q` never calls it up to date, though the step doesn't run again.
+- A stem is a file's name up to any dot, or all of it, with any of its folders. A pattern needs two rules, and has at most one gap in each word.
+- A rule isn't factored if its target has a space, or one of its files has a `%`. Stems that need shell quotes aren't put with those that don't.
+- Cleaning also removes markers, and the outputs' folders if they're then empty, unless their paths are absolute or begin with `..`.
+- Make's built-in rules are off, and its flags aren't passed to a command that runs another make.
+- Changing a step's command doesn't make its outputs stale. To get that, give the step the makefile as a hidden input.

@@ -1,0 +1,4 @@
+#include <stdio.h>
+#include "squares.h"
+
+void show(int n) { printf("%d squared is %d\n", n, squares[n]); }
