@@ -20,11 +20,11 @@ fn main() {
     command: [:word("cc"), :input("out/a.o"), :input("out/b.o"), :word("-o"), :output("app")],
   }
 
-  io.save("Makefile", makerules.plan([link, compile("a"), compile("b")]).text())
+  io.write_stdout(makerules.plan([link, compile("a"), compile("b")]).text())
 }
 ```
 
-After a few lines of settings, that makefile says:
+After a few lines of settings, that prints:
 
 ```make
 all: app
