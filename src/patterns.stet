@@ -88,6 +88,7 @@ pub fn factor(rules: [Rule], proposals: [Proposal]) -> Factored {
       if is_replaced[index] { any_gives(patterns, rule) }
     }
 
+    // The patterns so far give nothing but original rules.
     invariant every rule: Rule {
       if any_gives(patterns, rule) { rules.has(rule) }
     }
