@@ -162,6 +162,7 @@ spec fn BuildFile.carries_out(self, step: Step, rule: Rule) -> Bool {
   @includes(rule)
     and (any line in rule.recipe { step.is_quoted_as(line) })
     and (every file: Text { rule.prerequisites.has(file) == step.reads(file) })
+    and (every file: Text { rule.outputs.has(file) == step.writes(file) })
     and every file: Text {
       if step.writes(file) and rule.target != file {
         any waiting: Rule {

@@ -90,6 +90,17 @@ test "steps with several outputs are factored too" {
   )
 }
 
+test "a pattern keeps the outputs of each step, even those that no word names" {
+  build = plan([("a", "a.h"), ("b", "b.h"), ("c", "other.h")].map(((stem, header)) => step([
+    :word("gen"),
+    :output("{stem}.c"),
+    :hidden_output(header),
+  ])))
+
+  expect build.patterns.any(rule => rule.pattern.outputs == [:around("", ".c"), :around("", ".h")])
+  expect build.rules.any(rule => rule.outputs == ["c.c", "other.h"])
+}
+
 // With so few files, generated steps often share them. Some have two spellings.
 table File | spelling: Str | canonical: Str {
   a_source | "a.c"         | "a.c"
@@ -149,6 +160,7 @@ test "a plan is refused for a true reason, or else has each step's rule" (
       is_only = Set.of(names(sketch.outputs())).size == 1
       rule = if is_only { by_target[output] } else { by_target[by_target[output].prerequisites[0]] }
       expect rule.prerequisites == names(sketch.inputs())
+      expect rule.outputs == Set.of(names(sketch.outputs())).keys()
       expect rule.recipe.filter(line => not line[0].starts_with("@")) == [["tool"] + command]
     }
   }

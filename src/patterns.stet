@@ -5,7 +5,12 @@ import ./rules { Rule }
 // A name or a word, which may have a gap for the stem.
 pub type Template = fixed(Text) | around(before: Text, after: Text)
 
-pub data Pattern { target: Template, prerequisites: List<Template>, recipe: List<List<Template>> }
+pub data Pattern {
+  target: Template,
+  prerequisites: List<Template>,
+  recipe: List<List<Template>>,
+  outputs: List<Template> = [],
+}
 
 // It applies only to these stems, so it can't capture a file that some other step was to make.
 pub data PatternRule { pattern: Pattern, stems: List<Text> }
@@ -30,6 +35,7 @@ pub fn Pattern.expand(self, stem: Str) -> Rule {
     target: @target.expand(stem),
     prerequisites: expand_all(@prerequisites, stem),
     recipe: @recipe.map(line => expand_all(line, stem)),
+    outputs: expand_all(@outputs, stem),
   }
 }
 
@@ -53,6 +59,7 @@ spec fn all_give(templates: [Template], stem: Str, texts: [Text]) -> Bool {
 pub spec fn Pattern.gives(self, stem: Str, rule: Rule) -> Bool {
   @target.gives(stem, rule.target)
     and all_give(@prerequisites, stem, rule.prerequisites)
+    and all_give(@outputs, stem, rule.outputs)
     and rule.recipe.size == @recipe.size
     and every at, line in @recipe { all_give(line, stem, rule.recipe[at]) }
 }

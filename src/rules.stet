@@ -6,7 +6,13 @@ import ./steps { Job }
 
 // Each line of the recipe is a list of words that are already quoted for the shell. Make doesn't
 // print a line that begins with @.
-pub data Rule { target: Text, prerequisites: List<Text>, recipe: List<List<Text>> }
+pub data Rule {
+  target: Text,
+  prerequisites: List<Text>,
+  recipe: List<List<Text>>,
+  // The files that a step's command has to write. A rule that runs no step has none.
+  outputs: List<Text> = [],
+}
 
 // A file that stands for a step's outputs. If each output had the command in a rule of its own, a
 // parallel make would run it several times at once.
@@ -76,6 +82,7 @@ pub spec fn leads_to(file: Text, rule: Rule, all: [Rule]) -> Bool {
 
 pub spec fn is_rule_for(rule: Rule, job: Job, all: [Rule]) -> Bool {
   rule.prerequisites == job.inputs
+    and rule.outputs == job.outputs
     and rule.recipe.has(job.words)
     and every file in job.outputs { leads_to(file, rule, all) }
 }
@@ -111,13 +118,13 @@ fn for_job(job: Job, target: Text) -> List<Rule> {
   claim every rule in result { rule.target == target or job.outputs.has(rule.target) }
 
   if job.outputs.size == 1 {
-    return [Rule { target, prerequisites: job.inputs, recipe: [job.words] }]
+    return [Rule { target, prerequisites: job.inputs, recipe: [job.words], outputs: job.outputs }]
   }
 
   // The marker is removed first, so that a command that fails or is killed never looks finished.
   marker = operand(target)
   recipe: List<List<Text>> = [["@rm", "-f", marker], job.words, ["@touch", marker]]
-  var own: List<Rule> = [Rule { target, prerequisites: job.inputs, recipe }]
+  var own: List<Rule> = [Rule { target, prerequisites: job.inputs, recipe, outputs: job.outputs }]
   own.append(job.outputs.map(output => wait_for_marker(output, target)))
   own
 }

@@ -8,7 +8,7 @@ test "a job with one output needs no marker" {
   one = job(["a.c", "a.h"], ["a.o"])
   expect choose_targets([one], []) == ["a.o"] and markers([one], ["a.o"]).is_empty()
   expect for_jobs([one], ["a.o"])
-    == [Rule { target: "a.o", prerequisites: ["a.c", "a.h"], recipe: [["gen"]] }]
+    == [Rule { target: "a.o", prerequisites: ["a.c", "a.h"], recipe: [["gen"]], outputs: ["a.o"] }]
 }
 
 test "a job with several outputs runs in its marker's rule" {
@@ -18,13 +18,13 @@ test "a job with several outputs runs in its marker's rule" {
   expect markers([two], targets) == [Marker { file: "a.c.marker", outputs: two.outputs }]
   all = for_jobs([two], targets)
   rule = all[0]
-  expect rule.prerequisites == ["a.y"]
+  expect rule.prerequisites == ["a.y"] and rule.outputs == two.outputs
   expect rule.recipe.map(line => line.join(" "))
     == ["@rm -f a.c.marker", "gen", "@touch a.c.marker"]
 
   waiting = all[1..]
   expect waiting.map(each => each.target) == two.outputs
-  expect waiting.all(each => each.prerequisites == ["a.c.marker"])
+  expect waiting.all(each => each.prerequisites == ["a.c.marker"] and each.outputs.is_empty())
   expect waiting[1].recipe[0].join(" ") == "@touch -ch './-a h'"
 }
 

@@ -40,10 +40,10 @@ fn can_be_factored(rule: Rule) -> Bool {
 }
 
 fn shape(rule: Rule) -> List<Int> {
-  [rule.prerequisites.size] + rule.recipe.map(line => line.size)
+  [rule.prerequisites.size, rule.outputs.size] + rule.recipe.map(line => line.size)
 }
 
-// The rule's target, prerequisites and words.
+// The rule's target, prerequisites, words and outputs.
 fn texts_of(rule: Rule) -> List<Str> {
   var texts: List<Str> = [rule.target]
   for file in rule.prerequisites { texts.push(file) }
@@ -51,6 +51,7 @@ fn texts_of(rule: Rule) -> List<Str> {
     for word in line { texts.push(word) }
   }
 
+  for file in rule.outputs { texts.push(file) }
   texts
 }
 
@@ -145,6 +146,7 @@ fn pattern_for(rule: Rule, reading: Reading, uses: Uses) -> Pattern {
     next += line.size
   }
 
+  pattern.outputs = templates[next..]
   pattern
 }
 
