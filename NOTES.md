@@ -23,7 +23,9 @@
 - Only the first problem is reported. A cycle may not be the shortest, and steps are counted from 0.
 - The two target names can't be the same, or a file of any step. The default one can't begin with `.` or have a `%`.
 - A marker is named after its step's first output, with `_` added until no step uses that name.
-- The outputs of a step with a marker are touched after it runs. If one is a hard link, so is the file that it shares. If one is a symbolic link to an older file, `make -q` never calls it up to date, though the step doesn't run again.
+- The outputs of a step with a marker are touched after it runs. If one is a hard link, so is the file that it shares.
+- A step's outputs are removed just before it runs, so a command can't add to what it wrote last time. If one isn't there afterward, make fails and names it.
+- A symbolic link's date is the later of its own and its file's. One that leads nowhere counts as there.
 - A stem is a file's name up to any dot, or all of it, with any of its folders. A pattern needs two rules, and has at most one gap in each word.
 - A rule isn't factored if its target has a space, or one of its files has a `%`. Stems that need shell quotes aren't put with those that don't.
 - Cleaning also removes markers, and the outputs' folders if they're then empty, unless their paths are absolute or begin with `..`.

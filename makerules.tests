@@ -7,10 +7,14 @@ test "a whole makefile" {
   link = step([:word("cc"), :input("./gen/a.c"), :word("-o"), :output("app")])
   expect plan([link, parser]).text().replace("\t", "--->") == """
     # Generated by makerules. Change the steps, and not this file.
-    MAKEFLAGS += --no-builtin-rules
+    MAKEFLAGS += --no-builtin-rules --check-symlink-times
     unexport MAKEFLAGS
     .SUFFIXES:
     .DELETE_ON_ERROR:
+    check_outputs = check() \{ status=0; for file; do \\
+      if test ! -e "$$file" && test ! -h "$$file"; then \\
+        status=1; printf "%s: its step didn't write it\\n" "$$file" >&2; \\
+      fi; done; return $$status; }; check
 
     all: app gen/a.h
     .PHONY: all
@@ -19,12 +23,16 @@ test "a whole makefile" {
     --->@touch -ch gen/$*
 
     app: gen/a.c
+    --->@rm -f -- app
     --->cc ./gen/a.c -o app
+    --->@$(check_outputs) app
 
     gen/a.c.marker: a.y
+    --->@rm -f -- gen/a.c gen/a.h
     --->@rm -f gen/a.c.marker
     --->yacc a.y gen/a.c
     --->@touch gen/a.c.marker
+    --->@$(check_outputs) gen/a.c gen/a.h
 
     # Run a step again if one of its outputs is missing.
     gen/a.c.marker: $(if $(wildcard gen/a.c),,.FORCE) $(if $(wildcard gen/a.h),,.FORCE)
@@ -86,7 +94,8 @@ test "steps with several outputs are factored too" {
   build = plan(parsers)
   expect build.rules.is_empty()
   expect build.text().contains(
-    "sql.tab.c.marker json.tab.c.marker: %.tab.c.marker: %.y\n\t@rm -f $*.tab.c.marker\n\tyacc $*.y $*.tab.c\n"
+    "sql.tab.c.marker json.tab.c.marker: %.tab.c.marker: %.y\n\t@rm -f -- $*.tab.c $*.tab.h\n"
+      + "\t@rm -f $*.tab.c.marker\n\tyacc $*.y $*.tab.c\n"
   )
 }
 

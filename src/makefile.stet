@@ -1,20 +1,32 @@
 // The syntax of GNU make. Everything that's escaped for make is escaped here.
 
+import shlex
 import ./folders { Folder }
 import ./patterns { PatternRule, Template }
 import ./rules { Marker, Rule, operand }
 
 // A source is never remade by one of make's own rules, as a.c would be from an a.y beside it. A
 // command that runs another make still gets those. A failed command leaves no output that looks
-// new.
+// new. An output that's a symbolic link has a date of its own, wherever it leads.
 const settings = """
   # Generated by makerules. Change the steps, and not this file.
-  MAKEFLAGS += --no-builtin-rules
+  MAKEFLAGS += --no-builtin-rules --check-symlink-times
   unexport MAKEFLAGS
   .SUFFIXES:
   .DELETE_ON_ERROR:
 
   """
+
+// Make takes a command that succeeds to have written its target, and doesn't look.
+const check_outputs = [
+  `check_outputs = check() { status=0; for file; do`,
+  `  if test ! -e "$$file" && test ! -h "$$file"; then`,
+  `    status=1; printf "%s: its step didn't write it\n" "$$file" >&2;`,
+  `  fi; done; return $$status; }; check`,
+].join(" \\\n")
+
+// Linux limits a path to 4 KB, and a line that's passed to the shell to 128 KB.
+const max_outputs_per_line = 25
 
 // The characters that can't be written in some places, except through a variable.
 table Variable   | definition: Str {
@@ -98,10 +110,20 @@ fn recipe_line(words: [Text]) -> Text { "\t{words.join(" ")}\n" }
 
 fn recipe_text(text: Str) -> Text { text.replace("$", "$$") }
 
+// Puts a check of the outputs after a recipe's lines. They're removed first, or one that was left
+// from an earlier build would pass for new.
+fn checked(lines: [Text], outputs: [Text]) -> Text {
+  batches = outputs.chunks(max_outputs_per_line).map(batch => batch.join(" "))
+  removals = batches.map(batch => recipe_line(["@rm -f --", batch]))
+  checks = batches.map(batch => recipe_line(["@$(check_outputs)", batch]))
+  (removals + lines + checks).join("")
+}
+
 pub fn rule(rule: Rule) -> Text {
   prerequisites = rule.prerequisites.map(file => name(file, :prerequisite))
-  recipe = rule.recipe.map(line => recipe_line(line.map(text => recipe_text(text))))
-  "{name(rule.target, :target)}:{after_colon(prerequisites)}{recipe.join("")}"
+  lines = rule.recipe.map(line => recipe_line(line.map(text => recipe_text(text))))
+  recipe = checked(lines, rule.outputs.map(file => recipe_text(shlex.quote(file))))
+  "{name(rule.target, :target)}:{after_colon(prerequisites)}{recipe}"
 }
 
 // A static pattern rule, which lists the targets that it's for.
@@ -109,8 +131,9 @@ pub fn pattern_rule(rule: PatternRule) -> Text {
   pattern = rule.pattern
   targets = target_list(rule.stems.map(stem => pattern.target.expand(stem)))
   prerequisites = pattern.prerequisites.map(file => name_pattern(file, :prerequisite))
-  recipe = pattern.recipe.map(line => recipe_line(line.map(word_pattern)))
-  "{targets}: {name_pattern(pattern.target, :target)}:{after_colon(prerequisites)}{recipe.join("")}"
+  lines = pattern.recipe.map(line => recipe_line(line.map(word_pattern)))
+  recipe = checked(lines, pattern.outputs.map(file => quoted_pattern(file, rule.stems)))
+  "{targets}: {name_pattern(pattern.target, :target)}:{after_colon(prerequisites)}{recipe}"
 }
 
 fn name_pattern(template: Template, place: Place) -> Text {
@@ -127,6 +150,22 @@ fn word_pattern(template: Template) -> Text {
     :around(before, after) => "{recipe_text(before)}$*{recipe_text(after)}"
   }
 }
+
+// A file as one shell word, for each of these stems. They may have quotes of their own to escape.
+fn quoted_pattern(template: Template, stems: [Text]) -> Text {
+  match template {
+    :fixed(file) => recipe_text(shlex.quote(file))
+    :around(_, _) if stems.all(stem => is_plain(template.expand(stem))) => word_pattern(template)
+    :around(before, after) => {
+      stem = `$(subst ','\'',$*)`
+      "'{inside_quotes(before)}{stem}{inside_quotes(after)}'"
+    }
+  }
+}
+
+fn is_plain(word: Str) -> Bool { shlex.quote(word) == word }
+
+fn inside_quotes(text: Str) -> Text { recipe_text(text.replace("'", `'\''`)) }
 
 // A rule whose target isn't a file.
 pub fn phony(action: Rule) -> Text {
@@ -156,6 +195,7 @@ pub fn missing_output_checks(markers: [Marker]) -> Text {
 pub fn file(sections: [Text]) -> Text {
   body = sections.join("\n")
   used = Variable.all.filter(variable => body.contains("$({variable.name})"))
-  definitions = used.map(variable => "{variable.name} := {variable.definition}\n")
+  var definitions = used.map(variable => "{variable.name} := {variable.definition}\n")
+  if body.contains("$(check_outputs)") { definitions.push("{check_outputs}\n") }
   "{settings}{definitions.join("")}\n{body}"
 }

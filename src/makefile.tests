@@ -14,3 +14,18 @@ test "a long list goes on over several lines, and loses nothing" {
   expect wrapped(words).lines().all(line => line.size <= 80)
   expect wrapped(words).replace(" \\\n    ", " ") == words.join(" ")
 }
+
+test "every output is removed and checked, over as many lines as that takes" {
+  outputs = List.filled_by(60, at => "file{at}")
+  lines = checked(["\tgen\n"], outputs).lines()
+  expect lines.size == 7 and lines[3] == "\tgen"
+  expect lines[..3].map(line => line.trim_prefix("\t@rm -f -- ")).join(" ") == outputs.join(" ")
+  expect lines[4..].map(line => line.trim_prefix("\t@$(check_outputs) ")).join(" ")
+    == outputs.join(" ")
+}
+
+test "an output's pattern is quoted only if one of its files needs that" {
+  expect quoted_pattern(:around("out/", ".o"), ["a", "b"]) == "out/$*.o"
+  expect quoted_pattern(:around("out/", ".o"), ["a", "it's"]) == `'out/$(subst ','\'',$*).o'`
+  expect quoted_pattern(:around("'", "$"), ["a"]) == `''\''$(subst ','\'',$*)$$'`
+}

@@ -6,12 +6,14 @@ import ./support/project { Project, script, with_project }
 fn main() {
   with_project(several_outputs)
   with_project(failed_commands)
+  with_project(unwritten_outputs)
   with_project(old_dates)
   with_project(built_in_rules)
   with_project(generated_program)
   with_project(new_folders)
   with_project(cleaning)
   with_project(linked_outputs)
+  with_project(dates_of_links)
   with_project(outside_folders)
 }
 
@@ -52,6 +54,24 @@ fn failed_commands(project: Project) {
     if project.attempt("{prepare}; touch broken; make -k").code != 2 { panic("make should fail") }
     project.check("rm broken; make -s; cat one a b", "whole\nwhole\nwhole\n")
   }
+}
+
+// Each step leaves out b, as after a typing mistake. The last two become a pattern rule.
+fn unwritten_outputs(project: Project) {
+  pair = Step { name: "pair", command: [:word("touch"), :output("a"), :hidden_output("b")] }
+  only = Step { name: "only", command: [:word("true"), :input("source"), :output("b")] }
+  similar = ["b", "c"].map(file => script("touch c", [:input("source"), :output(file)]))
+  for steps in [[copy pair], [copy only], copy similar] {
+    _ = project.generate(steps)
+
+    // A second try can't succeed either, and nor can one that finds a b from an earlier build.
+    for prepare in ["rm -f a b c; touch source", "true", "rm -f a; touch -t 200001010000 b"] {
+      project.check_fails("{prepare}; make -s", "b: its step didn't write it\n")
+    }
+  }
+
+  _ = project.generate([pair])
+  project.check_fails("make -s a", "b: its step didn't write it\n")
 }
 
 fn old_dates(project: Project) {
@@ -118,7 +138,21 @@ fn linked_outputs(project: Project) {
   _ = project.generate([link, copy_step("b", "x")])
   _ = project.run("echo 1 > source; touch then")
   project.age()
-  project.check("make -s; make -s; cat x; find source -newer then", "1\n")
+  project.check("make -s; make -q; cat x; find source -newer then", "1\n")
+}
+
+// A link is up to date once it's made, even if it leads to an older file or to none.
+fn dates_of_links(project: Project) {
+  _ = project.generate([
+    script("ln -s old a", [:input("old"), :input("new"), :hidden_output("a")]),
+    script("ln -s nowhere b", [:input("new"), :hidden_output("b")]),
+    script("ln -s old c; ln -s nowhere d", [:hidden_output("c"), :hidden_output("d")]),
+  ])
+
+  _ = project.run("echo 1 > old; touch -t 199001010000 old; touch new")
+  project.check("make -s; make -q; cat a c; readlink b d", "1\n1\nnowhere\nnowhere\n")
+  project.age()
+  project.check("touch new; rm c; make -s; make -q; cat a c", "1\n1\n")
 }
 
 fn outside_folders(project: Project) {

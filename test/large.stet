@@ -37,8 +37,14 @@ fn wide_project(project: Project) {
 
   // Make takes a rule that's added for a source as a sign that it exists.
   _ = project.run(`echo '%.c: ;' >> Makefile; echo '%.h: ;' >> Makefile`)
-  project.check("make -n > log; grep -c '^cc ' log; tail -n 1 log", "{size}\nlink app\n")
-  project.check("grep file4321.o log", "cc -c src/part21/file4321.c -o {object(4321)}\n")
+  project.check(
+    "make -n > log; grep -c '^cc ' log; grep -E '^(cc|link) ' log | tail -n 1",
+    "{size}\nlink app\n",
+  )
+  project.check(
+    "grep file4321.o log | sed 's/.*; check/check/'",
+    "rm -f -- {object(4321)}\ncc -c src/part21/file4321.c -o {object(4321)}\ncheck {object(4321)}\n",
+  )
   project.check(
     "mkdir -p out/part99; touch {object(size - 1)}; make -s clean; ls",
     "Makefile\nlog\n",

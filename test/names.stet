@@ -51,7 +51,8 @@ fn is_accepted(file: Str) -> Bool {
   true
 }
 
-// The names are used in turn as sources, as only outputs and as one of several outputs.
+// The names are used in turn as sources, as only outputs, as one of several outputs and as hidden
+// outputs, which can become a pattern whatever quotes they need.
 fn check_names(project: Project, first: Str, second: Str) {
   files = "{shlex.quote("./{first}")} {shlex.quote("./{second}")}"
   collect =
@@ -72,7 +73,8 @@ fn check_names(project: Project, first: Str, second: Str) {
 
   singles = [copy_step("in/{first}", first), copy_step("in/{second}", second)]
   pairs = [pair_step(first), pair_step(second)]
-  for makers in [singles, pairs] {
+  hidden = [hidden_step(first, [first, second]), hidden_step(second, [first, second])]
+  for makers in [singles, pairs, hidden] {
     _ = project.generate([copy collect] + makers)
     project.check("make -s; make -q; cat result", "2\n2\n")
     project.check("rm {files}; make -s; make -q; cat {files}", "2\n2\n")
@@ -88,6 +90,12 @@ fn pair_step(file: Str) -> Step {
     :output(file),
     :output("{file}.2"),
   ])
+}
+
+// Its command is the same for each of the files, and writes the first of them that's missing.
+fn hidden_step(file: Str, all: [Str]) -> Step {
+  write = `for f; do test -e "./$f" || { echo 2 > "./$f"; break; }; done`
+  script(write, all.map(each => Argument.word(each)) + [:hidden_output(file)])
 }
 
 // Make runs a simple command by itself, and passes one with a redirection to the shell.
@@ -106,16 +114,17 @@ fn check_words(project: Project, odd: [Text]) {
 fn check_programs(project: Project) {
   for program in ["@x", "-x", "+x", "if", "time", "A=b", "a b", "#x", "!"] {
     _ = project.generate([
-      Step { name: "direct", command: [:word(program), :word("one"), :hidden_output("a")] },
+      Step { name: "direct", command: [:word(program), :word("one"), :hidden_output("one")] },
       Step {
         name: "shell",
-        command: [:word(program), :word("two"), :stdin("/dev/null"), :hidden_output("b")],
+        command: [:word(program), :word("two"), :stdin("/dev/null"), :hidden_output("two")],
       },
     ])
 
     _ = project.run(
-      `printf '#!/bin/sh\necho "$@"' > tool; chmod +x tool; mv tool ./` + shlex.quote(program)
+      `printf '#!/bin/sh\necho "$@"; touch "$1"' > tool; chmod +x tool; mv tool ./`
+        + shlex.quote(program)
     )
-    project.check(`PATH="$PWD:$PATH" make -s`, "one\ntwo\n")
+    project.check(`rm -f one two; PATH="$PWD:$PATH" make -s`, "one\ntwo\n")
   }
 }

@@ -40,8 +40,16 @@ pub fn Project.check(self, line: Str, expected: Str) {
   if printed != expected { panic("{line} printed {printed} and not {expected}") }
 }
 
+// Runs a shell line that has to end with make's failure, and to print this text among the rest.
+pub fn Project.check_fails(self, line: Str, expected: Str) {
+  outcome = @attempt(line)
+  if outcome.code != 2 or not outcome.printed.contains(expected) {
+    panic("{line} exited with {outcome.code} and printed {outcome.printed}, not {expected}")
+  }
+}
+
 // Makes every file older, so that a change is newer however coarse the file system's clock is.
-pub fn Project.age(self) { _ = @run("find . -exec touch -t 200001010000 \{} +") }
+pub fn Project.age(self) { _ = @run("find . -exec touch -h -t 200001010000 \{} +") }
 
 // A step that runs a shell script, whose $1, $2 and so on are the arguments.
 pub fn script(text: Str, arguments: [Argument]) -> Step {
