@@ -25,6 +25,8 @@
 - A marker is named after its step's first output, with `_` added until no step uses that name.
 - The outputs of a step with a marker are touched after it runs. If one is a hard link, so is the file that it shares.
 - A step's outputs are removed just before it runs, so a command can't add to what it wrote last time. If one isn't there afterward, make fails and names it.
+- An output has to be a file or a symbolic link. If a command leaves a folder there, make fails, and removes the folder unless it was run with `-i`.
+- A folder that's already at an output's path, or that a failed command left there, is never removed, since it may hold sources. The step fails if it's due, which make judges by the folder's date. Cleaning removes all else, and then fails.
 - A symbolic link's date is the later of its own and its file's. One that leads nowhere counts as there.
 - A stem is a file's name up to any dot, or all of it, with any of its folders. A pattern needs two rules, and has at most one gap in each word.
 - A rule isn't factored if its target has a space, or one of its files has a `%`. Stems that need shell quotes aren't put with those that don't.

@@ -14,6 +14,9 @@ test "a whole makefile" {
     check_outputs = check() \{ status=0; for file; do \\
       if test ! -e "$$file" && test ! -h "$$file"; then \\
         status=1; printf "%s: its step didn't write it\\n" "$$file" >&2; \\
+      elif test -d "$$file" && test ! -h "$$file"; then \\
+        $(if $(findstring i,$(firstword -$(MAKEFLAGS))),,rm -rf -- "$$file";) \\
+        status=1; printf "%s: its step wrote a folder, not a file\\n" "$$file" >&2; \\
       fi; done; return $$status; }; check
 
     all: app gen/a.h
@@ -43,8 +46,9 @@ test "a whole makefile" {
     --->@mkdir -p gen
 
     clean:
-    --->rm -f app gen/a.c.marker gen/a.c gen/a.h
+    --->@rm -f app gen/a.c.marker gen/a.c gen/a.h 2>/dev/null || true
     --->@rmdir gen 2>/dev/null || true
+    --->rm -f app gen/a.c.marker gen/a.c gen/a.h
     .PHONY: clean
 
     """

@@ -25,10 +25,14 @@ pub fn for_rules(target: Str, all_rules: [Rule]) -> Cleanup {
   Cleanup { target, files, folders: inside.keys().sorted_by(folder => -folder.count("/")) }
 }
 
+// Make stops at the first line that fails. So everything that can be removed goes quietly first,
+// and the last lines fail if something is left, such as a folder where an output should be.
 pub fn Cleanup.rule(self) -> Rule {
-  remove_files = lines(["rm", "-f"], @files, [])
-  remove_folders = lines(["@rmdir"], @folders, ["2>/dev/null", "||", "true"])
-  Rule { target: @target, prerequisites: [], recipe: remove_files + remove_folders }
+  quietly: List<Text> = ["2>/dev/null", "||", "true"]
+  recipe = lines(["@rm", "-f"], @files, quietly)
+    + lines(["@rmdir"], @folders, quietly)
+    + lines(["rm", "-f"], @files, [])
+  Rule { target: @target, prerequisites: [], recipe }
 }
 
 // As many commands as it takes to name all of the files.

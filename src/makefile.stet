@@ -18,10 +18,17 @@ const settings = """
   """
 
 // Make takes a command that succeeds to have written its target, and doesn't look.
+//
+// A folder's date says nothing of what's deep inside it, and cleaning can't tell whose files are
+// there. So one is refused, and removed, or the next make would accept it. It's the command's own,
+// since make stops before the command if there's a folder in the way, unless -i says to go on.
 const check_outputs = [
   `check_outputs = check() { status=0; for file; do`,
   `  if test ! -e "$$file" && test ! -h "$$file"; then`,
   `    status=1; printf "%s: its step didn't write it\n" "$$file" >&2;`,
+  `  elif test -d "$$file" && test ! -h "$$file"; then`,
+  `    $(if $(findstring i,$(firstword -$(MAKEFLAGS))),,rm -rf -- "$$file";)`,
+  `    status=1; printf "%s: its step wrote a folder, not a file\n" "$$file" >&2;`,
   `  fi; done; return $$status; }; check`,
 ].join(" \\\n")
 
@@ -111,7 +118,7 @@ fn recipe_line(words: [Text]) -> Text { "\t{words.join(" ")}\n" }
 fn recipe_text(text: Str) -> Text { text.replace("$", "$$") }
 
 // Puts a check of the outputs after a recipe's lines. They're removed first, or one that was left
-// from an earlier build would pass for new.
+// from an earlier build would pass for new. That fails for a folder, which may hold sources.
 fn checked(lines: [Text], outputs: [Text]) -> Text {
   batches = outputs.chunks(max_outputs_per_line).map(batch => batch.join(" "))
   removals = batches.map(batch => recipe_line(["@rm -f --", batch]))

@@ -1,12 +1,14 @@
 // Runs small builds through the real make, and then changes, deletes and breaks things.
 
-import makerules { Step }
+import makerules { Argument, Step }
 import ./support/project { Project, script, with_project }
 
 fn main() {
   with_project(several_outputs)
   with_project(failed_commands)
   with_project(unwritten_outputs)
+  with_project(written_folders)
+  with_project(folder_in_the_way)
   with_project(old_dates)
   with_project(built_in_rules)
   with_project(generated_program)
@@ -72,6 +74,52 @@ fn unwritten_outputs(project: Project) {
 
   _ = project.generate([pair])
   project.check_fails("make -s a", "b: its step didn't write it\n")
+}
+
+const list_files = "find . | LC_ALL=C sort"
+
+fn copy_folder(hidden: [Argument]) -> Step {
+  command: List<Argument> = [:word("cp"), :word("-r"), :input("src"), :output("site")]
+  Step { name: "copy folder", command: command + hidden }
+}
+
+fn written_folders(project: Project) {
+  _ = project.run("mkdir -p src/deep; touch src/deep/a Makefile")
+  before = project.run(list_files)
+  for folder_step in [copy_folder([]), copy_folder([:hidden_output("other")])] {
+    _ = project.generate([copy_step("src/deep/a", "out/a"), copy folder_step])
+    for _ in 0..2 {
+      project.check_fails("make -s", "site: its step wrote a folder, not a file\n")
+    }
+
+    project.check("make -s clean; {list_files}", before)
+  }
+
+  // A link to a folder is a file, and what it leads to is left alone.
+  _ = project.generate([script(`ln -s "$1" "$2"`, [:input("src"), :output("site")])])
+  project.check("make -s; make -q; ls site; touch src/b; make -s; rm src/b", "deep\n")
+  project.check("make -s clean; {list_files}", before)
+}
+
+// A folder that was there already may hold sources, so neither building nor cleaning removes it.
+fn folder_in_the_way(project: Project) {
+  _ = project.generate([copy_step("src/a", "out/a"), copy_folder([]), copy_step("src/a", "z/a")])
+  _ = project.run("mkdir src site; touch src/a site/mine")
+  before = project.run(list_files)
+  project.age()
+  project.check_fails("touch src; make -sk", "site] Error")
+  project.check("ls out z", "out:\na\n\nz:\na\n")
+  project.check_fails("make -s clean", "clean] Error")
+  project.check(list_files, before)
+
+  // With -i, make runs the command anyway.
+  for flags in ["-i", "-s -j2 --ignore-errors"] {
+    project.age()
+    project.check("touch src; make {flags} > log 2>&1; ls site", "mine\nsrc\n")
+  }
+
+  project.age()
+  project.check("touch src; MAKEFLAGS=i make > log 2>&1; ls site", "mine\nsrc\n")
 }
 
 fn old_dates(project: Project) {
