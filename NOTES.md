@@ -23,6 +23,7 @@
 - Only the first problem is reported. A cycle may not be the shortest, and steps are counted from 0.
 - The two target names can't be the same, or a file of any step. The default one can't begin with `.` or have a `%`.
 - A marker is named after its step's first output, with `_` added until no step uses that name.
+- An output that its command gave an old date is touched, unless it's a link. So a step whose only output is a hard link runs on every make while another of its inputs is newer.
 - The outputs of a step with a marker are touched after it runs. If one is a hard link, so is the file that it shares.
 - A step's outputs are removed just before it runs, so a command can't add to what it wrote last time. If one isn't there afterward, make fails and names it.
 - An output has to be a file or a symbolic link. If a command leaves a folder there, make fails, and removes the folder unless it was run with `-i`.

@@ -12,11 +12,14 @@ test "a whole makefile" {
     .SUFFIXES:
     .DELETE_ON_ERROR:
     check_outputs = check() \{ status=0; for file; do \\
+      case $$file in /*) path=$$file;; *) path=./$$file;; esac; \\
       if test ! -e "$$file" && test ! -h "$$file"; then \\
         status=1; printf "%s: its step didn't write it\\n" "$$file" >&2; \\
       elif test -d "$$file" && test ! -h "$$file"; then \\
         $(if $(findstring i,$(firstword -$(MAKEFLAGS))),,rm -rf -- "$$file";) \\
         status=1; printf "%s: its step wrote a folder, not a file\\n" "$$file" >&2; \\
+      elif test "$$path" -ot "$$\{path%/*}/"; then \\
+        find "$$path" -prune -type f -links 1 -exec touch \{} +; \\
       fi; done; return $$status; }; check
 
     all: app gen/a.h

@@ -22,13 +22,20 @@ const settings = """
 // A folder's date says nothing of what's deep inside it, and cleaning can't tell whose files are
 // there. So one is refused, and removed, or the next make would accept it. It's the command's own,
 // since make stops before the command if there's a folder in the way, unless -i says to go on.
+//
+// A command such as tar may give its output an old date, and then the steps that read it wouldn't
+// run. So one that's older than its folder, which changed as it was created, is touched. A link
+// isn't, since that could touch a source.
 const check_outputs = [
   `check_outputs = check() { status=0; for file; do`,
+  `  case $$file in /*) path=$$file;; *) path=./$$file;; esac;`,
   `  if test ! -e "$$file" && test ! -h "$$file"; then`,
   `    status=1; printf "%s: its step didn't write it\n" "$$file" >&2;`,
   `  elif test -d "$$file" && test ! -h "$$file"; then`,
   `    $(if $(findstring i,$(firstword -$(MAKEFLAGS))),,rm -rf -- "$$file";)`,
   `    status=1; printf "%s: its step wrote a folder, not a file\n" "$$file" >&2;`,
+  `  elif test "$$path" -ot "$${path%/*}/"; then`,
+  `    find "$$path" -prune -type f -links 1 -exec touch {} +;`,
   `  fi; done; return $$status; }; check`,
 ].join(" \\\n")
 

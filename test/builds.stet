@@ -10,6 +10,7 @@ fn main() {
   with_project(written_folders)
   with_project(folder_in_the_way)
   with_project(old_dates)
+  with_project(old_date_of_only_output)
   with_project(built_in_rules)
   with_project(generated_program)
   with_project(new_folders)
@@ -133,6 +134,23 @@ fn old_dates(project: Project) {
   project.check("echo 1 > archive; make -s; make -q; cat x", "1\n")
   project.age()
   project.check("echo 2 > archive; make -s; make -q; cat x", "2\n")
+}
+
+fn old_date_of_only_output(project: Project) {
+  _ = project.generate([
+    script(`cp "$1" "$2"; touch -t 199001010000 "./$2"`, [:input("archive"), :output("-")]),
+    script(`cp ./- x`, [:hidden_input("-"), :hidden_output("x")]),
+    script(`ln "$1" "$2"`, [:input("archive"), :output("hard")]),
+  ])
+
+  project.check("echo 1 > archive; make -s; make -q; cat x", "1\n")
+  project.age()
+
+  // A hard link isn't touched, since that would touch its source.
+  project.check(
+    "echo 2 > archive; touch -t 201001010000 archive then; make -s; make -q; cat x; find archive -newer then",
+    "2\n",
+  )
 }
 
 // Make has a rule of its own that would replace the source `tool` with a copy of tool.sh.
