@@ -46,14 +46,30 @@ spec fn is_named(path: Str, file: Text) -> Bool {
   paths.canonical(path) returns name and name == file
 }
 
+// These two follow the README's table. They mustn't call input_path or output_path, or a slip there
+// would change the claims along with the code.
+spec fn Argument.reads(self, file: Text) -> Bool {
+  match self {
+    :input(path) | :joined_input(_, path) => is_named(path, file)
+    :stdin(path) | :hidden_input(path) => is_named(path, file)
+    :word(_) | :output(_) | :joined_output(_, _) | :stdout(_) | :hidden_output(_) => false
+  }
+}
+
+spec fn Argument.writes(self, file: Text) -> Bool {
+  match self {
+    :output(path) | :joined_output(_, path) => is_named(path, file)
+    :stdout(path) | :hidden_output(path) => is_named(path, file)
+    :word(_) | :input(_) | :joined_input(_, _) | :stdin(_) | :hidden_input(_) => false
+  }
+}
+
 spec fn reads_among(command: [Argument], file: Text) -> Bool {
-  any argument in command { argument.input_path() is some(path) and is_named(path, file) }
+  any argument in command { argument.reads(file) }
 }
 
 spec fn writes_among(command: [Argument], file: Text) -> Bool {
-  any argument in command {
-    argument.output_path() is some(path) and is_named(path, file)
-  }
+  any argument in command { argument.writes(file) }
 }
 
 pub spec fn Step.reads(self, file: Text) -> Bool { reads_among(@command, file) }
