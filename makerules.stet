@@ -158,6 +158,12 @@ spec fn can_run_in(order: [u32], all: [Step]) -> Bool {
 
 spec fn BuildFile.includes(self, rule: Rule) -> Bool { patterns.includes(@rules, @patterns, rule) }
 
+// Whether the list has just the plan's rules, with one for each stem of each pattern.
+spec fn BuildFile.is_listed_by(self, listed: [Rule]) -> Bool {
+  (every rule: Rule { listed.has(rule) == @includes(rule) })
+    and listed.size == @rules.size + patterns.stem_count(@patterns)
+}
+
 spec fn BuildFile.carries_out(self, step: Step, rule: Rule) -> Bool {
   @includes(rule)
     and (any line in rule.recipe { step.is_quoted_as(line) })
@@ -180,7 +186,9 @@ fn phony_target(given: Str, jobs: [steps.Job]) -> Text fails Problem {
 
 // The rule for each output and marker, with the patterns expanded.
 pub fn BuildFile.expanded(self) -> List<Rule> {
-  @patterns.flat_map(rule => rule.stems.map(stem => rule.pattern.expand(stem))) + @rules
+  claim @is_listed_by(result)
+
+  patterns.expand(@patterns) + @rules
 }
 
 // The makefile, for GNU make. Its paths are relative to the folder that make runs in.

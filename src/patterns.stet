@@ -75,7 +75,33 @@ pub spec fn includes(explicit: [Rule], patterns: [PatternRule], rule: Rule) -> B
   explicit.has(rule) or any_gives(patterns, rule)
 }
 
-spec fn stem_count(patterns: [PatternRule]) -> Int { patterns.sum(each => each.stems.size) }
+pub spec fn stem_count(patterns: [PatternRule]) -> Int { patterns.sum(each => each.stems.size) }
+
+// The rule that each pattern gives for each of its stems.
+pub fn expand(patterns: [PatternRule]) -> List<Rule> {
+  claim every rule: Rule { result.has(rule) == any_gives(patterns, rule) }
+  claim result.size == stem_count(patterns)
+
+  var all = List<Rule>()
+  for at, each in patterns {
+    invariant every rule: Rule { all.has(rule) == any_gives(patterns[..at], rule) }
+    invariant all.size == stem_count(patterns[..at])
+
+    all.append(each.expand())
+  }
+
+  all
+}
+
+fn PatternRule.expand(self) -> List<Rule> {
+  claim every rule: Rule {
+    result.has(rule) == any stem in @stems { @pattern.gives(stem, rule) }
+  }
+
+  claim result.size == @stems.size
+
+  @stems.map(stem => @pattern.expand(stem))
+}
 
 // Replaces rules by the proposed patterns. A rule stays as it is unless a pattern gives it back
 // exactly, so a wrong guess can only make the file longer.

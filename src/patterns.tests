@@ -32,3 +32,8 @@ test "a rule that's proposed twice is replaced once" {
   twice = proposal([(0, "a"), (0, "a")])
   expect factor([compile("a")], [twice, twice]).patterns == [PatternRule { pattern, stems: ["a"] }]
 }
+
+test "expanding gives a rule for each stem, in order" {
+  both = [PatternRule { pattern, stems: ["b", "a"] }, PatternRule { pattern, stems: ["c"] }]
+  expect expand(both) == [compile("b"), compile("a"), compile("c")]
+}
