@@ -5,6 +5,8 @@
 
 pub module
 
+part proofs/plan
+
 import ./src/cleanup
 import ./src/folders
 import ./src/links
@@ -79,6 +81,17 @@ pub fn plan(all_steps: [Step], options: Options = Options {}) -> BuildFile fails
     }
   }
 
+  // No file has two rules, and none has the name of the default target or the clean target.
+  claim if succeeds { result.expanded().all_distinct(rule => rule.target) }
+
+  claim if succeeds {
+    result.default_rule.target != result.cleanup.target and every rule: Rule {
+      if result.includes(rule) {
+        rule.target != result.default_rule.target and rule.target != result.cleanup.target
+      }
+    }
+  }
+
   // Cleaning lists every output, and no file that steps only read.
   claim if succeeds {
     every step in all_steps {
@@ -124,6 +137,8 @@ pub fn plan(all_steps: [Step], options: Options = Options {}) -> BuildFile fails
     cleanup: cleanup.for_rules(clean_target, all_rules),
   }
 
+  prove build.is_listed_by(all_rules)
+  proof targets_stay_distinct(all_rules, build)
   prove every index, step in all_steps {
     any rule: Rule { build.carries_out(step, rule) }
   } by {
@@ -179,6 +194,8 @@ spec fn BuildFile.carries_out(self, step: Step, rule: Rule) -> Bool {
 }
 
 fn phony_target(given: Str, jobs: [steps.Job]) -> Text fails Problem {
+  claim if succeeds { not rules.is_used(result, jobs) }
+
   name = paths.canonical(given) catch flaw { fail :bad_target(given, flaw) }
   if jobs.any(job => job.inputs.has(name) or job.outputs.has(name)) { fail :target_is_taken(name) }
   name
@@ -200,18 +217,4 @@ pub fn BuildFile.text(self) -> Text {
   for folder in @folders { sections.push(makefile.folder(folder)) }
   sections.push(makefile.phony(@cleanup.rule()))
   makefile.file(sections)
-}
-
-proof fn survives_factoring(step: Step, job: steps.Job, all: [Rule], build: BuildFile) {
-  require steps.is_job_for(job, step), rules.has_rule_for(job, all)
-  require every rule in all { build.includes(rule) }
-  claim any rule: Rule { build.carries_out(step, rule) }
-}
-
-proof fn outputs_are_targets(step: Step, job: steps.Job, all: [Rule], files: [Text]) {
-  require steps.is_job_for(job, step), rules.has_rule_for(job, all)
-  require files == all.map(rule => rule.target)
-  claim every file: Text {
-    if step.writes(file) { files.has(file) }
-  }
 }

@@ -11,7 +11,7 @@ const max_line_bytes = 32_000
 
 // Removes the target of each of these rules.
 pub fn for_rules(target: Str, all_rules: [Rule]) -> Cleanup {
-  claim result.files == all_rules.map(rule => rule.target)
+  claim result.target == target and result.files == all_rules.map(rule => rule.target)
 
   files = all_rules.map(rule => rule.target)
 

@@ -1,6 +1,7 @@
 // Turns each job into a rule, with a marker file if it has several outputs.
 
 import shlex
+import ./links
 import ./paths
 import ./steps { Job }
 
@@ -21,16 +22,27 @@ pub data Marker { file: Text, outputs: List<Text> }
 // Returns the target of each job's rule, which is its only output or else a new marker file.
 pub fn choose_targets(jobs: [Job], reserved: [Text]) -> List<Text> {
   claim result.size == jobs.size
-  claim every index, target in result { is_target_for(target, jobs[index], jobs) }
+  claim are_targets_for(result, jobs)
+  claim every index, target in result {
+    if jobs[index].outputs.size != 1 { not reserved.has(target) }
+  }
 
   var taken = names_in_use(jobs), targets = List<Text>()
   taken.extend(reserved)
   for at, job in jobs {
-    invariant every other in jobs {
-      every file in other.inputs { taken.has(file) }
+    invariant every file: Text {
+      if is_used(file, jobs) or reserved.has(file) { taken.has(file) }
     }
 
     invariant targets.size == at
+    invariant every index, target in targets {
+      is_target_for(target, jobs[index], jobs)
+        and if jobs[index].outputs.size != 1 {
+          taken.has(target)
+            and not reserved.has(target)
+            and every earlier in 0..index { targets[earlier] != target }
+        }
+    }
 
     targets.push(if job.outputs.size == 1 { job.outputs[0] } else { new_marker(job, edit taken) })
   }
@@ -38,17 +50,28 @@ pub fn choose_targets(jobs: [Job], reserved: [Text]) -> List<Text> {
   targets
 }
 
+pub spec fn is_used(file: Text, jobs: [Job]) -> Bool {
+  any job in jobs { job.inputs.has(file) or job.outputs.has(file) }
+}
+
 spec fn is_target_for(target: Text, job: Job, jobs: [Job]) -> Bool {
-  if job.outputs.size == 1 {
-    target == job.outputs[0]
-  } else {
-    every other in jobs { not other.inputs.has(target) }
+  if job.outputs.size == 1 { target == job.outputs[0] } else { not is_used(target, jobs) }
+}
+
+// Each job has its target, and no two share a marker.
+pub spec fn are_targets_for(targets: [Text], jobs: [Job]) -> Bool {
+  targets.size == jobs.size and every index, target in targets {
+    is_target_for(target, jobs[index], jobs)
+      and if jobs[index].outputs.size != 1 {
+        every earlier in 0..index { targets[earlier] != target }
+      }
   }
 }
 
 fn names_in_use(jobs: [Job]) -> Set<Text> {
   claim every job in jobs {
-    every file in job.inputs { result.has(file) }
+    (every file in job.inputs { result.has(file) })
+      and every file in job.outputs { result.has(file) }
   }
 
   var names = Set<Text>()
@@ -64,7 +87,7 @@ fn names_in_use(jobs: [Job]) -> Set<Text> {
 }
 
 fn new_marker(job: Job, edit taken: Set<Text>) -> Text {
-  claim not (old taken).has(result)
+  claim not (old taken).has(result) and taken.has(result)
   claim every file in old taken { taken.has(file) }
 
   var file = "{job.outputs[0]}.marker"
@@ -99,13 +122,31 @@ pub spec fn is_source(file: Text, jobs: [Job]) -> Bool {
 // The rule for each job's target, and for each output that waits for a marker.
 pub fn for_jobs(jobs: [Job], targets: [Text]) -> List<Rule> {
   require targets.size == jobs.size
-  proved require every index, target in targets { is_target_for(target, jobs[index], jobs) }
+  proved require are_targets_for(targets, jobs), links.have_one_producer(jobs)
+  proved require every job in jobs { job.outputs.all_distinct(file => file) }
+  claim result.all_distinct(rule => rule.target)
   claim every job in jobs { has_rule_for(job, result) }
   claim every rule in result { not is_source(rule.target, jobs) }
+  claim every rule in result {
+    any index, job in jobs {
+      rule.target == targets[index] or job.outputs.has(rule.target)
+    }
+  }
 
   var all = List<Rule>()
   for index, job in jobs {
+    invariant all.all_distinct(rule => rule.target)
+    invariant every rule in all {
+      any done in 0..index {
+        rule.target == targets[done] or jobs[done].outputs.has(rule.target)
+      }
+    }
+
     own = for_job(job, targets[index])
+    prove every rule in own {
+      every earlier in all { earlier.target != rule.target }
+    }
+
     all.append(own)
   }
 
@@ -113,7 +154,14 @@ pub fn for_jobs(jobs: [Job], targets: [Text]) -> List<Rule> {
 }
 
 fn for_job(job: Job, target: Text) -> List<Rule> {
-  proved require if job.outputs.size == 1 { target == job.outputs[0] }
+  proved require if job.outputs.size == 1 {
+    target == job.outputs[0]
+  } else {
+    not job.outputs.has(target)
+  }
+
+  proved require job.outputs.all_distinct(file => file)
+  claim result.all_distinct(rule => rule.target)
   claim has_rule_for(job, result)
   claim every rule in result { rule.target == target or job.outputs.has(rule.target) }
 

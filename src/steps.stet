@@ -85,6 +85,7 @@ pub spec fn is_job_for(job: Job, step: Step) -> Bool {
   (every file: Text { job.inputs.has(file) == step.reads(file) })
     and (every file: Text { job.outputs.has(file) == step.writes(file) })
     and job.outputs.size > 0
+    and job.outputs.all_distinct(file => file)
     and step.is_quoted_as(job.words)
 }
 
