@@ -92,6 +92,24 @@ pub fn plan(all_steps: [Step], options: Options = Options {}) -> BuildFile fails
     }
   }
 
+  // There are no other rules, apart from those that have an output wait for its marker.
+  claim if succeeds {
+    every rule: Rule {
+      if result.includes(rule) { result.accounts_for(rule, all_steps) }
+    }
+  }
+
+  // No file is written by the commands of two rules, so no step is there twice.
+  claim if succeeds { result.writes_each_file_once() }
+
+  // A marker stands for one step's outputs, and is never a file of any step.
+  claim if succeeds {
+    every marker in result.markers {
+      (any step in all_steps { step.writes_just(marker.outputs) })
+        and every step in all_steps { not step.reads(marker.file) and not step.writes(marker.file) }
+    }
+  }
+
   // Cleaning lists every output, and no file that steps only read.
   claim if succeeds {
     every step in all_steps {
@@ -139,6 +157,10 @@ pub fn plan(all_steps: [Step], options: Options = Options {}) -> BuildFile fails
 
   prove build.is_listed_by(all_rules)
   proof targets_stay_distinct(all_rules, build)
+  proof no_other_rules(all_steps, jobs, targets, all_rules, build)
+  proof one_writer(jobs, targets, all_rules, build)
+  proof markers_are_new(all_steps, jobs, targets, build.markers)
+  proof sources_are_no_targets(all_steps, jobs, targets, all_rules, build.cleanup.files)
   prove every index, step in all_steps {
     any rule: Rule { build.carries_out(step, rule) }
   } by {
@@ -179,18 +201,47 @@ spec fn BuildFile.is_listed_by(self, listed: [Rule]) -> Bool {
     and listed.size == @rules.size + patterns.stem_count(@patterns)
 }
 
-spec fn BuildFile.carries_out(self, step: Step, rule: Rule) -> Bool {
-  @includes(rule)
-    and (any line in rule.recipe { step.is_quoted_as(line) })
+spec fn is_rule_of(step: Step, rule: Rule) -> Bool {
+  opaque
+  (any line in rule.recipe { step.is_quoted_as(line) and rule.runs(line) })
     and (every file: Text { rule.prerequisites.has(file) == step.reads(file) })
-    and (every file: Text { rule.outputs.has(file) == step.writes(file) })
-    and every file: Text {
-      if step.writes(file) and rule.target != file {
-        any waiting: Rule {
-          @includes(waiting) and waiting.target == file and waiting.prerequisites.has(rule.target)
+    and step.writes_just(rule.outputs)
+}
+
+spec fn BuildFile.accounts_for(self, rule: Rule, all: [Step]) -> Bool {
+  if rule.outputs.is_empty() {
+    any marker in @markers {
+      marker.outputs.has(rule.target) and rule.waits_for(marker.file)
+    }
+  } else {
+    (any step in all { is_rule_of(step, rule) })
+      and if rule.outputs.size > 1 {
+        any marker in @markers {
+          marker.file == rule.target and marker.outputs == rule.outputs
         }
       }
+  }
+}
+
+spec fn BuildFile.writes_each_file_once(self) -> Bool {
+  every first: Rule {
+    every second: Rule {
+      every file in first.outputs {
+        if @includes(first) and @includes(second) and second.outputs.has(file) { first == second }
+      }
     }
+  }
+}
+
+spec fn BuildFile.carries_out(self, step: Step, rule: Rule) -> Bool {
+  opaque
+  @includes(rule) and is_rule_of(step, rule) and every file: Text {
+    if step.writes(file) and rule.target != file {
+      any waiting: Rule {
+        @includes(waiting) and waiting.target == file and waiting.waits_for(rule.target)
+      }
+    }
+  }
 }
 
 fn phony_target(given: Str, jobs: [steps.Job]) -> Text fails Problem {

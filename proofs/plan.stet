@@ -6,6 +6,12 @@ proof fn survives_factoring(step: Step, job: steps.Job, all: [Rule], build: Buil
   require steps.is_job_for(job, step), rules.has_rule_for(job, all)
   require every rule in all { build.includes(rule) }
   claim any rule: Rule { build.carries_out(step, rule) }
+
+  if all.first_where(rule => rules.is_rule_for(rule, job, all)) is some(own) {
+    prove is_rule_of(step, own)
+    prove every file in job.outputs { rules.leads_to(file, own, all) }
+    prove build.carries_out(step, own)
+  }
 }
 
 proof fn outputs_are_targets(step: Step, job: steps.Job, all: [Rule], files: [Text]) {
@@ -32,4 +38,55 @@ proof fn same_rules_are_distinct(all: [Rule], listed: [Rule]) {
   claim listed.all_distinct(rule => rule.target)
 
   pigeonhole(all, rule => rule.target, listed.map(rule => rule.target))
+}
+
+proof fn no_other_rules(
+  all_steps: [Step],
+  jobs: [steps.Job],
+  targets: [Text],
+  all: [Rule],
+  build: BuildFile,
+) {
+  require steps.are_jobs_for(jobs, all_steps), rules.all_belong_to(all, jobs, targets)
+  require rules.are_markers_for(build.markers, jobs, targets), build.is_listed_by(all)
+  claim every rule: Rule {
+    if build.includes(rule) { build.accounts_for(rule, all_steps) }
+  }
+
+  prove every rule in all {
+    every index, job in jobs {
+      if rules.belongs_to(rule, job, targets[index]) { build.accounts_for(rule, all_steps) }
+    }
+  }
+}
+
+proof fn one_writer(jobs: [steps.Job], targets: [Text], all: [Rule], build: BuildFile) {
+  require links.have_one_producer(jobs), rules.all_belong_to(all, jobs, targets)
+  require all.all_distinct(rule => rule.target), build.is_listed_by(all)
+  claim build.writes_each_file_once()
+}
+
+proof fn markers_are_new(all_steps: [Step], jobs: [steps.Job], targets: [Text], markers: [Marker]) {
+  require steps.are_jobs_for(jobs, all_steps), rules.are_targets_for(targets, jobs)
+  require rules.are_markers_for(markers, jobs, targets)
+  claim every marker in markers {
+    (any step in all_steps { step.writes_just(marker.outputs) })
+      and every step in all_steps { not step.reads(marker.file) and not step.writes(marker.file) }
+  }
+}
+
+proof fn sources_are_no_targets(
+  all_steps: [Step],
+  jobs: [steps.Job],
+  targets: [Text],
+  all: [Rule],
+  files: [Text],
+) {
+  require steps.are_jobs_for(jobs, all_steps), rules.are_targets_for(targets, jobs)
+  require rules.all_belong_to(all, jobs, targets), files == all.map(rule => rule.target)
+  claim every file in files {
+    if any step in all_steps { step.reads(file) } {
+      any step in all_steps { step.writes(file) }
+    }
+  }
 }

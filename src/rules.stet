@@ -98,25 +98,55 @@ fn new_marker(job: Job, edit taken: Set<Text>) -> Text {
 
 // Whether asking make for the file leads to this rule, directly or through a marker.
 pub spec fn leads_to(file: Text, rule: Rule, all: [Rule]) -> Bool {
-  rule.target == file or any waiting in all {
-    waiting.target == file and waiting.prerequisites.has(rule.target)
+  rule.target == file
+    or any waiting in all { waiting.target == file and waiting.waits_for(rule.target) }
+}
+
+// Whether the recipe runs this command once, and does nothing else but renew the rule's marker.
+pub spec fn Rule.runs(self, command: List<Text>) -> Bool {
+  if @outputs.size == 1 {
+    @target == @outputs[0] and @recipe.size == 1 and @recipe[0] == command
+  } else {
+    @recipe.size == 3
+      and @recipe[1] == command
+      and @recipe[0] == ["@rm", "-f", operand(@target)]
+      and @recipe[2] == ["@touch", operand(@target)]
   }
 }
 
+// Whether the rule just touches its target after the marker.
+pub spec fn Rule.waits_for(self, marker: Text) -> Bool {
+  @prerequisites == [marker]
+    and @outputs.is_empty()
+    and @recipe.size == 1
+    and @recipe[0] == ["@touch", "-ch", operand(@target)]
+}
+
+spec fn runs_job(rule: Rule, job: Job) -> Bool {
+  rule.prerequisites == job.inputs and rule.outputs == job.outputs and rule.runs(job.words)
+}
+
 pub spec fn is_rule_for(rule: Rule, job: Job, all: [Rule]) -> Bool {
-  rule.prerequisites == job.inputs
-    and rule.outputs == job.outputs
-    and rule.recipe.has(job.words)
-    and every file in job.outputs { leads_to(file, rule, all) }
+  runs_job(rule, job) and every file in job.outputs { leads_to(file, rule, all) }
+}
+
+// Whether the rule runs the job, or has one of its outputs wait for its marker.
+pub spec fn belongs_to(rule: Rule, job: Job, target: Text) -> Bool {
+  if rule.target == target {
+    runs_job(rule, job)
+  } else {
+    job.outputs.size > 1 and job.outputs.has(rule.target) and rule.waits_for(target)
+  }
+}
+
+pub spec fn all_belong_to(all: [Rule], jobs: [Job], targets: [Text]) -> Bool {
+  targets.size == jobs.size and every rule in all {
+    any index, job in jobs { belongs_to(rule, job, targets[index]) }
+  }
 }
 
 pub spec fn has_rule_for(job: Job, all: [Rule]) -> Bool {
   any rule in all { is_rule_for(rule, job, all) }
-}
-
-// Whether some job reads the file, and none writes it.
-pub spec fn is_source(file: Text, jobs: [Job]) -> Bool {
-  (any job in jobs { job.inputs.has(file) }) and not any job in jobs { job.outputs.has(file) }
 }
 
 // The rule for each job's target, and for each output that waits for a marker.
@@ -126,20 +156,13 @@ pub fn for_jobs(jobs: [Job], targets: [Text]) -> List<Rule> {
   proved require every job in jobs { job.outputs.all_distinct(file => file) }
   claim result.all_distinct(rule => rule.target)
   claim every job in jobs { has_rule_for(job, result) }
-  claim every rule in result { not is_source(rule.target, jobs) }
-  claim every rule in result {
-    any index, job in jobs {
-      rule.target == targets[index] or job.outputs.has(rule.target)
-    }
-  }
+  claim all_belong_to(result, jobs, targets)
 
   var all = List<Rule>()
   for index, job in jobs {
     invariant all.all_distinct(rule => rule.target)
     invariant every rule in all {
-      any done in 0..index {
-        rule.target == targets[done] or jobs[done].outputs.has(rule.target)
-      }
+      any done in 0..index { belongs_to(rule, jobs[done], targets[done]) }
     }
 
     own = for_job(job, targets[index])
@@ -163,7 +186,7 @@ fn for_job(job: Job, target: Text) -> List<Rule> {
   proved require job.outputs.all_distinct(file => file)
   claim result.all_distinct(rule => rule.target)
   claim has_rule_for(job, result)
-  claim every rule in result { rule.target == target or job.outputs.has(rule.target) }
+  claim every rule in result { belongs_to(rule, job, target) }
 
   if job.outputs.size == 1 {
     return [Rule { target, prerequisites: job.inputs, recipe: [job.words], outputs: job.outputs }]
@@ -181,13 +204,31 @@ fn for_job(job: Job, target: Text) -> List<Rule> {
 // when a command such as tar gave it an old date. With -h, a link to a source leaves the source
 // alone.
 fn wait_for_marker(output: Text, marker: Text) -> Rule {
-  claim result.target == output and result.prerequisites.has(marker)
+  claim result.target == output and result.waits_for(marker)
 
   Rule { target: output, prerequisites: [marker], recipe: [["@touch", "-ch", operand(output)]] }
 }
 
+// There's a marker for each job with several outputs, and no other.
+pub spec fn are_markers_for(all: [Marker], jobs: [Job], targets: [Text]) -> Bool {
+  targets.size == jobs.size
+    and (every index, job in jobs {
+      if job.outputs.size > 1 {
+        any marker in all {
+          marker.file == targets[index] and marker.outputs == job.outputs
+        }
+      }
+    })
+    and every marker in all {
+      any index, job in jobs {
+        job.outputs.size > 1 and marker.file == targets[index] and marker.outputs == job.outputs
+      }
+    }
+}
+
 pub fn markers(jobs: [Job], targets: [Text]) -> List<Marker> {
   require targets.size == jobs.size
+  claim are_markers_for(result, jobs, targets)
 
   var found = List<Marker>()
   for index, job in jobs {

@@ -76,6 +76,10 @@ pub spec fn Step.reads(self, file: Text) -> Bool { reads_among(@command, file) }
 
 pub spec fn Step.writes(self, file: Text) -> Bool { writes_among(@command, file) }
 
+pub spec fn Step.writes_just(self, files: [Text]) -> Bool {
+  every file: Text { files.has(file) == @writes(file) }
+}
+
 pub spec fn Step.is_quoted_as(self, line: List<Text>) -> Bool {
   any id: StepId { shell_words(@command, id) returns words and words == line }
 }
@@ -83,17 +87,19 @@ pub spec fn Step.is_quoted_as(self, line: List<Text>) -> Bool {
 // The job has the step's command, and just the files that it mentions.
 pub spec fn is_job_for(job: Job, step: Step) -> Bool {
   (every file: Text { job.inputs.has(file) == step.reads(file) })
-    and (every file: Text { job.outputs.has(file) == step.writes(file) })
+    and step.writes_just(job.outputs)
     and job.outputs.size > 0
     and job.outputs.all_distinct(file => file)
     and step.is_quoted_as(job.words)
 }
 
+pub spec fn are_jobs_for(jobs: [Job], steps: [Step]) -> Bool {
+  jobs.size == steps.size
+    and every index, job in jobs { is_job_for(job, steps[index]) and job.id.index == index }
+}
+
 pub fn jobs_for(steps: [Step]) -> List<Job> fails Problem {
-  claim if succeeds {
-    result.size == steps.size
-      and every index, job in result { is_job_for(job, steps[index]) and job.id.index == index }
-  }
+  claim if succeeds { are_jobs_for(result, steps) }
 
   var jobs = List<Job>()
   for index, step in steps { jobs.push(Job.of(step, index)) }
