@@ -51,27 +51,21 @@ pub type BuildFile {
 // Works out the rules for some steps, which may be in any order.
 pub fn plan(all_steps: [Step], options: Options = Options {}) -> BuildFile fails Problem {
   // No file has two producers.
-  claim if succeeds {
-    every a, first in all_steps {
-      every b, second in all_steps {
-        every file: Text {
-          if first.writes(file) and second.writes(file) { a == b }
-        }
-      }
-    }
-  }
+  claim if succeeds { have_one_producer(all_steps) }
 
   // Two steps are only blamed for a file if both of them write it.
-  claim if fails :two_producers(file, first, second) {
-    first.index < second.index < all_steps.size
-      and all_steps[first.index].writes(file)
-      and all_steps[second.index].writes(file)
-  }
+  claim if fails :two_producers(file, first, second) { both_write(file, first, second, all_steps) }
 
   // There's no cycle, since the steps have an order with each one after the producers of its
   // inputs.
   claim if succeeds {
     any order: List<u32> { can_run_in(order, all_steps) }
+  }
+
+  // A reported cycle is real, and steps that could all run are never refused for one.
+  claim if fails :cycle(cycle) { is_cycle(cycle, all_steps) }
+  claim if fails :cycle(_) {
+    every order: List<u32> { not can_run_in(order, all_steps) }
   }
 
   // Each step has a rule that all of its outputs lead to, whose prerequisites are just its inputs.
@@ -127,10 +121,7 @@ pub fn plan(all_steps: [Step], options: Options = Options {}) -> BuildFile fails
     }
   }
 
-  jobs = steps.jobs_for(all_steps)
-  order = links.check(jobs)
-  prove can_run_in(order, all_steps)
-
+  jobs = linked_jobs(all_steps)
   default_target = phony_target(options.default_target, jobs)
   if default_target.starts_with(".") or default_target.has('%') {
     fail :bad_target(options.default_target, :not_a_goal)
@@ -176,6 +167,53 @@ pub fn plan(all_steps: [Step], options: Options = Options {}) -> BuildFile fails
   }
 
   build
+}
+
+// The job for each step, if they fit together.
+fn linked_jobs(all_steps: [Step]) -> List<steps.Job> fails Problem {
+  claim if succeeds {
+    steps.are_jobs_for(result, all_steps) and links.have_one_producer(result)
+  }
+
+  claim if succeeds { have_one_producer(all_steps) }
+  claim if succeeds {
+    any order: List<u32> { can_run_in(order, all_steps) }
+  }
+
+  claim if fails :two_producers(file, first, second) { both_write(file, first, second, all_steps) }
+  claim if fails :cycle(cycle) { is_cycle(cycle, all_steps) }
+
+  jobs = steps.jobs_for(all_steps)
+  order = links.check(jobs)
+  prove can_run_in(order, all_steps)
+  jobs
+}
+
+spec fn have_one_producer(all: [Step]) -> Bool {
+  every a, first in all {
+    every b, second in all {
+      every file: Text {
+        if first.writes(file) and second.writes(file) { a == b }
+      }
+    }
+  }
+}
+
+spec fn both_write(file: Text, first: StepId, second: StepId, all: [Step]) -> Bool {
+  first.index < second.index < all.size
+    and all[first.index].writes(file)
+    and all[second.index].writes(file)
+}
+
+// Whether each of these steps reads a file that the next writes, and the last one that the first
+// does.
+spec fn is_cycle(cycle: [Link], all: [Step]) -> Bool {
+  cycle.size > 0
+    and (every link in cycle { link.step.index < all.size })
+    and every at, link in cycle {
+      all[link.step.index].reads(link.needs)
+        and all[cycle[if at + 1 < cycle.size { at + 1 } else { 0 }].step.index].writes(link.needs)
+    }
 }
 
 spec fn can_run_in(order: [u32], all: [Step]) -> Bool {

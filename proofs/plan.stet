@@ -90,3 +90,29 @@ proof fn sources_are_no_targets(
     }
   }
 }
+
+// Whichever of a cycle's steps came first would need another before it.
+proof fn cycle_never_starts(cycle: [Link], all: [Step], order: [u32], count: Int) {
+  require is_cycle(cycle, all), can_run_in(order, all), 0 <= count <= order.size
+  claim every position in 0..count {
+    every link in cycle { Int(order[position]) != link.step.index }
+  }
+
+  if count > 0 {
+    cycle_never_starts(cycle, all, order, count - 1)
+    prove every at, link in cycle { Int(order[count - 1]) != link.step.index } by {
+      spec next = cycle[if at + 1 < cycle.size { at + 1 } else { 0 }]
+      prove all[link.step.index].reads(link.needs) and all[next.step.index].writes(link.needs)
+    }
+  }
+}
+
+proof fn cycle_has_no_order(cycle: [Link], all: [Step], order: [u32]) {
+  about is_cycle(cycle, all), can_run_in(order, all)
+  claim not (is_cycle(cycle, all) and can_run_in(order, all))
+
+  if is_cycle(cycle, all) and can_run_in(order, all) {
+    cycle_never_starts(cycle, all, order, order.size)
+    prove cycle[0].step.index < all.size
+  }
+}

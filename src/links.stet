@@ -3,7 +3,7 @@
 import graph
 import ./paths
 import ./problems { Link, Problem, StepId }
-import ./steps { Job }
+import ./steps { Job, are_numbered }
 
 pub spec fn have_one_producer(jobs: [Job]) -> Bool {
   every a, first in jobs {
@@ -37,8 +37,24 @@ pub spec fn can_run_in(order: [u32], jobs: [Job]) -> Bool {
     }
 }
 
+// Whether each of these jobs reads a file that the next writes, and the last one that the first
+// does.
+pub spec fn is_cycle(cycle: [Link], jobs: [Job]) -> Bool {
+  cycle.size > 0
+    and (every link in cycle { link.step.index < jobs.size })
+    and every at, link in cycle {
+      jobs[link.step.index].id == link.step
+        and jobs[link.step.index].inputs.has(link.needs)
+        and jobs[cycle[if at + 1 < cycle.size { at + 1 } else { 0 }].step.index].outputs.has(
+          link.needs
+        )
+    }
+}
+
 // Returns an order in which the jobs could run.
 pub fn check(jobs: [Job]) -> List<u32> fails Problem {
+  proved require are_numbered(jobs)
+  claim if fails :cycle(cycle) { is_cycle(cycle, jobs) }
   claim if succeeds { have_one_producer(jobs) and can_run_in(result, jobs) }
   claim if fails :two_producers(file, first, second) { both_write(file, first, second, jobs) }
 
@@ -96,7 +112,8 @@ fn check_folders(jobs: [Job], producers: Map<Text, Size>) fails Problem {
 }
 
 fn find_order(jobs: [Job], producers: Map<Text, Size>) -> List<u32> fails Problem {
-  proved require lists_producers(producers, jobs)
+  proved require lists_producers(producers, jobs), are_numbered(jobs)
+  claim if fails :cycle(cycle) { is_cycle(cycle, jobs) }
   claim if succeeds { can_run_in(result, jobs) }
 
   var edges = List<(Int, Int)>()
@@ -125,7 +142,12 @@ spec fn has_edges(
   }
 }
 
+// The graph library doesn't prove that its cycle is one, so each link is checked here.
 fn links_of(cycle: [u32], jobs: [Job], producers: Map<Text, Size>) -> List<Link> {
+  proved require lists_producers(producers, jobs), are_numbered(jobs)
+  claim is_cycle(result, jobs)
+
+  if cycle.is_empty() { panic("a cycle has a job") }
   List.filled_by(cycle.size, at => {
     job = jobs[cycle[at]]
     next = Int(cycle[(at + 1) % cycle.size])

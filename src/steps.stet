@@ -93,6 +93,10 @@ pub spec fn is_job_for(job: Job, step: Step) -> Bool {
     and step.is_quoted_as(job.words)
 }
 
+pub spec fn are_numbered(jobs: [Job]) -> Bool {
+  every index, job in jobs { job.id.index == index }
+}
+
 pub spec fn are_jobs_for(jobs: [Job], steps: [Step]) -> Bool {
   jobs.size == steps.size
     and every index, job in jobs { is_job_for(job, steps[index]) and job.id.index == index }
