@@ -68,6 +68,11 @@ pub fn plan(all_steps: [Step], options: Options = Options {}) -> BuildFile fails
     every order: List<u32> { not can_run_in(order, all_steps) }
   }
 
+  // Whatever a refusal says is so. So steps that have none of these problems aren't refused.
+  claim if fails problem {
+    is_true_of(problem, all_steps) or is_true_of_targets(problem, options, all_steps)
+  }
+
   // Each step has a rule that all of its outputs lead to, whose prerequisites are just its inputs.
   claim if succeeds {
     every step in all_steps {
@@ -182,11 +187,44 @@ fn linked_jobs(all_steps: [Step]) -> List<steps.Job> fails Problem {
 
   claim if fails :two_producers(file, first, second) { both_write(file, first, second, all_steps) }
   claim if fails :cycle(cycle) { is_cycle(cycle, all_steps) }
+  claim if fails problem { is_true_of(problem, all_steps) }
 
   jobs = steps.jobs_for(all_steps)
   order = links.check(jobs)
   prove can_run_in(order, all_steps)
   jobs
+}
+
+spec fn is_true_of(problem: Problem, all: [Step]) -> Bool {
+  match problem {
+    :two_producers(file, first, second) => both_write(file, first, second, all)
+    :cycle(cycle) => is_cycle(cycle, all)
+    :file_is_folder(file, inner) => paths.is_inside(inner, file)
+      and is_mentioned(file, all)
+      and is_mentioned(inner, all)
+      and any step in all { step.writes(file) or step.writes(inner) }
+    else => steps.is_fault_of_a_step(problem, all)
+  }
+}
+
+spec fn is_true_of_targets(problem: Problem, options: Options, all: [Step]) -> Bool {
+  match problem {
+    :bad_target(name, flaw) if paths.is_refused(name, flaw) =>
+      name == options.default_target or name == options.clean_target
+    :bad_target(name, :not_a_goal) => name == options.default_target
+      and paths.canonical(name) returns goal
+      and (goal.starts_with(".") or goal.has('%'))
+    :target_is_taken(name) => {
+      is_default = steps.is_named(options.default_target, name)
+      is_clean = steps.is_named(options.clean_target, name)
+      (is_default and is_clean) or ((is_default or is_clean) and is_mentioned(name, all))
+    }
+    else => false
+  }
+}
+
+spec fn is_mentioned(file: Text, all: [Step]) -> Bool {
+  any step in all { step.reads(file) or step.writes(file) }
 }
 
 spec fn have_one_producer(all: [Step]) -> Bool {
@@ -283,7 +321,17 @@ spec fn BuildFile.carries_out(self, step: Step, rule: Rule) -> Bool {
 }
 
 fn phony_target(given: Str, jobs: [steps.Job]) -> Text fails Problem {
-  claim if succeeds { not rules.is_used(result, jobs) }
+  claim if succeeds {
+    steps.is_named(given, result) and not steps.is_used(result, jobs)
+  }
+
+  claim if fails problem {
+    match problem {
+      :bad_target(name, flaw) => name == given and paths.is_refused(given, flaw)
+      :target_is_taken(name) => steps.is_named(given, name) and steps.is_used(name, jobs)
+      else => false
+    }
+  }
 
   name = paths.canonical(given) catch flaw { fail :bad_target(given, flaw) }
   if jobs.any(job => job.inputs.has(name) or job.outputs.has(name)) { fail :target_is_taken(name) }

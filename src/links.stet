@@ -3,7 +3,7 @@
 import graph
 import ./paths
 import ./problems { Link, Problem, StepId }
-import ./steps { Job, are_numbered }
+import ./steps { Job, are_numbered, is_used }
 
 pub spec fn have_one_producer(jobs: [Job]) -> Bool {
   every a, first in jobs {
@@ -51,9 +51,22 @@ pub spec fn is_cycle(cycle: [Link], jobs: [Job]) -> Bool {
     }
 }
 
+// Whether the jobs use a file and also one inside it, and write at least one of the two.
+pub spec fn is_used_as_folder(file: Text, inner: Text, jobs: [Job]) -> Bool {
+  paths.is_inside(inner, file)
+    and is_used(file, jobs)
+    and is_used(inner, jobs)
+    and any job in jobs { job.outputs.has(file) or job.outputs.has(inner) }
+}
+
 // Returns an order in which the jobs could run.
 pub fn check(jobs: [Job]) -> List<u32> fails Problem {
   proved require are_numbered(jobs)
+  claim if fails problem {
+    problem is :two_producers(_, _, _) | :file_is_folder(_, _) | :cycle(_)
+  }
+
+  claim if fails :file_is_folder(file, inner) { is_used_as_folder(file, inner, jobs) }
   claim if fails :cycle(cycle) { is_cycle(cycle, jobs) }
   claim if succeeds { have_one_producer(jobs) and can_run_in(result, jobs) }
   claim if fails :two_producers(file, first, second) { both_write(file, first, second, jobs) }
@@ -93,9 +106,22 @@ fn find_producers(jobs: [Job]) -> Map<Text, Size> fails Problem {
 // Links go by whole names. So a step that read a folder wouldn't wait for the outputs inside it,
 // and one that used a file inside an output wouldn't wait for that.
 fn check_folders(jobs: [Job], producers: Map<Text, Size>) fails Problem {
+  proved require lists_producers(producers, jobs)
+  claim if fails problem {
+    problem is :file_is_folder(file, inner) and is_used_as_folder(file, inner, jobs)
+  }
+
   var output_inside = Map<Text, Text>()
   for output, _ in producers {
+    invariant every folder, inner in output_inside {
+      producers.has(inner) and paths.is_inside(inner, folder)
+    }
+
     for folder in paths.folders(output) {
+      invariant every outer, inner in output_inside {
+        producers.has(inner) and paths.is_inside(inner, outer)
+      }
+
       if producers.has(folder) { fail :file_is_folder(folder, output) }
       if not output_inside.has(folder) { output_inside[folder] = output }
     }

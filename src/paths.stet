@@ -40,6 +40,10 @@ pub fn canonical(path: Str) -> Text fails Flaw {
   name
 }
 
+pub spec fn is_refused(path: Str, flaw: Flaw) -> Bool {
+  canonical(path) fails found and found == flaw
+}
+
 // Make has no way to escape these that works both before and after the file exists.
 fn flaw_for_make(name: Str) -> Flaw? {
   if name.bytes.any(byte => byte < ' ') { return :has_control }
@@ -55,11 +59,20 @@ pub fn is_device(name: Str) -> Bool {
   name.starts_with("/dev/") and not name.starts_with("/dev/shm/")
 }
 
+pub spec fn is_inside(name: Str, folder: Str) -> Bool {
+  folder.size < name.size
+    and name.bytes[..folder.size] == folder.bytes
+    and name.bytes[folder.size] == '/'
+}
+
 // The folders in a canonical path, innermost first. It leaves out / and .., which always exist.
 pub fn folders(name: Str) -> List<Str> {
+  claim every folder in result { is_inside(name, folder) }
+
   var found = List<Str>(), rest = name
   while rest.cut_last('/') is (folder, some(_)) {
     decreases rest.size
+    invariant rest.size <= name.size and name.bytes[..rest.size] == rest.bytes
 
     if folder is "" | ".." or folder.ends_with("/..") { break }
     found.push(folder)

@@ -3,7 +3,7 @@
 import shlex
 import ./links
 import ./paths
-import ./steps { Job }
+import ./steps { Job, is_used }
 
 // Each line of the recipe is a list of words that are already quoted for the shell. Make doesn't
 // print a line that begins with @.
@@ -48,10 +48,6 @@ pub fn choose_targets(jobs: [Job], reserved: [Text]) -> List<Text> {
   }
 
   targets
-}
-
-pub spec fn is_used(file: Text, jobs: [Job]) -> Bool {
-  any job in jobs { job.inputs.has(file) or job.outputs.has(file) }
 }
 
 spec fn is_target_for(target: Text, job: Job, jobs: [Job]) -> Bool {

@@ -42,7 +42,7 @@ pub fn Argument.output_path(self) -> Str? {
 }
 
 // Whether `file` is the canonical name of `path`.
-spec fn is_named(path: Str, file: Text) -> Bool {
+pub spec fn is_named(path: Str, file: Text) -> Bool {
   paths.canonical(path) returns name and name == file
 }
 
@@ -93,6 +93,59 @@ pub spec fn is_job_for(job: Job, step: Step) -> Bool {
     and step.is_quoted_as(job.words)
 }
 
+// Whether the argument puts this word on the command line.
+spec fn Argument.spells(self, word: Text) -> Bool {
+  match self {
+    :word(text) | :input(text) | :output(text) | :stdin(text) | :stdout(text) => word == text
+    :joined_input(prefix, path) | :joined_output(prefix, path) =>
+      word.bytes == prefix.bytes + path.bytes
+    :hidden_input(_) | :hidden_output(_) => false
+  }
+}
+
+spec fn Argument.has_flaw(self, path: Text, flaw: paths.Flaw) -> Bool {
+  match self {
+    :word(_) => false
+    :input(own) | :joined_input(_, own) | :stdin(own) | :hidden_input(own) =>
+      own == path and paths.is_refused(path, flaw)
+    :output(own) | :joined_output(_, own) | :stdout(own) | :hidden_output(own) => own == path
+      and (paths.is_refused(path, flaw)
+        or (flaw is :is_device and paths.canonical(path) returns name and paths.is_device(name)))
+  }
+}
+
+// Whether the problem is about this one command, and what it says is so.
+spec fn is_fault_of(problem: Problem, command: [Argument], id: StepId) -> Bool {
+  match problem {
+    :no_program(step) => step == id and match command.first() {
+      some(:word(program)) => program.is_empty()
+      some(:input(_)) => false
+      else => true
+    }
+    :program_needs_folder(step, path) => step == id
+      and command.first() is some(:input(program))
+      and program == path
+      and not path.has('/')
+    :no_output(step) => step == id and every file: Text { not writes_among(command, file) }
+    :bad_word(step, word) => step == id
+      and (word.has('\n') or word.has(0))
+      and any argument in command { argument.spells(word) }
+    :bad_path(step, path, flaw) => step == id
+      and any argument in command { argument.has_flaw(path, flaw) }
+    else => false
+  }
+}
+
+pub spec fn is_fault_of_a_step(problem: Problem, steps: [Step]) -> Bool {
+  any index, step in steps {
+    is_fault_of(problem, step.command, StepId { index, name: step.name })
+  }
+}
+
+pub spec fn is_used(file: Text, jobs: [Job]) -> Bool {
+  any job in jobs { job.inputs.has(file) or job.outputs.has(file) }
+}
+
 pub spec fn are_numbered(jobs: [Job]) -> Bool {
   every index, job in jobs { job.id.index == index }
 }
@@ -104,6 +157,7 @@ pub spec fn are_jobs_for(jobs: [Job], steps: [Step]) -> Bool {
 
 pub fn jobs_for(steps: [Step]) -> List<Job> fails Problem {
   claim if succeeds { are_jobs_for(result, steps) }
+  claim if fails problem { is_fault_of_a_step(problem, steps) }
 
   var jobs = List<Job>()
   for index, step in steps { jobs.push(Job.of(step, index)) }
@@ -112,6 +166,9 @@ pub fn jobs_for(steps: [Step]) -> List<Job> fails Problem {
 
 fn Job.of(step: Step, index: Size) -> Job fails Problem {
   claim if succeeds { is_job_for(result, step) and result.id.index == index }
+  claim if fails problem {
+    is_fault_of(problem, step.command, StepId { index, name: step.name })
+  }
 
   id = StepId { index, name: step.name }
   var inputs = List<Text>(), outputs = Set<Text>()
@@ -134,11 +191,19 @@ fn Job.of(step: Step, index: Size) -> Job fails Problem {
 
 fn file_name(path: Str, id: StepId) -> Text fails Problem {
   claim if succeeds { paths.canonical(path) returns name and name == result }
+  claim if fails problem {
+    problem is :bad_path(step, given, flaw)
+      and step == id
+      and given == path
+      and paths.is_refused(path, flaw)
+  }
 
   paths.canonical(path) catch flaw { fail :bad_path(id, path, flaw) }
 }
 
 fn shell_words(command: [Argument], id: StepId) -> List<Text> fails Problem {
+  claim if fails problem { is_fault_of(problem, command, id) }
+
   var words: List<Text> = match command.first() {
     some(:word(program)) if not program.is_empty() => [quote_program(program, id)]
     some(:input(path)) if path.has('/') => [quote_program(path, id)]
