@@ -80,8 +80,43 @@ pub spec fn Step.writes_just(self, files: [Text]) -> Bool {
   every file: Text { files.has(file) == @writes(file) }
 }
 
-pub spec fn Step.is_quoted_as(self, line: List<Text>) -> Bool {
-  any id: StepId { shell_words(@command, id) returns words and words == line }
+pub spec fn Step.is_quoted_as(self, line: List<Text>) -> Bool { are_words_for(@command, line) }
+
+// Whether the line is the program, and then the words of each other argument in turn.
+spec fn are_words_for(command: [Argument], line: [Text]) -> Bool {
+  decreases command.size
+
+  last = command.last() else return false
+  if command.size == 1 { return line.size == 1 and last.is_program(line[0]) }
+
+  start = line.size - last.word_count()
+  start >= 0
+    and last.is_written_as(line[start..])
+    and are_words_for(command[..command.size - 1], line[..start])
+}
+
+// A program may have quotes that another word wouldn't need.
+spec fn Argument.is_program(self, word: Text) -> Bool {
+  (:word(program) | :input(program)) = self else return false
+  quoted = shlex.quote(program)
+  word == quoted or word.bytes == ['\''] + quoted.bytes + ['\'']
+}
+
+spec fn Argument.word_count(self) -> Int {
+  match self {
+    :hidden_input(_) | :hidden_output(_) => 0
+    :stdin(_) | :stdout(_) => 2
+    else => 1
+  }
+}
+
+spec fn Argument.is_written_as(self, words: [Text]) -> Bool {
+  words.size == @word_count() and match self {
+    :hidden_input(_) | :hidden_output(_) => true
+    :stdin(path) => words[0] == "<" and words[1] == shlex.quote(path)
+    :stdout(path) => words[0] == ">" and words[1] == shlex.quote(path)
+    else => any word: Text { @spells(word) and words[0] == shlex.quote(word) }
+  }
 }
 
 // The job has the step's command, and just the files that it mentions.
@@ -202,6 +237,7 @@ fn file_name(path: Str, id: StepId) -> Text fails Problem {
 }
 
 fn shell_words(command: [Argument], id: StepId) -> List<Text> fails Problem {
+  claim if succeeds { are_words_for(command, result) }
   claim if fails problem { is_fault_of(problem, command, id) }
 
   var words: List<Text> = match command.first() {
@@ -211,7 +247,10 @@ fn shell_words(command: [Argument], id: StepId) -> List<Text> fails Problem {
     else => fail :no_program(id)
   }
 
-  for argument in command[1..] {
+  for at, argument in command[1..] {
+    invariant are_words_for(command[..at + 1], words)
+
+    spec before = words
     match argument {
       :word(word) | :input(word) | :output(word) => words.push(quote(word, id))
       :joined_input(prefix, path) | :joined_output(prefix, path) =>
@@ -220,9 +259,20 @@ fn shell_words(command: [Argument], id: StepId) -> List<Text> fails Problem {
       :stdout(path) => words.append([">", quote(path, id)])
       :hidden_input(_) | :hidden_output(_) => {}
     }
+
+    prove words[..before.size] == before
+    prove argument.is_written_as(words[before.size..])
+    proof one_more_argument(command[..at + 2], words, before.size)
   }
 
   words
+}
+
+proof fn one_more_argument(command: [Argument], line: [Text], start: Int) {
+  require command.size > 1, 0 <= start <= line.size
+  require are_words_for(command[..command.size - 1], line[..start])
+  require command[command.size - 1].is_written_as(line[start..])
+  claim are_words_for(command, line)
 }
 
 fn quote(word: Str, id: StepId) -> Text fails Problem {
