@@ -109,6 +109,20 @@ pub fn plan(all_steps: [Step], options: Options = Options {}) -> BuildFile fails
     }
   }
 
+  // The default target asks for just the outputs that no step reads.
+  claim if succeeds {
+    every file: Text {
+      result.default_rule.prerequisites.has(file) == is_final(file, all_steps)
+    }
+  }
+
+  // Cleaning lists just the outputs and the markers.
+  claim if succeeds {
+    every file: Text {
+      result.cleanup.files.has(file) == is_made(file, all_steps, result.markers)
+    }
+  }
+
   // Cleaning lists every output, and no file that steps only read.
   claim if succeeds {
     every step in all_steps {
@@ -156,6 +170,8 @@ pub fn plan(all_steps: [Step], options: Options = Options {}) -> BuildFile fails
   proof no_other_rules(all_steps, jobs, targets, all_rules, build)
   proof one_writer(jobs, targets, all_rules, build)
   proof markers_are_new(all_steps, jobs, targets, build.markers)
+  proof same_final_outputs(all_steps, jobs)
+  proof targets_are_made(all_steps, jobs, targets, all_rules, build.markers)
   proof sources_are_no_targets(all_steps, jobs, targets, all_rules, build.cleanup.files)
   prove every index, step in all_steps {
     any rule: Rule { build.carries_out(step, rule) }
@@ -225,6 +241,14 @@ spec fn is_true_of_targets(problem: Problem, options: Options, all: [Step]) -> B
 
 spec fn is_mentioned(file: Text, all: [Step]) -> Bool {
   any step in all { step.reads(file) or step.writes(file) }
+}
+
+spec fn is_final(file: Text, all: [Step]) -> Bool {
+  (any step in all { step.writes(file) }) and not any step in all { step.reads(file) }
+}
+
+spec fn is_made(file: Text, all: [Step], markers: [Marker]) -> Bool {
+  (any step in all { step.writes(file) }) or any marker in markers { marker.file == file }
 }
 
 spec fn have_one_producer(all: [Step]) -> Bool {

@@ -91,6 +91,30 @@ proof fn sources_are_no_targets(
   }
 }
 
+proof fn same_final_outputs(all_steps: [Step], jobs: [steps.Job]) {
+  require steps.are_jobs_for(jobs, all_steps)
+  claim every file: Text { links.is_final(file, jobs) == is_final(file, all_steps) }
+}
+
+proof fn targets_are_made(
+  all_steps: [Step],
+  jobs: [steps.Job],
+  targets: [Text],
+  all: [Rule],
+  markers: [Marker],
+) {
+  require steps.are_jobs_for(jobs, all_steps), rules.all_belong_to(all, jobs, targets)
+  require rules.are_markers_for(markers, jobs, targets)
+  require every target in targets {
+    any rule in all { rule.target == target }
+  }
+
+  claim every rule in all { is_made(rule.target, all_steps, markers) }
+  claim every marker in markers {
+    any rule in all { rule.target == marker.file }
+  }
+}
+
 // Whichever of a cycle's steps came first would need another before it.
 proof fn cycle_never_starts(cycle: [Link], all: [Step], order: [u32], count: Int) {
   require is_cycle(cycle, all), can_run_in(order, all), 0 <= count <= order.size

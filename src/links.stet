@@ -183,9 +183,22 @@ fn links_of(cycle: [u32], jobs: [Job], producers: Map<Text, Size>) -> List<Link>
   })
 }
 
+pub spec fn is_final(file: Text, jobs: [Job]) -> Bool {
+  (any job in jobs { job.outputs.has(file) }) and not any job in jobs { job.inputs.has(file) }
+}
+
 // The outputs that no job reads.
 pub fn final_outputs(jobs: [Job]) -> List<Text> {
+  claim every file: Text { result.has(file) == is_final(file, jobs) }
+
   var inputs = Set<Text>()
-  for job in jobs { inputs.extend(job.inputs) }
+  for at, job in jobs {
+    invariant every file: Text {
+      inputs.has(file) == any done in jobs[..at] { done.inputs.has(file) }
+    }
+
+    inputs.extend(job.inputs)
+  }
+
   jobs.flat_map(job => job.outputs.filter(output => not inputs.has(output)))
 }

@@ -153,6 +153,9 @@ pub fn for_jobs(jobs: [Job], targets: [Text]) -> List<Rule> {
   claim result.all_distinct(rule => rule.target)
   claim every job in jobs { has_rule_for(job, result) }
   claim all_belong_to(result, jobs, targets)
+  claim every target in targets {
+    any rule in result { rule.target == target }
+  }
 
   var all = List<Rule>()
   for index, job in jobs {
@@ -182,6 +185,7 @@ fn for_job(job: Job, target: Text) -> List<Rule> {
   proved require job.outputs.all_distinct(file => file)
   claim result.all_distinct(rule => rule.target)
   claim has_rule_for(job, result)
+  claim any rule in result { rule.target == target }
   claim every rule in result { belongs_to(rule, job, target) }
 
   if job.outputs.size == 1 {
