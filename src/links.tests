@@ -78,3 +78,32 @@ test "every way to link four jobs is refused exactly if they can't all run" {
     expect can_all_run(jobs)
   }
 }
+
+type Role = unused | input | output
+
+test "a name and one inside it are refused exactly if both are used and one is an output" {
+  files: List<Text> = ["a", "a/b", "a/b/c", "ab", "a/bc"]
+  roles = [each(Role.all), each(Role.all), each(Role.all), each(Role.all), each(Role.all)]
+  var lines = List<Text>(), is_nested = false
+  for at, file in files {
+    match roles[at] {
+      :unused => continue
+      :input => lines.push("reader{at}: {file}")
+      :output => lines.push("{file}:")
+    }
+
+    for other, inner in files {
+      has_output = roles[at] is :output or roles[other] is :output
+      if has_output and roles[other] is not :unused and inner.starts_with("{file}/") {
+        is_nested = true
+      }
+    }
+  }
+
+  jobs = jobs_of(lines.map(line => line[..]))
+  if is_nested {
+    expect check(jobs) fails :file_is_folder(_, _)
+  } else {
+    expect check(jobs) succeeds
+  }
+}

@@ -41,3 +41,43 @@ expect folders("a/b/c") == ["a/b", "a"]
 expect folders("/a/b") == ["/a"]
 expect folders("../../a/b") == ["../../a"]
 expect folders("../a").is_empty()
+
+// Every path of up to eight of these characters.
+fn short_paths() -> List<Text> {
+  var all: List<Text> = [""], longest: List<Text> = [""]
+  for _ in 0..8 {
+    longest = longest.flat_map(path => ["a", ".", "/"].map(end => "{path}{end}"))
+    all.extend(longest)
+  }
+
+  all
+}
+
+// The model rewrites the text until there's nothing left to drop. It returns none for a refusal.
+fn model_name(path: Str) -> Text? {
+  if ["/", "/.", "/.."].any(end => "/{path}".ends_with(end)) { return none }
+
+  var name = "{path}"
+  for _ in 0..path.size { name = name.replace("//", "/").replace("/./", "/") }
+  name = "{name.trim_prefix("./")}"
+
+  var rest = name[..]
+  while rest.strip_prefix("../") is some(after) { rest = after }
+  if "/{rest}".contains("/../") { return none }
+  name
+}
+
+test "every short path has the name that a model gives it, and the folders that the name has" {
+  for path in short_paths() {
+    name = canonical(path) catch _ {
+      expect model_name(path) is none
+      continue
+    }
+
+    expect model_name(path) == name
+    prefixes = List.filled_by(name.size, end => name[..end])
+    expect folders(name).reversed() == prefixes.filter(
+      prefix => name[prefix.size] == '/' and prefix.split('/').any(part => part is not "" | "..")
+    )
+  }
+}
