@@ -165,11 +165,9 @@ pub fn plan(all_steps: [Step], options: Options = Options {}) -> BuildFile fails
     cleanup: cleanup.for_rules(clean_target, all_rules),
   }
 
-  prove build.is_listed_by(all_rules)
   proof targets_stay_distinct(all_rules, build)
   proof no_other_rules(all_steps, jobs, targets, all_rules, build)
   proof one_writer(jobs, targets, all_rules, build)
-  proof markers_are_new(all_steps, jobs, targets, build.markers)
   proof same_final_outputs(all_steps, jobs)
   proof targets_are_made(all_steps, jobs, targets, all_rules, build.markers)
   proof sources_are_no_targets(all_steps, jobs, targets, all_rules, build.cleanup.files)

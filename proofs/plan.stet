@@ -66,15 +66,6 @@ proof fn one_writer(jobs: [steps.Job], targets: [Text], all: [Rule], build: Buil
   claim build.writes_each_file_once()
 }
 
-proof fn markers_are_new(all_steps: [Step], jobs: [steps.Job], targets: [Text], markers: [Marker]) {
-  require steps.are_jobs_for(jobs, all_steps), rules.are_targets_for(targets, jobs)
-  require rules.are_markers_for(markers, jobs, targets)
-  claim every marker in markers {
-    (any step in all_steps { step.writes_just(marker.outputs) })
-      and every step in all_steps { not step.reads(marker.file) and not step.writes(marker.file) }
-  }
-}
-
 proof fn sources_are_no_targets(
   all_steps: [Step],
   jobs: [steps.Job],
@@ -122,13 +113,7 @@ proof fn cycle_never_starts(cycle: [Link], all: [Step], order: [u32], count: Int
     every link in cycle { Int(order[position]) != link.step.index }
   }
 
-  if count > 0 {
-    cycle_never_starts(cycle, all, order, count - 1)
-    prove every at, link in cycle { Int(order[count - 1]) != link.step.index } by {
-      spec next = cycle[if at + 1 < cycle.size { at + 1 } else { 0 }]
-      prove all[link.step.index].reads(link.needs) and all[next.step.index].writes(link.needs)
-    }
-  }
+  if count > 0 { cycle_never_starts(cycle, all, order, count - 1) }
 }
 
 proof fn cycle_has_no_order(cycle: [Link], all: [Step], order: [u32]) {

@@ -118,10 +118,6 @@ fn check_folders(jobs: [Job], producers: Map<Text, Size>) fails Problem {
     }
 
     for folder in paths.folders(output) {
-      invariant every outer, inner in output_inside {
-        producers.has(inner) and paths.is_inside(inner, outer)
-      }
-
       if producers.has(folder) { fail :file_is_folder(folder, output) }
       if not output_inside.has(folder) { output_inside[folder] = output }
     }

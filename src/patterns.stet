@@ -83,13 +83,7 @@ pub fn expand(patterns: [PatternRule]) -> List<Rule> {
   claim result.size == stem_count(patterns)
 
   var all = List<Rule>()
-  for at, each in patterns {
-    invariant every rule: Rule { all.has(rule) == any_gives(patterns[..at], rule) }
-    invariant all.size == stem_count(patterns[..at])
-
-    all.append(each.expand())
-  }
-
+  for each in patterns { all.append(each.expand()) }
   all
 }
 

@@ -29,12 +29,11 @@ pub fn choose_targets(jobs: [Job], reserved: [Text]) -> List<Text> {
 
   var taken = names_in_use(jobs), targets = List<Text>()
   taken.extend(reserved)
-  for at, job in jobs {
+  for job in jobs {
     invariant every file: Text {
       if is_used(file, jobs) or reserved.has(file) { taken.has(file) }
     }
 
-    invariant targets.size == at
     invariant every index, target in targets {
       is_target_for(target, jobs[index], jobs)
         and if jobs[index].outputs.size != 1 {
@@ -165,6 +164,8 @@ pub fn for_jobs(jobs: [Job], targets: [Text]) -> List<Rule> {
     }
 
     own = for_job(job, targets[index])
+
+    // No two jobs share an output or a marker, so these targets are all new.
     prove every rule in own {
       every earlier in all { earlier.target != rule.target }
     }

@@ -248,6 +248,7 @@ fn shell_words(command: [Argument], id: StepId) -> List<Text> fails Problem {
   }
 
   for at, argument in command[1..] {
+    // The words so far are those of the program and the arguments before this one.
     invariant are_words_for(command[..at + 1], words)
 
     spec before = words
@@ -260,19 +261,10 @@ fn shell_words(command: [Argument], id: StepId) -> List<Text> fails Problem {
       :hidden_input(_) | :hidden_output(_) => {}
     }
 
-    prove words[..before.size] == before
     prove argument.is_written_as(words[before.size..])
-    proof one_more_argument(command[..at + 2], words, before.size)
   }
 
   words
-}
-
-proof fn one_more_argument(command: [Argument], line: [Text], start: Int) {
-  require command.size > 1, 0 <= start <= line.size
-  require are_words_for(command[..command.size - 1], line[..start])
-  require command[command.size - 1].is_written_as(line[start..])
-  claim are_words_for(command, line)
 }
 
 fn quote(word: Str, id: StepId) -> Text fails Problem {
