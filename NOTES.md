@@ -4,6 +4,7 @@
 - **Which make?** The spec says "make-style". The text is for GNU make with a POSIX shell, since order-only prerequisites and static pattern rules aren't in POSIX make.
 - **What is "the same file"?** The package never looks at a disk, so it goes by spelling: `./a//b` is `a/b`. It can't tell that an absolute and a relative path, a symbolic link, or a name in another case lead to the same file.
 - **May a step have no output,** as "run the tests" has none? It's refused, since make would have no file to tell it when the step is due. Such a step can send its standard output to a log.
+- **May an output be a folder?** No, since cleaning couldn't tell the build's files in it from a user's. If a command writes one, make fails, and removes the folder unless it was run with `-i`. But a folder that was there already, or that a failed or killed command left, may hold sources and is never removed. So rules 5 and 6 stop short there: make fails if the step is due by the folder's date, and otherwise accepts the folder, and cleaning removes all else and then fails.
 
 ## Rules that must always hold
 1. No file has two producers.
@@ -18,16 +19,13 @@
 - A path has to end with a file's name, and may have `..` only at its start, since where `a/../b` leads depends on symbolic links.
 - An output can't be in /dev, apart from /dev/shm, since cleaning would remove it.
 - An input that's the program needs a `/` in its path, or the shell would search the PATH. Commands are never respelled.
-- An input can't be a folder that holds an output, and an output can't be a folder that holds an input or an output.
 - A step that reads its own output is a cycle. One that names an output twice has one output.
 - Only the first problem is reported. A cycle may not be the shortest, and steps are counted from 0.
 - The two target names can't be the same, or a file of any step. The default one can't begin with `.` or have a `%`.
 - A marker is named after its step's first output, with `_` added until no step uses that name.
 - An output that its command gave an old date is touched, unless it's a link. So a step whose only output is a hard link runs on every make while another of its inputs is newer.
 - The outputs of a step with a marker are touched after it runs. If one is a hard link, so is the file that it shares.
-- A step's outputs are removed just before it runs, so a command can't add to what it wrote last time. If one isn't there afterward, make fails and names it.
-- An output has to be a file or a symbolic link. If a command leaves a folder there, make fails, and removes the folder unless it was run with `-i`.
-- A folder that's already at an output's path, or that a failed command left there, is never removed, since it may hold sources. The step fails if it's due, which make judges by the folder's date. Cleaning removes all else, and then fails.
+- Since a step's outputs are removed before it runs, a command can't add to what it wrote last time, and one that fails leaves no older output behind.
 - A symbolic link's date is the later of its own and its file's. One that leads nowhere counts as there.
 - A stem is a file's name up to any dot, or all of it, with any of its folders. A pattern needs two rules, and has at most one gap in each word.
 - A rule isn't factored if its target has a space, or one of its files has a `%`. Stems that need shell quotes aren't put with those that don't.

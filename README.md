@@ -24,25 +24,30 @@ fn main() {
 }
 ```
 
-After a few lines of settings, that prints:
+After its settings and the definition of `check_outputs`, that prints:
 
 ```make
 all: app
 .PHONY: all
 
 out/a.o out/b.o: out/%.o: %.c
+	@rm -f -- out/$*.o
 	cc -c $*.c -o out/$*.o
+	@$(check_outputs) out/$*.o
 
 app: out/a.o out/b.o
+	@rm -f -- app
 	cc out/a.o out/b.o -o app
+	@$(check_outputs) app
 
 out/a.o out/b.o: | out/.
 out/.:
 	@mkdir -p out
 
 clean:
-	rm -f app out/a.o out/b.o
+	@rm -f app out/a.o out/b.o 2>/dev/null || true
 	@rmdir out 2>/dev/null || true
+	rm -f app out/a.o out/b.o
 .PHONY: clean
 ```
 
@@ -64,6 +69,8 @@ A command begins with its program, which is a `:word`, or an `:input` such as `.
 
 The program gets each word exactly as you wrote it, so `$(CC)`, `*` and `&&` are just characters. For a pipeline, run `sh -c` and pass it the files as arguments. A file that's only named in a `:word` isn't a dependency.
 
+An output is a file or a symbolic link, and is removed just before its step runs. If the command doesn't write it, or writes a folder there, make fails and names it.
+
 ## The result
 `plan(steps, options)` returns a `BuildFile`. `Options` renames the targets `all` and `clean`.
 
@@ -71,7 +78,7 @@ The program gets each word exactly as you wrote it, so `$(CC)`, `*` and `&&` are
 |-|-|
 | `text()` | The makefile. |
 | `patterns`, `rules` | The pattern rules with their stems, and the other rules. A pattern applies only to the targets that it lists. |
-| `expanded()` | All of those as plain rules. |
+| `expanded()` | All of those as plain rules. A rule's `outputs` are the files that its command writes. The lines that remove and check them are added by `text()`. |
 | `markers` | A file for each step with several outputs, such as `a.c.marker`. The step runs once, even under `make -j`, and again if an output is deleted. |
 | `folders` | The folders that are created, and the targets that wait for each. |
 | `default_rule`, `cleanup` | What `make` builds, and what `make clean` removes. |
@@ -81,21 +88,33 @@ Or it fails with a `Problem`, which you can match or print:
     b is written by both step 0 (first) and step 1 (second)
     cycle: step 0 (first) needs b from step 1 (second) needs a from step 0 (first)
 
-It also refuses a folder that's given as a file when an output is involved, a word with a line break, and the few names that make would misread. NOTES.md lists those.
+It also refuses steps that name both a path and a file inside it when either is an output, a word with a line break, and the few names that make would misread. NOTES.md lists those. It can't tell that any other path is a folder, which only shows when make runs.
 
 ## What's proved
 For every list of steps that `plan` accepts:
-- No two steps write the same file. When it reports two producers, both really do write that file.
-- There's no cycle.
-- Each step has a rule with its command, and each of its outputs is that rule's target or waits for it. The rule's prerequisites are exactly the inputs that the step mentions.
-- Putting the stems into the pattern rules gives exactly the rules that they replaced, with none lost or added. The search for stems only makes guesses, and each is compared with its rule before it's used.
-- The cleanup's list of files has every output, and no file that steps only read.
+- No two steps write the same file, and there's no cycle.
+- Each step has a rule that runs its command once, with each argument's words in their place. Each of its outputs is that rule's target or waits for it. The rule's prerequisites are exactly the inputs that the step mentions.
+- No file has two rules, or is an output of two. Every rule runs a step or has an output wait for its marker, and none has the name of the default target or the clean target.
+- Each step with several outputs has a marker that lists them, and that no step reads or writes.
+- Putting the stems into the pattern rules gives exactly the rules that they replaced, with none lost or added, and `expanded()` returns just those and the other rules. The search for stems only makes guesses, and each is compared with its rule before it's used.
+- The default target asks for exactly the outputs that no step reads.
+- The cleanup's list of files is exactly the outputs and the markers, so it has no file that steps only read.
 
-These are about the `BuildFile`'s fields, and they take a path's canonical name and a command's shell quoting as given.
+For every list that it refuses, what the `Problem` says is true. For instance, both of two producers do write the file. So steps that have none of the problems are never refused.
+
+Where the proofs stop:
+- They're about the `BuildFile`'s fields and `expanded()`, and say nothing of `text()` or of what make does.
+- They take as given a path's canonical name, which names are refused, and how one word is quoted for the shell.
+- They cover the calls that return, and don't rule out a panic.
+
+## What's checked as it runs
+- That a reported cycle is real. The graph library finds it, and `plan` checks each link on every call and panics at a false one. Given that check, it's proved that each step in the report reads a file that the next writes, and that steps which could all run are never refused for a cycle. All 65,536 ways to link four steps are compared with a model, and none panics.
+- That each output is there after its step, and isn't a folder. The makefile checks that.
 
 ## What's only tested
-- Those names and that quoting, `expanded()`, and everything about `text()`: its escapes, markers, folders, and the `all` and `clean` rules. The scripts in test/ run the real make on random projects, after edits, deletions and failures, and with every punctuation mark in a name.
-- That good steps are accepted, and that a reported cycle is real. All 65,536 ways to link four steps are compared with a model, and each link of a cycle is also checked as it's reported.
-- That no marker has the name of another target.
+- Canonical names, where every path of up to eight of `a`, `.` and `/` is compared with a model, and a word's quoting.
+- That bad names, words and programs are refused, and so is a path that's used as both a file and a folder.
+- `folders`, the cleanup's folders, and that no marker has a folder's name.
+- Everything about `text()`: its escapes, its check of the outputs, markers, folders, and the `all` and `clean` rules. The scripts in test/ run the real make on random projects, after edits, deletions and failures, with outputs that are missing, folders, links or dated in the past, and with every punctuation mark in a name.
 - That similar steps are found. It's a heuristic, and a step that it misses keeps a rule of its own.
 - Size: 100,000 compile steps take about 2 seconds and 500 MB.
