@@ -11,6 +11,8 @@ fn main() {
   with_project(folder_in_the_way)
   with_project(old_dates)
   with_project(old_date_of_only_output)
+  with_project(archive_with_folder)
+  with_project(link_to_other_output)
   with_project(built_in_rules)
   with_project(generated_program)
   with_project(new_folders)
@@ -151,6 +153,36 @@ fn old_date_of_only_output(project: Project) {
     "echo 2 > archive; touch -t 201001010000 archive then; make -s; make -q; cat x; find archive -newer then",
     "2\n",
   )
+}
+
+// Tar gives the output's folder an old date too.
+fn archive_with_folder(project: Project) {
+  unpack = Step {
+    name: "unpack",
+    command: [:word("tar"), :word("xf"), :input("lib.tar"), :hidden_output("lib/a")],
+  }
+
+  _ = project.generate([unpack, copy_step("lib/a", "x")])
+  pack = "touch -t 199001010000 in/lib in/lib/a; tar cf lib.tar -C in lib"
+  for version in 1..=2 {
+    project.wait_for_clock()
+    _ = project.run("mkdir -p in/lib; echo {version} > in/lib/a; {pack}")
+    project.check("make -s; cat x", "{version}\n")
+    project.check("make -q", "")
+  }
+}
+
+// A link has its file's date, so touching that late in the build would leave the reader behind.
+fn link_to_other_output(project: Project) {
+  library = script(`touch "$1"; ln -s a.so.1 "$2"; touch "$3"; sleep 0.05`, [
+    :output("a.h"),
+    :output("lib/a.so"),
+    :output("lib/a.so.1"),
+  ])
+
+  app = script(`echo link; cp "$1" "$2"; sleep 0.05`, [:input("lib/a.so"), :output("app")])
+  _ = project.generate([app, library])
+  project.check("make -s; make -s", "link\n")
 }
 
 // Make has a rule of its own that would replace the source `tool` with a copy of tool.sh.

@@ -51,6 +51,11 @@ pub fn Project.check_fails(self, line: Str, expected: Str) {
 // Makes every file older, so that a change is newer however coarse the file system's clock is.
 pub fn Project.age(self) { _ = @run("find . -exec touch -h -t 200001010000 \{} +") }
 
+// Waits until a change would be newer than the files so far, and leaves their dates as they are.
+pub fn Project.wait_for_clock(self) {
+  _ = @run("touch .then; until touch .now; test .now -nt .then; do sleep 0.01; done; rm .then .now")
+}
+
 // A step that runs a shell script, whose $1, $2 and so on are the arguments.
 pub fn script(text: Str, arguments: [Argument]) -> Step {
   start: List<Argument> = [:word("sh"), :word("-ec"), :word(text), :word("sh")]
