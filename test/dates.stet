@@ -1,0 +1,67 @@
+// However a command writes its output, and whatever date it gives it, make has to leave the
+// output's reader with the latest contents, run each step once, and leave the sources' dates alone.
+
+import makerules { Argument, Step }
+import tasks
+import ./support/project { Project, script, with_project }
+
+// Shell lines that give the output $out the contents of the source $from.
+const writers: List<Text> = [
+  `cp "$from" "$out"`,
+  `cp "$from" "$out"; chmod a-w "$out"`,
+  `ln -s "../$from" "$out"`,
+]
+
+// Shell lines that change its date afterward.
+const datings: List<Text> = [
+  "true",
+  `touch -ht 199001010000 "$out"`,
+  `touch -ht 199001010000 "$out" "${out%/*}"`,
+  `touch -ht 209901010000 "$out"`,
+]
+
+// The kinds of rule that a step can get.
+data Shape { has_marker: Bool, is_pattern: Bool }
+
+fn main() {
+  commands = writers.flat_map(writer => datings.map(dating => "{writer}; {dating}"))
+  _ = tasks.map(commands, 4, command => {
+    for has_marker in [false, true] {
+      for is_pattern in [false, true] {
+        with_project(project => check(project, command, Shape { has_marker, is_pattern }))
+      }
+    }
+  })
+}
+
+// One step passes on the source that the file `choice` names, and the other reads that.
+fn steps_for(stem: Str, command: Str, shape: Shape) -> List<Step> {
+  output = "{stem}/file"
+  var files: List<Argument> = [:output(output), :input("choice")]
+  for source in ["1", "2"] { files.push(:hidden_input(source)) }
+  if shape.has_marker { files.push(:stdout("{stem}.log")) }
+  [
+    script("echo write >> log; out=$1; from=$(cat $2); {command}", files),
+    script("echo read >> log; cat $1 > $2", [:input(output), :output("{stem}.result")]),
+  ]
+}
+
+fn check(project: Project, command: Str, shape: Shape) {
+  stems: List<Text> = if shape.is_pattern { ["a", "b"] } else { ["a"] }
+  text = project.generate(stems.flat_map(stem => steps_for(stem, command, shape)))
+  if text.count("echo write") != 1 { panic("the writers should have one rule") }
+
+  _ = project.run("echo 1 > 1; echo 2 > 2; touch -t 200001010000 1 2 then")
+  runs = "read\n".repeat(stems.size) + "write\n".repeat(stems.size)
+  for choice in 1..=2 {
+    project.wait_for_clock()
+    printed = project.run("echo {choice} > choice; : > log; make -s -j2")
+    is_right = project.run("cat *.result") == "{choice}\n".repeat(stems.size)
+      and project.run("sort log") == runs
+      and project.attempt("make -q").code == 0
+      and project.run("find 1 2 -newer then") == ""
+    if not is_right {
+      panic("build {choice} went wrong with {command} and {shape}: {printed}")
+    }
+  }
+}
