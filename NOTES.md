@@ -23,7 +23,7 @@
 - Only the first problem is reported. A cycle may not be the shortest, and steps are counted from 0.
 - The two target names can't be the same, or a file of any step. The default one can't begin with `.` or have a `%`.
 - A marker is named after its step's first output, with `_` added until no step uses that name.
-- An output that its command gave an old date is touched, unless it's a link. So a step whose only output is a hard link runs on every make while another of its inputs is newer.
+- An output is touched when its step ends, whatever date its command gave it, unless it's a hard link. So a step whose only output is a hard link runs on every make while another of its inputs is newer.
 - The outputs of a step with a marker are touched after it runs. If one is a hard link, so is the file that it shares.
 - Since a step's outputs are removed before it runs, a command can't add to what it wrote last time, and one that fails leaves no older output behind.
 - A symbolic link's date is the later of its own and its file's. One that leads nowhere counts as there.

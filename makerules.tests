@@ -18,8 +18,8 @@ test "a whole makefile" {
       elif test -d "$$file" && test ! -h "$$file"; then \\
         $(if $(findstring i,$(firstword -$(MAKEFLAGS))),,rm -rf -- "$$file";) \\
         status=1; printf "%s: its step wrote a folder, not a file\\n" "$$file" >&2; \\
-      elif test "$$path" -ot "$$\{path%/*}/"; then \\
-        find "$$path" -prune -type f -links 1 -exec touch \{} +; \\
+      else \\
+        find "$$path" -prune -links 1 -exec touch -ch \{} +; \\
       fi; done; return $$status; }; check
 
     all: app gen/a.h

@@ -23,9 +23,10 @@ const settings = """
 // there. So one is refused, and removed, or the next make would accept it. It's the command's own,
 // since make stops before the command if there's a folder in the way, unless -i says to go on.
 //
-// A command such as tar may give its output an old date, and then the steps that read it wouldn't
-// run. So one that's older than its folder, which changed as it was created, is touched. A link
-// isn't, since that could touch a source.
+// A command such as tar may give its output any date. With an old one the steps that read it
+// wouldn't run, and with a future one its own step wouldn't run again. So it's touched, unless it's
+// a hard link, since that could touch a source. A failure to touch it doesn't stop the build, as a
+// command may leave a file that belongs to another user.
 const check_outputs = [
   `check_outputs = check() { status=0; for file; do`,
   `  case $$file in /*) path=$$file;; *) path=./$$file;; esac;`,
@@ -34,8 +35,8 @@ const check_outputs = [
   `  elif test -d "$$file" && test ! -h "$$file"; then`,
   `    $(if $(findstring i,$(firstword -$(MAKEFLAGS))),,rm -rf -- "$$file";)`,
   `    status=1; printf "%s: its step wrote a folder, not a file\n" "$$file" >&2;`,
-  `  elif test "$$path" -ot "$${path%/*}/"; then`,
-  `    find "$$path" -prune -type f -links 1 -exec touch {} +;`,
+  `  else`,
+  `    find "$$path" -prune -links 1 -exec touch -ch {} +;`,
   `  fi; done; return $$status; }; check`,
 ].join(" \\\n")
 

@@ -201,9 +201,8 @@ fn for_job(job: Job, target: Text) -> List<Rule> {
   own
 }
 
-// The output is touched so that it's no older than the marker. That also rebuilds its consumers
-// when a command such as tar gave it an old date. With -h, a link to a source leaves the source
-// alone.
+// The output is touched so that it's no older than the marker. With -h, a link to a source leaves
+// the source alone.
 fn wait_for_marker(output: Text, marker: Text) -> Rule {
   claim result.target == output and result.waits_for(marker)
 

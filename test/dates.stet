@@ -36,7 +36,7 @@ fn main() {
 
 // One step passes on the source that the file `choice` names, and the other reads that.
 fn steps_for(stem: Str, command: Str, shape: Shape) -> List<Step> {
-  output = "{stem}/file"
+  output = "out/{stem}"
   var files: List<Argument> = [:output(output), :input("choice")]
   for source in ["1", "2"] { files.push(:hidden_input(source)) }
   if shape.has_marker { files.push(:stdout("{stem}.log")) }
