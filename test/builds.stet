@@ -18,6 +18,7 @@ fn main() {
   with_project(new_folders)
   with_project(cleaning)
   with_project(linked_outputs)
+  with_project(hard_links)
   with_project(dates_of_links)
   with_project(outside_folders)
 }
@@ -237,6 +238,17 @@ fn linked_outputs(project: Project) {
   _ = project.run("echo 1 > source; touch then")
   project.age()
   project.check("make -s; make -q; cat x; find source -newer then", "1\n")
+}
+
+// Touching a hard link would touch its source too.
+fn hard_links(project: Project) {
+  link = script(`ln "$1" "$2"; ln "$1" "$3"`, [:input("source"), :output("a"), :output("b")])
+  _ = project.generate([link])
+  _ = project.run("echo 1 > source; chmod +x source; touch then")
+  project.age()
+  _ = project.run("make -s")
+  project.check("find source -newer then; make -q; test -x a; cat a b", "1\n1\n")
+  project.check("make -s clean; ls -A", "Makefile\nsource\nthen\n")
 }
 
 // A link is up to date once it's made, even if it leads to an older file or to none.
