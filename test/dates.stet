@@ -12,7 +12,10 @@ const writers: List<Text> = [
   `ln -s "../$from" "$out"`,
 ]
 
-// Shell lines that change its date afterward.
+// These share a source's date, so they can't be given another. The last is a symbolic link too.
+const hard_linkers: List<Text> = [`ln "$from" "$out"`, `ln -P "$from.link" "$out"`]
+
+// Shell lines that change the output's date afterward.
 const datings: List<Text> = [
   "true",
   `touch -ht 199001010000 "$out"`,
@@ -24,7 +27,7 @@ const datings: List<Text> = [
 data Shape { has_marker: Bool, is_pattern: Bool }
 
 fn main() {
-  commands = writers.flat_map(writer => datings.map(dating => "{writer}; {dating}"))
+  commands = writers.flat_map(writer => datings.map(dating => "{writer}; {dating}")) + hard_linkers
   _ = tasks.map(commands, 4, command => {
     for has_marker in [false, true] {
       for is_pattern in [false, true] {
@@ -51,7 +54,8 @@ fn check(project: Project, command: Str, shape: Shape) {
   text = project.generate(stems.flat_map(stem => steps_for(stem, command, shape)))
   if text.count("echo write") != 1 { panic("the writers should have one rule") }
 
-  _ = project.run("echo 1 > 1; echo 2 > 2; touch -t 200001010000 1 2 then")
+  _ = project.run(`for n in 1 2; do echo $n > $n; ln -s "$PWD/$n" $n.link; done; touch then`)
+  project.age()
   runs = "read\n".repeat(stems.size) + "write\n".repeat(stems.size)
   for choice in 1..=2 {
     project.wait_for_clock()
@@ -59,7 +63,7 @@ fn check(project: Project, command: Str, shape: Shape) {
     is_right = project.run("cat *.result") == "{choice}\n".repeat(stems.size)
       and project.run("sort log") == runs
       and project.attempt("make -q").code == 0
-      and project.run("find 1 2 -newer then") == ""
+      and project.run("find 1 2 *.link -newer then") == ""
     if not is_right {
       panic("build {choice} went wrong with {command} and {shape}: {printed}")
     }
