@@ -5,6 +5,7 @@
 - **What is "the same file"?** The package never looks at a disk, so it goes by spelling: `./a//b` is `a/b`. It can't tell that an absolute and a relative path, a symbolic link, or a name in another case lead to the same file.
 - **May a step have no output,** as "run the tests" has none? It's refused, since make would have no file to tell it when the step is due. Such a step can send its standard output to a log.
 - **May an output be a folder?** No, since cleaning couldn't tell the build's files in it from a user's. If a command writes one, make fails, and removes the folder unless it was run with `-i`. But a folder that was there already, or that a failed or killed command left, may hold sources and is never removed. So rules 5 and 6 stop short there: make fails if the step is due by the folder's date, and otherwise accepts the folder, and cleaning removes all else and then fails.
+- **May an output stay a hard link?** No: make replaces it by a copy, and says so. A hard link has no date of its own, so leaving it alone leaves its readers stale, and touching it touches a source. The copy costs disk space, which a symbolic link doesn't. The alternative is to keep the link and give up rule 5 for it.
 
 ## Rules that must always hold
 1. No file has two producers.
@@ -23,8 +24,7 @@
 - Only the first problem is reported. A cycle may not be the shortest, and steps are counted from 0.
 - The two target names can't be the same, or a file of any step. The default one can't begin with `.` or have a `%`.
 - A marker is named after its step's first output, with `_` added until no step uses that name.
-- An output is touched when its step ends, whatever date its command gave it, unless it's a hard link. So a step whose only output is a hard link runs on every make while another of its inputs is newer.
-- The outputs of a step with a marker are touched after it runs. If one is a hard link, so is the file that it shares.
+- An output is touched when its step ends, whatever date its command gave it. If it can't be, as when it's another user's, an only output keeps its date and the build goes on.
 - Since a step's outputs are removed before it runs, a command can't add to what it wrote last time, and one that fails leaves no older output behind.
 - A symbolic link's date is the later of its own and its file's. One that leads nowhere counts as there.
 - A stem is a file's name up to any dot, or all of it, with any of its folders. A pattern needs two rules, and has at most one gap in each word.

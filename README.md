@@ -69,7 +69,7 @@ A command begins with its program, which is a `:word`, or an `:input` such as `.
 
 The program gets each word exactly as you wrote it, so `$(CC)`, `*` and `&&` are just characters. For a pipeline, run `sh -c` and pass it the files as arguments. A file that's only named in a `:word` isn't a dependency.
 
-An output is a file or a symbolic link, and is removed just before its step runs. If the command doesn't write it, or writes a folder there, make fails and names it.
+An output is a file or a symbolic link, and is removed just before its step runs. If the command doesn't write it, or writes a folder there, make fails and names it. A hard link is replaced by a copy, since it has no date of its own.
 
 ## The result
 `plan(steps, options)` returns a `BuildFile`. `Options` renames the targets `all` and `clean`.

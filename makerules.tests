@@ -19,7 +19,12 @@ test "a whole makefile" {
         $(if $(findstring i,$(firstword -$(MAKEFLAGS))),,rm -rf -- "$$file";) \\
         status=1; printf "%s: its step wrote a folder, not a file\\n" "$$file" >&2; \\
       else \\
-        find "$$path" -prune -links 1 -exec touch -ch \{} +; \\
+        if test -n "$$(find "$$path" -prune -links +1)"; then \\
+          printf "%s: making this hard link a copy, with a date of its own\\n" "$$file" >&2; \\
+          link=$$(mktemp "$$\{path%/*}/.link.XXXXXX") && mv -f "$$path" "$$link" && \\
+            cp -pPR "$$link" "$$path" || status=1; \\
+          rm -f "$$link"; \\
+        fi; touch -ch "$$path"; \\
       fi; done; return $$status; }; check
 
     all: app gen/a.h

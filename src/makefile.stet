@@ -24,9 +24,10 @@ const settings = """
 // since make stops before the command if there's a folder in the way, unless -i says to go on.
 //
 // A command such as tar may give its output any date. With an old one the steps that read it
-// wouldn't run, and with a future one its own step wouldn't run again. So it's touched, unless it's
-// a hard link, since that could touch a source. A failure to touch it doesn't stop the build, as a
-// command may leave a file that belongs to another user.
+// wouldn't run, and with a future one its own step wouldn't run again. So it's touched. A failure
+// to do that doesn't stop the build, as a command may leave a file that belongs to another user.
+//
+// A hard link shares its date with another file, which may be a source. So it becomes a copy first.
 const check_outputs = [
   `check_outputs = check() { status=0; for file; do`,
   `  case $$file in /*) path=$$file;; *) path=./$$file;; esac;`,
@@ -36,7 +37,12 @@ const check_outputs = [
   `    $(if $(findstring i,$(firstword -$(MAKEFLAGS))),,rm -rf -- "$$file";)`,
   `    status=1; printf "%s: its step wrote a folder, not a file\n" "$$file" >&2;`,
   `  else`,
-  `    find "$$path" -prune -links 1 -exec touch -ch {} +;`,
+  `    if test -n "$$(find "$$path" -prune -links +1)"; then`,
+  `      printf "%s: making this hard link a copy, with a date of its own\n" "$$file" >&2;`,
+  `      link=$$(mktemp "$${path%/*}/.link.XXXXXX") && mv -f "$$path" "$$link" &&`,
+  `        cp -pPR "$$link" "$$path" || status=1;`,
+  `      rm -f "$$link";`,
+  `    fi; touch -ch "$$path";`,
   `  fi; done; return $$status; }; check`,
 ].join(" \\\n")
 

@@ -146,13 +146,14 @@ fn old_date_of_only_output(project: Project) {
     script(`ln "$1" "$2"`, [:input("archive"), :output("hard")]),
   ])
 
-  project.check("echo 1 > archive; make -s; make -q; cat x", "1\n")
+  notice = "hard: making this hard link a copy, with a date of its own\n"
+  project.check("echo 1 > archive; make -s; make -q; cat x", "{notice}1\n")
   project.age()
 
-  // A hard link isn't touched, since that would touch its source.
+  // The hard link's source isn't touched.
   project.check(
     "echo 2 > archive; touch -t 201001010000 archive then; make -s; make -q; cat x; find archive -newer then",
-    "2\n",
+    "{notice}2\n",
   )
 }
 
