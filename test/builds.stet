@@ -9,6 +9,7 @@ fn main() {
   with_project(unwritten_outputs)
   with_project(written_folders)
   with_project(folder_in_the_way)
+  with_project(new_folder_in_the_way)
   with_project(old_dates)
   with_project(old_date_of_only_output)
   with_project(archive_with_folder)
@@ -124,6 +125,11 @@ fn folder_in_the_way(project: Project) {
 
   project.age()
   project.check("touch src; MAKEFLAGS=i make > log 2>&1; ls site", "mine\nsrc\n")
+}
+
+fn new_folder_in_the_way(project: Project) {
+  _ = project.generate([copy_step("source", "app")])
+  project.check_fails("touch -t 200001010000 source; mkdir app; make -s", "app] Error")
 }
 
 fn old_dates(project: Project) {
