@@ -24,7 +24,7 @@ fn main() {
 }
 ```
 
-After its settings and the definition of `check_outputs`, that prints:
+After its settings and the definitions of `check_outputs` and `force_unless_file`, that prints:
 
 ```make
 all: app
@@ -39,6 +39,12 @@ app: out/a.o out/b.o
 	@rm -f -- app
 	cc out/a.o out/b.o -o app
 	@$(check_outputs) app
+
+# Run a step if one of its outputs is missing, or is a folder.
+out/a.o: $(call force_unless_file,out/a.o)
+out/b.o: $(call force_unless_file,out/b.o)
+app: $(call force_unless_file,app)
+.PHONY: .FORCE
 
 out/a.o out/b.o: | out/.
 out/.:

@@ -372,7 +372,7 @@ pub fn BuildFile.text(self) -> Text {
   var sections: List<Text> = [makefile.phony(@default_rule)]
   for rule in @patterns { sections.push(makefile.pattern_rule(rule)) }
   for rule in @rules { sections.push(makefile.rule(rule)) }
-  if not @markers.is_empty() { sections.push(makefile.missing_output_checks(@markers)) }
+  sections.push(makefile.missing_output_checks(@expanded()))
   for folder in @folders { sections.push(makefile.folder(folder)) }
   sections.push(makefile.phony(@cleanup.rule()))
   makefile.file(sections)

@@ -26,6 +26,8 @@ test "a whole makefile" {
           rm -f "$$link"; \\
         fi; touch -ch "$$path"; \\
       fi; done; return $$status; }; check
+    force_unless_file = $(if $(wildcard $1),$(if $(wildcard $1/.), \\
+      $(shell test -h './$(subst ','\\'',$(subst \\,,$1))' || echo .FORCE)),.FORCE)
 
     all: app gen/a.h
     .PHONY: all
@@ -45,8 +47,9 @@ test "a whole makefile" {
     --->@touch gen/a.c.marker
     --->@$(check_outputs) gen/a.c gen/a.h
 
-    # Run a step again if one of its outputs is missing.
-    gen/a.c.marker: $(if $(wildcard gen/a.c),,.FORCE) $(if $(wildcard gen/a.h),,.FORCE)
+    # Run a step if one of its outputs is missing, or is a folder.
+    app: $(call force_unless_file,app)
+    gen/a.c.marker: $(call force_unless_file,gen/a.c) $(call force_unless_file,gen/a.h)
     .PHONY: .FORCE
 
     gen/a.c.marker: | gen/.

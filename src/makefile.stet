@@ -3,7 +3,7 @@
 import shlex
 import ./folders { Folder }
 import ./patterns { PatternRule, Template }
-import ./rules { Marker, Rule, operand }
+import ./rules { Rule, operand }
 
 // A source is never remade by one of make's own rules, as a.c would be from an a.y beside it. A
 // command that runs another make still gets those. A failed command leaves no output that looks
@@ -46,6 +46,13 @@ const check_outputs = [
   `  fi; done; return $$status; }; check`,
 ].join(" \\\n")
 
+// Gives .FORCE unless a file or a symbolic link has this name. It only needs a shell to tell a
+// folder from a link to one. The name's only backslashes are those that escape its spaces.
+const force_unless_file = [
+  `force_unless_file = $(if $(wildcard $1),$(if $(wildcard $1/.),`,
+  `  $(shell test -h './$(subst ','\'',$(subst \,,$1))' || echo .FORCE)),.FORCE)`,
+].join(" \\\n")
+
 // Linux limits a path to 4 KB, and a line that's passed to the shell to 128 KB.
 const max_outputs_per_line = 25
 
@@ -54,6 +61,7 @@ table Variable   | definition: Str {
   char_equals    | "="
   char_semicolon | ";"
   char_colon     | ":"
+  char_comma     | ","
   char_hash      | "\\#"
   char_open      | "("
   char_close     | ")"
@@ -77,6 +85,7 @@ table escape(character: Char, place: Place) -> Str? {
   ':' | _             => "\\:"
   ';' | :wildcard     => "$(char_semicolon)"
   ';' | _             => "\\$(char_semicolon)"
+  ',' | :wildcard     => "$(char_comma)"
   '(' | :wildcard     => "$(char_open)"
   ')' | :wildcard     => "$(char_close)"
   '%' | :target       => "\\%"
@@ -201,15 +210,17 @@ pub fn folder(folder: Folder) -> Text {
   "{target_list(folder.targets)}: | {name(target, :order_only)}\n{rule(create)}"
 }
 
-// A marker that's up to date says nothing of an output that has been deleted since, so its step is
-// forced to run if one is missing.
-pub fn missing_output_checks(markers: [Marker]) -> Text {
-  lines = markers.map(marker => {
-    checks = marker.outputs.map(output => "$(if $(wildcard {name(output, :wildcard)}),,.FORCE)")
-    "{name(marker.file, :target)}:{after_colon(checks)}"
-  })
+// Dates don't show that a folder is in an output's place, or that one of a marker's outputs has
+// been deleted. So the step is forced to run, which fails if a folder is in the way.
+pub fn missing_output_checks(all_rules: [Rule]) -> Text {
+  var text = "# Run a step if one of its outputs is missing, or is a folder.\n"
+  for rule in all_rules {
+    if rule.outputs.is_empty() { continue }
+    checks = rule.outputs.map(output => "$(call force_unless_file,{name(output, :wildcard)})")
+    text.add("{name(rule.target, :target)}:{after_colon(checks)}")
+  }
 
-  "# Run a step again if one of its outputs is missing.\n{lines.join("")}.PHONY: .FORCE\n"
+  text + ".PHONY: .FORCE\n"
 }
 
 // A whole makefile, whose default goal is the target of the first section.
@@ -218,5 +229,6 @@ pub fn file(sections: [Text]) -> Text {
   used = Variable.all.filter(variable => body.contains("$({variable.name})"))
   var definitions = used.map(variable => "{variable.name} := {variable.definition}\n")
   if body.contains("$(check_outputs)") { definitions.push("{check_outputs}\n") }
+  if body.contains("$(call force_unless_file,") { definitions.push("{force_unless_file}\n") }
   "{settings}{definitions.join("")}\n{body}"
 }

@@ -78,7 +78,14 @@ fn check_names(project: Project, first: Str, second: Str) {
     _ = project.generate([copy collect] + makers)
     project.check("make -s; make -q; cat result", "2\n2\n")
     project.check("rm {files}; make -s; make -q; cat {files}", "2\n2\n")
-    project.check("make -s clean; ls -A", "Makefile\nin\n")
+
+    // A link to a folder passes for an output, and a folder doesn't.
+    one = shlex.quote("./{first}")
+    _ = project.run("rm {one}; ln -s \"$PWD/in\" {one}")
+    project.age()
+    project.check("make -q; rm {one}; mkdir {one}", "")
+    project.check_fails("make -s", "] Error 1")
+    project.check("rmdir {one}; make -s clean; ls -A", "Makefile\nin\n")
   }
 }
 
