@@ -10,6 +10,7 @@ fn main() {
   with_project(written_folders)
   with_project(folder_in_the_way)
   with_project(new_folder_in_the_way)
+  with_project(moved_sources)
   with_project(old_dates)
   with_project(old_date_of_only_output)
   with_project(archive_with_folder)
@@ -130,6 +131,13 @@ fn folder_in_the_way(project: Project) {
 fn new_folder_in_the_way(project: Project) {
   _ = project.generate([copy_step("source", "app")])
   project.check_fails("touch -t 200001010000 source; mkdir app; make -s", "app] Error")
+}
+
+// A folder that wasn't there before the command may still hold sources.
+fn moved_sources(project: Project) {
+  _ = project.generate([script(`mv "$1" "$2"`, [:input("drafts"), :output("site")])])
+  project.check_fails("mkdir drafts; echo mine > drafts/a; make -s", "its step wrote a folder")
+  project.check("cat site/a", "mine\n")
 }
 
 fn old_dates(project: Project) {
