@@ -1,4 +1,5 @@
-// However a folder comes to be at an output's path, make must never take it for the output.
+// However a folder comes to be at an output's path, make must never take it for the output, and
+// must never remove a source that's in it.
 
 import makerules { Argument, Step }
 import ./support/project { Project, script, with_project }
@@ -8,14 +9,26 @@ table Origin    | prepare: Str               | command: Str {
   was_there     | "mv mine a"                | "touch $1"
   replaced_file | "make -s; rm a; mv mine a" | "touch $1"
   written       | "true"                     | "mkdir $1"
+  moved_there   | "true"                     | "mv mine $1"
   left_by_error | "true"                     | "mkdir $1; false"
   left_by_kill  | "true"                     | "mkdir $1; kill -9 $$"
 }
+
+const ways_to_make: List<Text> = [
+  "make",
+  "make -Bk -j2",
+  "make -i",
+  "make -i MAKEFLAGS=",
+  "echo .IGNORE: a >> Makefile; make",
+]
 
 fn main() {
   for origin in Origin.all {
     for steps in shapes(origin) {
       with_project(project => check_is_refused(project, origin, steps))
+      for make in ways_to_make {
+        with_project(project => check_source_survives(project, origin, steps, make))
+      }
     }
   }
 }
@@ -42,4 +55,12 @@ fn check_is_refused(project: Project, origin: Origin, steps: [Step]) {
   project.check_fails("make -s a", "***")
   project.age()
   project.check_fails("make -s a", "] Error 1")
+}
+
+fn check_source_survives(project: Project, origin: Origin, steps: [Step], make: Str) {
+  set_up(project, origin, steps)
+  for goal in ["a", "a", "clean"] {
+    _ = project.attempt("{make} {goal}")
+    project.check("find . -name source -exec cat \{} +", "precious\n")
+  }
 }
