@@ -4,7 +4,7 @@
 - **Which make?** The spec says "make-style". The text is for GNU make with a POSIX shell, since order-only prerequisites and static pattern rules aren't in POSIX make.
 - **What is "the same file"?** The package never looks at a disk, so it goes by spelling: `./a//b` is `a/b`. It can't tell that an absolute and a relative path, a symbolic link, or a name in another case lead to the same file.
 - **May a step have no output,** as "run the tests" has none? It's refused, since make would have no file to tell it when the step is due. Such a step can send its standard output to a log.
-- **May an output be a folder?** No, since cleaning couldn't tell the build's files in it from a user's. If a command writes one, make fails, and removes the folder unless it was run with `-i`. But a folder that was there already, or that a failed or killed command left, may hold sources and is never removed. So rule 6 stops short there: make fails until it's gone, and cleaning removes all else and then fails.
+- **May an output be a folder?** No, since cleaning couldn't tell the build's files in it from a user's. If a folder is at an output's path, make fails until the user removes it, and cleaning removes all else and then fails. Even one that the command wrote is left, since `mv drafts site` puts sources there. So the two halves of rule 6 conflict, and "never a source" wins. The alternative is a kind of argument that says that a whole folder is the build's to delete.
 - **May an output stay a hard link?** No: make replaces it by a copy, and says so. A hard link has no date of its own, so leaving it alone leaves its readers stale, and touching it touches a source. The copy costs disk space, which a symbolic link doesn't. The alternative is to keep the link and give up rule 5 for it.
 
 ## Rules that must always hold

@@ -16,7 +16,6 @@ test "a whole makefile" {
       if test ! -e "$$file" && test ! -h "$$file"; then \\
         status=1; printf "%s: its step didn't write it\\n" "$$file" >&2; \\
       elif test -d "$$file" && test ! -h "$$file"; then \\
-        $(if $(findstring i,$(firstword -$(MAKEFLAGS))),,rm -rf -- "$$file";) \\
         status=1; printf "%s: its step wrote a folder, not a file\\n" "$$file" >&2; \\
       else \\
         if test -n "$$(find "$$path" -prune -links +1)"; then \\

@@ -20,8 +20,7 @@ const settings = """
 // Make takes a command that succeeds to have written its target, and doesn't look.
 //
 // A folder's date says nothing of what's deep inside it, and cleaning can't tell whose files are
-// there. So one is refused, and removed, or the next make would accept it. It's the command's own,
-// since make stops before the command if there's a folder in the way, unless -i says to go on.
+// there. So one is refused. It's left in place, since the command may have moved sources into it.
 //
 // A command such as tar may give its output any date. With an old one the steps that read it
 // wouldn't run, and with a future one its own step wouldn't run again. So it's touched. A failure
@@ -34,7 +33,6 @@ const check_outputs = [
   `  if test ! -e "$$file" && test ! -h "$$file"; then`,
   `    status=1; printf "%s: its step didn't write it\n" "$$file" >&2;`,
   `  elif test -d "$$file" && test ! -h "$$file"; then`,
-  `    $(if $(findstring i,$(firstword -$(MAKEFLAGS))),,rm -rf -- "$$file";)`,
   `    status=1; printf "%s: its step wrote a folder, not a file\n" "$$file" >&2;`,
   `  else`,
   `    if test -n "$$(find "$$path" -prune -links +1)"; then`,

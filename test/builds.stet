@@ -94,11 +94,10 @@ fn written_folders(project: Project) {
   before = project.run(list_files)
   for folder_step in [copy_folder([]), copy_folder([:hidden_output("other")])] {
     _ = project.generate([copy_step("src/deep/a", "out/a"), copy folder_step])
-    for _ in 0..2 {
-      project.check_fails("make -s", "site: its step wrote a folder, not a file\n")
-    }
-
-    project.check("make -s clean; {list_files}", before)
+    project.check_fails("make -s", "site: its step wrote a folder, not a file\n")
+    project.check_fails("LC_ALL=C make -s", "'site': Is a directory\n")
+    project.check_fails("make -s clean", "clean] Error")
+    project.check("rm -r site; {list_files}", before)
   }
 
   // A link to a folder is a file, and what it leads to is left alone.
