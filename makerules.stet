@@ -109,6 +109,14 @@ pub fn plan(all_steps: [Step], options: Options = Options {}) -> BuildFile fails
     }
   }
 
+  // Each of the two targets has the name that was chosen for it, and the default one runs nothing.
+  claim if succeeds {
+    steps.is_named(options.default_target, result.default_rule.target)
+      and steps.is_named(options.clean_target, result.cleanup.target)
+      and result.default_rule.recipe.is_empty()
+      and result.default_rule.outputs.is_empty()
+  }
+
   // The default target asks for just the outputs that no step reads.
   claim if succeeds {
     every file: Text {
