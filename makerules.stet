@@ -267,8 +267,14 @@ spec fn have_one_producer(all: [Step]) -> Bool {
   }
 }
 
+spec fn is_id_among(id: StepId, all: [Step]) -> Bool {
+  id.index < all.size and id.name == all[id.index].name
+}
+
 spec fn both_write(file: Text, first: StepId, second: StepId, all: [Step]) -> Bool {
-  first.index < second.index < all.size
+  first.index < second.index
+    and is_id_among(first, all)
+    and is_id_among(second, all)
     and all[first.index].writes(file)
     and all[second.index].writes(file)
 }
@@ -277,7 +283,7 @@ spec fn both_write(file: Text, first: StepId, second: StepId, all: [Step]) -> Bo
 // does.
 spec fn is_cycle(cycle: [Link], all: [Step]) -> Bool {
   cycle.size > 0
-    and (every link in cycle { link.step.index < all.size })
+    and (every link in cycle { is_id_among(link.step, all) })
     and every at, link in cycle {
       all[link.step.index].reads(link.needs)
         and all[cycle[if at + 1 < cycle.size { at + 1 } else { 0 }].step.index].writes(link.needs)

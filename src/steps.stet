@@ -119,9 +119,10 @@ spec fn Argument.is_written_as(self, words: [Text]) -> Bool {
   }
 }
 
-// The job has the step's command, and just the files that it mentions.
+// The job has the step's name and command, and just the files that it mentions.
 pub spec fn is_job_for(job: Job, step: Step) -> Bool {
-  (every file: Text { job.inputs.has(file) == step.reads(file) })
+  job.id.name == step.name
+    and (every file: Text { job.inputs.has(file) == step.reads(file) })
     and step.writes_just(job.outputs)
     and job.outputs.size > 0
     and job.outputs.all_distinct(file => file)
