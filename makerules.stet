@@ -109,6 +109,11 @@ pub fn plan(all_steps: [Step], options: Options = Options {}) -> BuildFile fails
     }
   }
 
+  // A marker is overwritten and cleaned, so its name has to set it apart from a user's other files.
+  claim if succeeds {
+    every marker in result.markers { rules.is_marker_name(marker.file, marker.outputs) }
+  }
+
   // Each of the two targets has the name that was chosen for it, and the default one runs nothing.
   claim if succeeds {
     steps.is_named(options.default_target, result.default_rule.target)

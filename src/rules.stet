@@ -50,7 +50,16 @@ pub fn choose_targets(jobs: [Job], reserved: [Text]) -> List<Text> {
 }
 
 spec fn is_target_for(target: Text, job: Job, jobs: [Job]) -> Bool {
-  if job.outputs.size == 1 { target == job.outputs[0] } else { not is_used(target, jobs) }
+  if job.outputs.size == 1 {
+    target == job.outputs[0]
+  } else {
+    not is_used(target, jobs) and is_marker_name(target, job.outputs)
+  }
+}
+
+// Whether the name begins with the first output's and then ".marker".
+pub spec fn is_marker_name(file: Text, outputs: [Text]) -> Bool {
+  outputs.size > 0 and file.bytes.starts_with(outputs[0].bytes + ".marker".bytes)
 }
 
 // Each job has its target, and no two share a marker.
@@ -84,9 +93,15 @@ fn names_in_use(jobs: [Job]) -> Set<Text> {
 fn new_marker(job: Job, edit taken: Set<Text>) -> Text {
   claim not (old taken).has(result) and taken.has(result)
   claim every file in old taken { taken.has(file) }
+  claim is_marker_name(result, job.outputs)
 
   var file = "{job.outputs[0]}.marker"
-  while taken.has(file) { file.push('_') }
+  while taken.has(file) {
+    invariant is_marker_name(file, job.outputs)
+
+    file.push('_')
+  }
+
   taken.add(file)
   file
 }
@@ -242,5 +257,8 @@ pub fn markers(jobs: [Job], targets: [Text]) -> List<Marker> {
 
 // A file as a shell word that can't be taken for an option, or for standard output.
 pub fn operand(file: Str) -> Text {
+  // It's given to rm, so it mustn't name another file.
+  claim result == shlex.quote(file) or result == shlex.quote("./{file}")
+
   shlex.quote(if file.starts_with("-") { "./{file}" } else { "{file}" })
 }
