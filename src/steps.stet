@@ -95,11 +95,16 @@ spec fn are_words_for(command: [Argument], line: [Text]) -> Bool {
     and are_words_for(command[..command.size - 1], line[..start])
 }
 
-// A program may have quotes that another word wouldn't need.
+// A program may have quotes that another word wouldn't need, but a second pair would undo the
+// first. Make would take a leading @, - or + for itself.
 spec fn Argument.is_program(self, word: Text) -> Bool {
   (:word(program) | :input(program)) = self else return false
   quoted = shlex.quote(program)
-  word == quoted or word.bytes == ['\''] + quoted.bytes + ['\'']
+  if word == quoted {
+    word.get(0) is not some('@' | '-' | '+')
+  } else {
+    quoted.get(0) is not some('\'') and word.bytes == ['\''] + quoted.bytes + ['\'']
+  }
 }
 
 spec fn Argument.word_count(self) -> Int {
