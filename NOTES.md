@@ -2,10 +2,13 @@
 
 ## Open questions about the spec
 - **Which make?** The spec says "make-style". The text is for GNU make with a POSIX shell, since order-only prerequisites and static pattern rules aren't in POSIX make.
-- **What is "the same file"?** The package never looks at a disk, so it goes by spelling: `./a//b` is `a/b`. It can't tell that an absolute and a relative path, a symbolic link, or a name in another case lead to the same file.
+- **What is "the same file"?** The package never looks at a disk, so it goes by spelling: `./a//b` is `a/b`. It can't tell that an absolute and a relative path, a symbolic link, or a name in another case lead to the same file. So an output that's a source by another name is removed like any output.
 - **May a step have no output,** as "run the tests" has none? It's refused, since make would have no file to tell it when the step is due. Such a step can send its standard output to a log.
 - **May an output be a folder?** No, since cleaning couldn't tell the build's files in it from a user's. If a folder is at an output's path, make fails until the user removes it, and cleaning removes all else and then fails. Even one that the command wrote is left, since `mv drafts site` puts sources there. So the two halves of rule 6 conflict, and "never a source" wins. The alternative is a kind of argument that says that a whole folder is the build's to delete.
 - **May an output stay a hard link?** No: make replaces it by a copy, and says so. A hard link has no date of its own, so leaving it alone leaves its readers stale, and touching it touches a source. The copy costs disk space, which a symbolic link doesn't. The alternative is to keep the link and give up rule 5 for it.
+- **Should every step have a marker?** Only those with several outputs do, as the spec says. The others rely on make to delete an unfinished output, which it can't if it gets SIGKILL or the power fails, and won't if a failed command left a symbolic link to a folder or to nothing. The next make accepts that output, against rule 5. A marker prevents it, at the cost of a file for each step. To get one, give the step a second output, such as a log.
+- **Should a shell's built-in command be bypassed?** It isn't. With `:stdout`, `echo` is the shell's own, and dash's turns `\n` into a line break. Running it through `env` would avoid that, but wouldn't be the original command. `printf` has no such trouble.
+- **Should a second `:stdin` or `:stdout` be refused?** It isn't. As in the shell, the last one wins, and an earlier `:stdout` is left empty.
 
 ## Rules that must always hold
 1. No file has two producers.
@@ -23,10 +26,13 @@
 - A step that reads its own output is a cycle. One that names an output twice has one output.
 - Only the first problem is reported. A cycle may not be the shortest, and steps are counted from 0.
 - The two target names can't be the same, or a file of any step. The default one can't begin with `.` or have a `%`.
-- A marker is named after its step's first output, with `_` added until no step uses that name.
+- A marker is named after its step's first output, with `_` added until no step uses that name. A file of that name that no step mentions is overwritten. If the name is too long for the file system, make fails.
 - An output is touched when its step ends, whatever date its command gave it. If it can't be, as when it's another user's, an only output keeps its date and the build goes on.
 - Since a step's outputs are removed before it runs, a command can't add to what it wrote last time, and one that fails leaves no older output behind.
-- A symbolic link's date is the later of its own and its file's. One that leads nowhere counts as there.
+- A symbolic link's date is the later of its own and its file's. One that leads nowhere counts as there. After `make -B`, a step that reads a link from one output to another of the same step may run once more.
+- An input that's a folder only counts as changed when an entry is added to it or removed, and not when a file in it is edited.
+- A command that needs the shell, as one with `:stdin` or `:stdout` does, fails on Linux if it's over 128 KB.
+- If a step writes the makefile itself, that's an output like any other, and cleaning removes it.
 - A stem is a file's name up to any dot, or all of it, with any of its folders. A pattern needs two rules, and has at most one gap in each word.
 - A rule isn't factored if its target has a space, or one of its files has a `%`. Stems that need shell quotes aren't put with those that don't.
 - Cleaning also removes markers, and the outputs' folders if they're then empty, unless their paths are absolute or begin with `..`.

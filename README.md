@@ -75,7 +75,7 @@ A command begins with its program, which is a `:word`, or an `:input` such as `.
 
 The program gets each word exactly as you wrote it, so `$(CC)`, `*` and `&&` are just characters. For a pipeline, run `sh -c` and pass it the files as arguments. A file that's only named in a `:word` isn't a dependency.
 
-An output is a file or a symbolic link, and is removed just before its step runs. If the command doesn't write it, or writes a folder there, make fails and names it. A hard link is replaced by a copy, since it has no date of its own.
+An output is a file or a symbolic link, and is removed just before its step runs. If the command doesn't write it, or a folder is there, make fails and names it. The folder is left for you to remove. A hard link is replaced by a copy, since it has no date of its own.
 
 ## The result
 `plan(steps, options)` returns a `BuildFile`. `Options` renames the targets `all` and `clean`.
@@ -101,12 +101,12 @@ For every list of steps that `plan` accepts:
 - No two steps write the same file, and there's no cycle.
 - Each step has a rule that runs its command once, with each argument's words in their place. Each of its outputs is that rule's target or waits for it. The rule's prerequisites are exactly the inputs that the step mentions.
 - No file has two rules, or is an output of two. Every rule runs a step or has an output wait for its marker, and none has the name of the default target or the clean target.
-- Each step with several outputs has a marker that lists them, and that no step reads or writes.
+- Each step with several outputs has a marker that lists them, and that no step reads or writes. Its name begins with an output's, followed by `.marker`.
 - Putting the stems into the pattern rules gives exactly the rules that they replaced, with none lost or added, and `expanded()` returns just those and the other rules. The search for stems only makes guesses, and each is compared with its rule before it's used.
-- The default target asks for exactly the outputs that no step reads.
+- The default target and the clean target have the names that `Options` gives them. The default one runs no command, and asks for exactly the outputs that no step reads.
 - The cleanup's list of files is exactly the outputs and the markers, so it has no file that steps only read.
 
-For every list that it refuses, what the `Problem` says is true. For instance, both of two producers do write the file. So steps that have none of the problems are never refused.
+For every list that it refuses, what the `Problem` says is true. For instance, both of two producers do write the file, and have the names that it gives them. So steps that have none of the problems are never refused.
 
 Where the proofs stop:
 - They're about the `BuildFile`'s fields and `expanded()`, and say nothing of `text()` or of what make does.
@@ -115,12 +115,12 @@ Where the proofs stop:
 
 ## What's checked as it runs
 - That a reported cycle is real. The graph library finds it, and `plan` checks each link on every call and panics at a false one. Given that check, it's proved that each step in the report reads a file that the next writes, and that steps which could all run are never refused for a cycle. All 65,536 ways to link four steps are compared with a model, and none panics.
-- That each output is there after its step, and isn't a folder. The makefile checks that.
+- That each output is there and isn't a folder. The makefile checks that when make starts, and after the output's step.
 
 ## What's only tested
-- Canonical names, where every path of up to eight of `a`, `.` and `/` is compared with a model, and a word's quoting.
+- Canonical names, where every path of up to eight of `a`, `.` and `/` is compared with a model, a word's quoting, and that a program isn't taken for a shell keyword.
 - That bad names, words and programs are refused, and so is a path that's used as both a file and a folder.
 - `folders`, the cleanup's folders, and that no marker has a folder's name.
-- Everything about `text()`: its escapes, its check of the outputs, markers, folders, and the `all` and `clean` rules. The scripts in test/ run the real make on random projects, after edits, deletions and failures, with outputs that are missing, folders, links or dated in the past, and with every punctuation mark in a name.
+- Everything about `text()`: its escapes, its check of the outputs, markers, folders, and the `all` and `clean` rules. The scripts in test/ run the real make on random projects, after edits, deletions and failures, with outputs that are missing, folders, symbolic or hard links, or dated in the past or the future, and with every punctuation mark in a name.
 - That similar steps are found. It's a heuristic, and a step that it misses keeps a rule of its own.
 - Size: 100,000 compile steps take about 2 seconds and 500 MB.
