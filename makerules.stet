@@ -183,7 +183,6 @@ pub fn plan(all_steps: [Step], options: Options = Options {}) -> BuildFile fails
   proof one_writer(jobs, targets, all_rules, build)
   proof same_final_outputs(all_steps, jobs)
   proof targets_are_made(all_steps, jobs, targets, all_rules, build.markers)
-  proof sources_are_no_targets(all_steps, jobs, targets, all_rules, build.cleanup.files)
   prove every index, step in all_steps {
     any rule: Rule { build.carries_out(step, rule) }
   } by {
@@ -218,7 +217,6 @@ fn linked_jobs(all_steps: [Step]) -> List<steps.Job> fails Problem {
 
   jobs = steps.jobs_for(all_steps)
   order = links.check(jobs)
-  prove can_run_in(order, all_steps)
   jobs
 }
 

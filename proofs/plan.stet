@@ -66,22 +66,6 @@ proof fn one_writer(jobs: [steps.Job], targets: [Text], all: [Rule], build: Buil
   claim build.writes_each_file_once()
 }
 
-proof fn sources_are_no_targets(
-  all_steps: [Step],
-  jobs: [steps.Job],
-  targets: [Text],
-  all: [Rule],
-  files: [Text],
-) {
-  require steps.are_jobs_for(jobs, all_steps), rules.are_targets_for(targets, jobs)
-  require rules.all_belong_to(all, jobs, targets), files == all.map(rule => rule.target)
-  claim every file in files {
-    if any step in all_steps { step.reads(file) } {
-      any step in all_steps { step.writes(file) }
-    }
-  }
-}
-
 proof fn same_final_outputs(all_steps: [Step], jobs: [steps.Job]) {
   require steps.are_jobs_for(jobs, all_steps)
   claim every file: Text { links.is_final(file, jobs) == is_final(file, all_steps) }

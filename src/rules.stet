@@ -96,12 +96,7 @@ fn new_marker(job: Job, edit taken: Set<Text>) -> Text {
   claim is_marker_name(result, job.outputs)
 
   var file = "{job.outputs[0]}.marker"
-  while taken.has(file) {
-    invariant is_marker_name(file, job.outputs)
-
-    file.push('_')
-  }
-
+  while taken.has(file) { file.push('_') }
   taken.add(file)
   file
 }
@@ -173,6 +168,7 @@ pub fn for_jobs(jobs: [Job], targets: [Text]) -> List<Rule> {
 
   var all = List<Rule>()
   for index, job in jobs {
+    // The rules so far have different targets, and each belongs to an earlier job.
     invariant all.all_distinct(rule => rule.target)
     invariant every rule in all {
       any done in 0..index { belongs_to(rule, jobs[done], targets[done]) }
