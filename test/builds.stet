@@ -1,7 +1,7 @@
 // Runs small builds through the real make, and then changes, deletes and breaks things.
 
 import makerules { Argument, Step }
-import ./support/project { Project, script, with_project }
+import ./support/project { Project, copy_step, list_files, script, with_project }
 
 fn main() {
   with_project(several_outputs)
@@ -23,10 +23,6 @@ fn main() {
   with_project(hard_links)
   with_project(dates_of_links)
   with_project(outside_folders)
-}
-
-fn copy_step(from: Str, to: Str) -> Step {
-  Step { name: "copy", command: [:word("cp"), :input(from), :output(to)] }
 }
 
 fn several_outputs(project: Project) {
@@ -81,8 +77,6 @@ fn unwritten_outputs(project: Project) {
   _ = project.generate([pair])
   project.check_fails("make -s a", "b: its step didn't write it\n")
 }
-
-const list_files = "find . | LC_ALL=C sort"
 
 fn copy_folder(hidden: [Argument]) -> Step {
   command: List<Argument> = [:word("cp"), :word("-r"), :input("src"), :output("site")]

@@ -8,6 +8,8 @@ pub type Project { folder: Path }
 
 pub data Outcome { code: Int, printed: Text }
 
+pub const list_files = "find . | LC_ALL=C sort"
+
 pub fn with_project<E>(work: fn(Project) fails E | io.Error) {
   io.with_temp_folder(folder => work(Project { folder }))
 }
@@ -48,6 +50,12 @@ pub fn Project.check_fails(self, line: Str, expected: Str) {
   }
 }
 
+// Starts make, and gives it and its commands SIGKILL once a shell condition holds.
+pub fn Project.kill_when(self, make: Str, condition: Str) {
+  wait = "for _ in $(seq 3000); do if {condition}; then break; fi; sleep 0.01; done"
+  _ = @run("setsid {make} & {wait}; kill -KILL -$!; wait; {condition}")
+}
+
 // Makes every file older, so that a change is newer however coarse the file system's clock is.
 pub fn Project.age(self) { _ = @run("find . -exec touch -h -t 200001010000 \{} +") }
 
@@ -60,4 +68,8 @@ pub fn Project.wait_for_clock(self) {
 pub fn script(text: Str, arguments: [Argument]) -> Step {
   start: List<Argument> = [:word("sh"), :word("-ec"), :word(text), :word("sh")]
   Step { name: text, command: start + arguments }
+}
+
+pub fn copy_step(from: Str, to: Str) -> Step {
+  Step { name: "copy", command: [:word("cp"), :input(from), :output(to)] }
 }
