@@ -3,7 +3,7 @@
 
 import makerules { Argument, Step }
 import tasks
-import ./support/project { Project, script, with_project }
+import ./support/project { Project, Shape, script, shapes, with_project }
 
 // Shell lines that give the output $out the contents of the source $from.
 const writers: List<Text> = [
@@ -23,17 +23,10 @@ const datings: List<Text> = [
   `touch -ht 209901010000 "$out"`,
 ]
 
-// The kinds of rule that a step can get.
-data Shape { has_marker: Bool, is_pattern: Bool }
-
 fn main() {
   commands = writers.flat_map(writer => datings.map(dating => "{writer}; {dating}")) + hard_linkers
   _ = tasks.map(commands, 4, command => {
-    for has_marker in [false, true] {
-      for is_pattern in [false, true] {
-        with_project(project => check(project, command, Shape { has_marker, is_pattern }))
-      }
-    }
+    for shape in shapes { with_project(project => check(project, command, shape)) }
   })
 }
 

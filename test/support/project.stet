@@ -8,6 +8,14 @@ pub type Project { folder: Path }
 
 pub data Outcome { code: Int, printed: Text }
 
+// The kinds of rule that a step can get.
+pub data Shape { has_marker: Bool, is_pattern: Bool }
+
+pub const shapes = [false, true].flat_map(has_marker => [false, true].map(is_pattern => Shape {
+  has_marker,
+  is_pattern,
+}))
+
 pub const list_files = "find . | LC_ALL=C sort"
 
 pub fn with_project<E>(work: fn(Project) fails E | io.Error) {
