@@ -6,7 +6,6 @@
 - **May a step have no output,** as "run the tests" has none? It's refused, since make would have no file to tell it when the step is due. Such a step can send its standard output to a log.
 - **May an output be a folder?** No, since cleaning couldn't tell the build's files in it from a user's. If a folder is at an output's path, make fails until the user removes it, and cleaning removes all else and then fails. Even one that the command wrote is left, since `mv drafts site` puts sources there. So the two halves of rule 6 conflict, and "never a source" wins. The alternative is a kind of argument that says that a whole folder is the build's to delete.
 - **May an output stay a hard link?** No: make replaces it by a copy, and says so. A hard link has no date of its own, so leaving it alone leaves its readers stale, and touching it touches a source. The copy costs disk space, which a symbolic link doesn't. The alternative is to keep the link and give up rule 5 for it.
-- **Should every step have a marker?** Only those with several outputs do, as the spec says. The others rely on make to delete an unfinished output, which it can't if it gets SIGKILL or the power fails, and won't if a failed command left a symbolic link to a folder or to nothing. The next make accepts that output, against rule 5. A marker prevents it, at the cost of a file for each step. To get one, give the step a second output, such as a log.
 - **Should a shell's built-in command be bypassed?** It isn't. With `:stdout`, `echo` is the shell's own, and dash's turns `\n` into a line break. Running it through `env` would avoid that, but wouldn't be the original command. `printf` has no such trouble.
 - **Should a second `:stdin` or `:stdout` be refused?** It isn't. As in the shell, the last one wins, and an earlier `:stdout` is left empty.
 
@@ -17,6 +16,7 @@
 4. Expanding the pattern rules gives exactly the original commands, and make runs them with exactly the arguments that I gave.
 5. After make succeeds, every output is there and up to date, even one of several that I had deleted, and no step has run twice.
 6. Cleaning removes every file that the build makes, and never a source.
+7. Make never succeeds on an output whose step didn't finish. A step that began and didn't succeed runs again on the next make that needs it, and so do its readers.
 
 ## Other rules that a user would notice
 - A path is refused if it has a control character, `*`, `?`, `[` or `\`, begins with `~` or `-l`, ends with a space, `&` or `)`, or is a special target such as `.PHONY` or `.FORCE`. Make can't name those reliably.
@@ -27,6 +27,8 @@
 - Only the first problem is reported. A cycle may not be the shortest, and steps are counted from 0.
 - The two target names can't be the same, or a file of any step. The default one can't begin with `.` or have a `%`.
 - A marker is named after its step's first output, with `_` added until no step uses that name. A file of that name that no step mentions is overwritten. If the name is too long for the file system, make fails.
+- A flag is named after its step's only output, or its marker. Every flag's name gets `_` added until no step's path contains its ending, and a hash stands for a name of over 200 bytes. A hard link's copy is made under the flag's name with `.copy` added.
+- `make -i` goes on after a failed command, as it's asked to, and the next make runs that step again. It passes every command to the shell.
 - An output is touched when its step ends, whatever date its command gave it. If it can't be, as when it's another user's, an only output keeps its date and the build goes on.
 - Since a step's outputs are removed before it runs, a command can't add to what it wrote last time, and one that fails leaves no older output behind.
 - A symbolic link's date is the later of its own and its file's. One that leads nowhere counts as there. After `make -B`, a step that reads a link from one output to another of the same step may run once more.

@@ -24,26 +24,28 @@ fn main() {
 }
 ```
 
-After its settings and the definitions of `check_outputs` and `force_unless_file`, that prints:
+After its settings and its definitions, that prints:
 
 ```make
 all: app
 .PHONY: all
 
 out/a.o out/b.o: out/%.o: %.c
-	@rm -f -- out/$*.o
+	@$(begin_step) out/$*.o
 	cc -c $*.c -o out/$*.o
-	@$(check_outputs) out/$*.o
+	@$(check_outputs) out/$*.o && $(end_step)
 
 app: out/a.o out/b.o
-	@rm -f -- app
+	@$(begin_step) app
 	cc out/a.o out/b.o -o app
-	@$(check_outputs) app
+	@$(check_outputs) app && $(end_step)
 
-# Run a step if one of its outputs is missing, or is a folder.
-out/a.o: $(call force_unless_file,out/a.o)
-out/b.o: $(call force_unless_file,out/b.o)
-app: $(call force_unless_file,app)
+# Run a step if it didn't finish, or if one of its outputs is missing or is a folder.
+out/a.o: $(call force_unless_file,out/a.o) \
+    $(call force_if,out/.a.o.unfinished)
+out/b.o: $(call force_unless_file,out/b.o) \
+    $(call force_if,out/.b.o.unfinished)
+app: $(call force_unless_file,app) $(call force_if,.app.unfinished)
 .PHONY: .FORCE
 
 out/a.o out/b.o: | out/.
@@ -52,6 +54,7 @@ out/.:
 
 clean:
 	@rm -f app out/a.o out/b.o 2>/dev/null || true
+	@for flag in out/.a.o.unfinished out/.b.o.unfinished .app.unfinished ; do test ! -e "$$flag" || rm -f "$$flag.copy" "$$flag"; done 2>/dev/null || true
 	@rmdir out 2>/dev/null || true
 	rm -f app out/a.o out/b.o
 .PHONY: clean
@@ -77,6 +80,8 @@ The program gets each word exactly as you wrote it, so `$(CC)`, `*` and `&&` are
 
 An output is a file or a symbolic link, and is removed just before its step runs. If the command doesn't write it, or a folder is there, make fails and names it. The folder is left for you to remove. A hard link is replaced by a copy, since it has no date of its own.
 
+From when a step begins until it succeeds, a hidden *flag* such as `out/.a.o.unfinished` stands beside its output. So a step that failed or was killed, even by SIGKILL, runs again whatever it left, and then so do its readers. Cleaning removes flags too.
+
 ## The result
 `plan(steps, options)` returns a `BuildFile`. `Options` renames the targets `all` and `clean`.
 
@@ -84,7 +89,7 @@ An output is a file or a symbolic link, and is removed just before its step runs
 |-|-|
 | `text()` | The makefile. |
 | `patterns`, `rules` | The pattern rules with their stems, and the other rules. A pattern applies only to the targets that it lists. |
-| `expanded()` | All of those as plain rules. A rule's `outputs` are the files that its command writes. The lines that remove and check them are added by `text()`. |
+| `expanded()` | All of those as plain rules. A rule's `outputs` are the files that its command writes. The flags, and the lines that remove and check the outputs, are added by `text()`. |
 | `markers` | A file for each step with several outputs, such as `a.c.marker`. The step runs once, even under `make -j`, and again if an output is deleted. |
 | `folders` | The folders that are created, and the targets that wait for each. |
 | `default_rule`, `cleanup` | What `make` builds, and what `make clean` removes. |
@@ -105,11 +110,12 @@ For every list of steps that `plan` accepts:
 - Putting the stems into the pattern rules gives exactly the rules that they replaced, with none lost or added, and `expanded()` returns just those and the other rules. The search for stems only makes guesses, and each is compared with its rule before it's used.
 - The default target and the clean target have the names that `Options` gives them. The default one runs no command, and asks for exactly the outputs that no step reads.
 - The cleanup's list of files is exactly the outputs and the markers, so it has no file that steps only read.
+- The ending that's chosen for flags' names isn't in any rule's target or prerequisites.
 
 For every list that it refuses, what the `Problem` says is true. For instance, both of two producers do write the file, and have the names that it gives them. So steps that have none of the problems are never refused.
 
 Where the proofs stop:
-- They're about the `BuildFile`'s fields and `expanded()`, and say nothing of `text()` or of what make does.
+- Apart from the choice of that ending, they're about the `BuildFile`'s fields and `expanded()`, and say nothing of `text()` or of what make does.
 - They take as given a path's canonical name, which names are refused, and how one word is quoted for the shell.
 - They cover the calls that return, and don't rule out a panic.
 
@@ -122,5 +128,6 @@ Where the proofs stop:
 - That bad names, words and programs are refused, and so is a path that's used as both a file and a folder.
 - `folders`, the cleanup's folders, and that no marker has a folder's name.
 - Everything about `text()`: its escapes, its check of the outputs, markers, folders, and the `all` and `clean` rules. The scripts in test/ run the real make on random projects, after edits, deletions and failures, with outputs that are missing, folders, symbolic or hard links, or dated in the past or the future, and with every punctuation mark in a name.
+- That an unfinished step runs again, and that cleaning leaves no trace of it. Builds are stopped by failures and signals, and killed at each program that they call.
 - That similar steps are found. It's a heuristic, and a step that it misses keeps a rule of its own.
 - Size: 100,000 compile steps take about 2 seconds and 500 MB.

@@ -8,6 +8,7 @@ pub module
 part proofs/plan
 
 import ./src/cleanup
+import ./src/flags
 import ./src/folders
 import ./src/links
 import ./src/makefile
@@ -386,11 +387,19 @@ pub fn BuildFile.expanded(self) -> List<Rule> {
 
 // The makefile, for GNU make. Its paths are relative to the folder that make runs in.
 pub fn BuildFile.text(self) -> Text {
+  all_rules = @expanded()
+  flag_suffix = flags.choose_suffix(all_rules)
+  all_flags = all_rules.filter_map(rule => if rule.outputs.is_empty() {
+    none
+  } else {
+    flags.for_target(rule.target, flag_suffix)
+  })
+
   var sections: List<Text> = [makefile.phony(@default_rule)]
   for rule in @patterns { sections.push(makefile.pattern_rule(rule)) }
   for rule in @rules { sections.push(makefile.rule(rule)) }
-  sections.push(makefile.missing_output_checks(@expanded()))
+  sections.push(makefile.forced_steps(all_rules, flag_suffix))
   for folder in @folders { sections.push(makefile.folder(folder)) }
-  sections.push(makefile.phony(@cleanup.rule()))
-  makefile.file(sections)
+  sections.push(makefile.phony(@cleanup.rule(all_flags)))
+  makefile.file(sections, flag_suffix)
 }

@@ -11,7 +11,14 @@ test "a whole makefile" {
     unexport MAKEFLAGS
     .SUFFIXES:
     .DELETE_ON_ERROR:
-    check_outputs = check() \{ status=0; for file; do \\
+    flag_suffix = .unfinished
+    short_name =
+    quoted_target = '$(subst ','\\'',$@)'
+    find_flag = name=$$\{target\\#\\#*/}; \\
+      flag=$$\{target%"$$name"}."$(or $(short_name),$$name)"$(flag_suffix)
+    begin_step = target=$(quoted_target); $(find_flag); : > "$$flag"; begin() \{ for file; do \\
+      if test -e "$$file" || test -h "$$file"; then exec rm -f -- "$$@"; fi; done; }; begin
+    check_outputs = check() \{ target=$(quoted_target); $(find_flag); status=0; for file; do \\
       case $$file in /*) path=$$file;; *) path=./$$file;; esac; \\
       if test ! -e "$$file" && test ! -h "$$file"; then \\
         status=1; printf "%s: its step didn't write it\\n" "$$file" >&2; \\
@@ -20,13 +27,23 @@ test "a whole makefile" {
       else \\
         if test -n "$$(find "$$path" -prune -links +1)"; then \\
           printf "%s: making this hard link a copy, with a date of its own\\n" "$$file" >&2; \\
-          link=$$(mktemp "$$\{path%/*}/.link.XXXXXX") && mv -f "$$path" "$$link" && \\
-            cp -pPR "$$link" "$$path" || status=1; \\
-          rm -f "$$link"; \\
+          rm -f -- "$$flag.copy" && cp -pPR -- "$$path" "$$flag.copy" && \\
+            rm -f "$$path" && mv -- "$$flag.copy" "$$path" || return; \\
         fi; touch -ch "$$path"; \\
       fi; done; return $$status; }; check
+    end_step = \{ target=$(quoted_target); $(find_flag); test ! -s "$$flag" && \\
+      rm -f -- "$$flag.copy" "$$flag" && if test "$$\{target%"$$name"}." -nt "$$target"; then \\
+        touch -ch -- "$$\{target%"$$name"}./$$name" 2>/dev/null || true; fi; }
     force_unless_file = $(if $(wildcard $1),$(if $(wildcard $1/.), \\
       $(shell test -h './$(subst ','\\'',$(subst \\,,$1))' || echo .FORCE)),.FORCE)
+    force_if = $(if $(wildcard $1),.FORCE)
+    ifneq ($(findstring i,$(filter-out --% -I% -O%,$(firstword $(MFLAGS)))),)
+    .SHELLFLAGS = -c '$(SHELL) -c "$$1" || \{ status=$$?; target=$$0; $(find_flag); \\
+      test ! -e "$$flag" || echo failed > "$$flag"; exit $$status; }' $(quoted_target)
+    ifneq ($(filter-out 1,$(MAKE_RESTARTS)),)
+    force_if =
+    endif
+    endif
 
     all: app gen/a.h
     .PHONY: all
@@ -35,20 +52,23 @@ test "a whole makefile" {
     --->@touch -ch gen/$*
 
     app: gen/a.c
-    --->@rm -f -- app
+    --->@$(begin_step) app
     --->cc ./gen/a.c -o app
-    --->@$(check_outputs) app
+    --->@$(check_outputs) app && $(end_step)
 
     gen/a.c.marker: a.y
-    --->@rm -f -- gen/a.c gen/a.h
+    --->@$(begin_step) gen/a.c gen/a.h
     --->@rm -f gen/a.c.marker
     --->yacc a.y gen/a.c
     --->@touch gen/a.c.marker
     --->@$(check_outputs) gen/a.c gen/a.h
+    --->@$(end_step)
+    --->@touch -ch -- gen/a.c gen/a.h
 
-    # Run a step if one of its outputs is missing, or is a folder.
-    app: $(call force_unless_file,app)
-    gen/a.c.marker: $(call force_unless_file,gen/a.c) $(call force_unless_file,gen/a.h)
+    # Run a step if it didn't finish, or if one of its outputs is missing or is a folder.
+    app: $(call force_unless_file,app) $(call force_if,.app.unfinished)
+    gen/a.c.marker: $(call force_unless_file,gen/a.c) $(call force_unless_file,gen/a.h) \\
+        $(call force_if,gen/.a.c.marker.unfinished)
     .PHONY: .FORCE
 
     gen/a.c.marker: | gen/.
@@ -57,6 +77,7 @@ test "a whole makefile" {
 
     clean:
     --->@rm -f app gen/a.c.marker gen/a.c gen/a.h 2>/dev/null || true
+    --->@for flag in .app.unfinished gen/.a.c.marker.unfinished ; do test ! -e "$$flag" || rm -f "$$flag.copy" "$$flag"; done 2>/dev/null || true
     --->@rmdir gen 2>/dev/null || true
     --->rm -f app gen/a.c.marker gen/a.c gen/a.h
     .PHONY: clean
@@ -108,7 +129,7 @@ test "steps with several outputs are factored too" {
   build = plan(parsers)
   expect build.rules.is_empty()
   expect build.text().contains(
-    "sql.tab.c.marker json.tab.c.marker: %.tab.c.marker: %.y\n\t@rm -f -- $*.tab.c $*.tab.h\n"
+    "sql.tab.c.marker json.tab.c.marker: %.tab.c.marker: %.y\n\t@$(begin_step) $*.tab.c $*.tab.h\n"
       + "\t@rm -f $*.tab.c.marker\n\tyacc $*.y $*.tab.c\n"
   )
 }

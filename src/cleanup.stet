@@ -27,9 +27,13 @@ pub fn for_rules(target: Str, all_rules: [Rule]) -> Cleanup {
 
 // Make stops at the first line that fails. So everything that can be removed goes quietly first,
 // and the last lines fail if something is left, such as a folder where an output should be.
-pub fn Cleanup.rule(self) -> Rule {
+//
+// The flags go after the files, so that a half-written file is never there without its flag.
+pub fn Cleanup.rule(self, flags: [Text] = []) -> Rule {
+  remove_flag = `; do test ! -e "$flag" || rm -f "$flag.copy" "$flag"; done`
   quietly: List<Text> = ["2>/dev/null", "||", "true"]
   recipe = lines(["@rm", "-f"], @files, quietly)
+    + lines(["@for", "flag", "in"], flags, [remove_flag] + quietly)
     + lines(["@rmdir"], @folders, quietly)
     + lines(["rm", "-f"], @files, [])
   Rule { target: @target, prerequisites: [], recipe }

@@ -1,6 +1,7 @@
 // The syntax of GNU make. Everything that's escaped for make is escaped here.
 
 import shlex
+import ./flags
 import ./folders { Folder }
 import ./patterns { PatternRule, Template }
 import ./rules { Rule, operand }
@@ -17,6 +18,42 @@ const settings = """
 
   """
 
+const quoted_target = `quoted_target = '$(subst ','\'',$@)'`
+
+// Sets the shell's $flag from its $target, as flags.for_target would.
+const find_flag = [
+  `find_flag = name=$${target\#\#*/};`,
+  `  flag=$${target%"$$name"}."$(or $(short_name),$$name)"$(flag_suffix)`,
+].join(" \\\n")
+
+// Writes an empty flag, and then removes the outputs, or one that was left from an earlier build
+// would pass for new. That fails for a folder, which may hold sources.
+const begin_step = [
+  `begin_step = target=$(quoted_target); $(find_flag); : > "$$flag"; begin() { for file; do`,
+  `  if test -e "$$file" || test -h "$$file"; then exec rm -f -- "$$@"; fi; done; }; begin`,
+].join(" \\\n")
+
+// Removes the flag unless a failure is noted in it. That changes the folder's date, and the step
+// may read that folder by another name, so the target mustn't be left older.
+const end_step = [
+  `end_step = { target=$(quoted_target); $(find_flag); test ! -s "$$flag" &&`,
+  `  rm -f -- "$$flag.copy" "$$flag" && if test "$${target%"$$name"}." -nt "$$target"; then`,
+  `    touch -ch -- "$${target%"$$name"}./$$name" 2>/dev/null || true; fi; }`,
+].join(" \\\n")
+
+// With -i, make goes on to the end of a recipe whose command has failed. So each line is then run
+// by a shell that notes a failure in the flag. If a step that keeps failing writes the makefile,
+// its flag would restart make forever, so flags don't count from the second restart on.
+const note_ignored_failures = [
+  `ifneq ($(findstring i,$(filter-out --% -I% -O%,$(firstword $(MFLAGS)))),)`,
+  `.SHELLFLAGS = -c '$(SHELL) -c "$$1" || { status=$$?; target=$$0; $(find_flag); \`,
+  `  test ! -e "$$flag" || echo failed > "$$flag"; exit $$status; }' $(quoted_target)`,
+  `ifneq ($(filter-out 1,$(MAKE_RESTARTS)),)`,
+  `force_if =`,
+  `endif`,
+  `endif`,
+].join("\n")
+
 // Make takes a command that succeeds to have written its target, and doesn't look.
 //
 // A folder's date says nothing of what's deep inside it, and cleaning can't tell whose files are
@@ -28,7 +65,7 @@ const settings = """
 //
 // A hard link shares its date with another file, which may be a source. So it becomes a copy first.
 const check_outputs = [
-  `check_outputs = check() { status=0; for file; do`,
+  `check_outputs = check() { target=$(quoted_target); $(find_flag); status=0; for file; do`,
   `  case $$file in /*) path=$$file;; *) path=./$$file;; esac;`,
   `  if test ! -e "$$file" && test ! -h "$$file"; then`,
   `    status=1; printf "%s: its step didn't write it\n" "$$file" >&2;`,
@@ -37,9 +74,8 @@ const check_outputs = [
   `  else`,
   `    if test -n "$$(find "$$path" -prune -links +1)"; then`,
   `      printf "%s: making this hard link a copy, with a date of its own\n" "$$file" >&2;`,
-  `      link=$$(mktemp "$${path%/*}/.link.XXXXXX") && mv -f "$$path" "$$link" &&`,
-  `        cp -pPR "$$link" "$$path" || status=1;`,
-  `      rm -f "$$link";`,
+  `      rm -f -- "$$flag.copy" && cp -pPR -- "$$path" "$$flag.copy" &&`,
+  `        rm -f "$$path" && mv -- "$$flag.copy" "$$path" || return;`,
   `    fi; touch -ch "$$path";`,
   `  fi; done; return $$status; }; check`,
 ].join(" \\\n")
@@ -50,6 +86,20 @@ const force_unless_file = [
   `force_unless_file = $(if $(wildcard $1),$(if $(wildcard $1/.),`,
   `  $(shell test -h './$(subst ','\'',$(subst \,,$1))' || echo .FORCE)),.FORCE)`,
 ].join(" \\\n")
+
+const force_if = `force_if = $(if $(wildcard $1),.FORCE)`
+
+const step_definitions = [
+  "short_name =",
+  quoted_target,
+  find_flag,
+  begin_step,
+  check_outputs,
+  end_step,
+  force_unless_file,
+  force_if,
+  note_ignored_failures,
+].join("\n")
 
 // Linux limits a path to 4 KB, and a line that's passed to the shell to 128 KB.
 const max_outputs_per_line = 25
@@ -138,13 +188,21 @@ fn recipe_line(words: [Text]) -> Text { "\t{words.join(" ")}\n" }
 
 fn recipe_text(text: Str) -> Text { text.replace("$", "$$") }
 
-// Puts a check of the outputs after a recipe's lines. They're removed first, or one that was left
-// from an earlier build would pass for new. That fails for a folder, which may hold sources.
+// Puts the beginning of a step before a recipe's lines, and its check and its end after them.
 fn checked(lines: [Text], outputs: [Text]) -> Text {
   batches = outputs.chunks(max_outputs_per_line).map(batch => batch.join(" "))
-  removals = batches.map(batch => recipe_line(["@rm -f --", batch]))
-  checks = batches.map(batch => recipe_line(["@$(check_outputs)", batch]))
-  (removals + lines + checks).join("")
+  var recipe = batches.map(batch => recipe_line(["@$(begin_step)", batch])) + lines
+  if outputs is [output] {
+    recipe.push(recipe_line(["@$(check_outputs)", output, "&& $(end_step)"]))
+  } else if outputs.size > 1 {
+    recipe += batches.map(batch => recipe_line(["@$(check_outputs)", batch]))
+    recipe.push(recipe_line(["@$(end_step)"]))
+
+    // That may have touched the marker.
+    recipe += batches.map(batch => recipe_line(["@touch -ch --", batch]))
+  }
+
+  recipe.join("")
 }
 
 pub fn rule(rule: Rule) -> Text {
@@ -208,25 +266,35 @@ pub fn folder(folder: Folder) -> Text {
   "{target_list(folder.targets)}: | {name(target, :order_only)}\n{rule(create)}"
 }
 
-// Dates don't show that a folder is in an output's place, or that one of a marker's outputs has
-// been deleted. So the step is forced to run, which fails if a folder is in the way.
-pub fn missing_output_checks(all_rules: [Rule]) -> Text {
-  var text = "# Run a step if one of its outputs is missing, or is a folder.\n"
+// Dates don't show that a step didn't finish, that a folder is in an output's place, or that one of
+// a marker's outputs has been deleted. So the step is forced to run, which fails if a folder is in
+// the way.
+pub fn forced_steps(all_rules: [Rule], flag_suffix: Str) -> Text {
+  var text =
+    "# Run a step if it didn't finish, or if one of its outputs is missing or is a folder.\n"
   for rule in all_rules {
     if rule.outputs.is_empty() { continue }
-    checks = rule.outputs.map(output => "$(call force_unless_file,{name(output, :wildcard)})")
-    text.add("{name(rule.target, :target)}:{after_colon(checks)}")
+    target = name(rule.target, :target)
+    flag = escaped(flags.for_target(rule.target, flag_suffix), :wildcard)
+    var checks = rule.outputs.map(output => "$(call force_unless_file,{name(output, :wildcard)})")
+    checks.push("$(call force_if,{flag})")
+    text.add("{target}:{after_colon(checks)}")
+    if flags.short_name(rule.target) is some(short) {
+      text.add("{target}: private short_name = {short}\n")
+    }
   }
 
   text + ".PHONY: .FORCE\n"
 }
 
 // A whole makefile, whose default goal is the target of the first section.
-pub fn file(sections: [Text]) -> Text {
+pub fn file(sections: [Text], flag_suffix: Str) -> Text {
   body = sections.join("\n")
   used = Variable.all.filter(variable => body.contains("$({variable.name})"))
   var definitions = used.map(variable => "{variable.name} := {variable.definition}\n")
-  if body.contains("$(check_outputs)") { definitions.push("{check_outputs}\n") }
-  if body.contains("$(call force_unless_file,") { definitions.push("{force_unless_file}\n") }
+  if body.contains("$(check_outputs)") {
+    definitions.push("flag_suffix = {flag_suffix}\n{step_definitions}\n")
+  }
+
   "{settings}{definitions.join("")}\n{body}"
 }

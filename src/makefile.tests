@@ -5,7 +5,7 @@ test "a name is escaped for where it stands" {
 }
 
 test "a variable is defined only if it's used" {
-  text = file([rule(Rule { target: "a=b", prerequisites: [], recipe: [] })])
+  text = file([rule(Rule { target: "a=b", prerequisites: [], recipe: [] })], ".unfinished")
   expect text.ends_with(".DELETE_ON_ERROR:\nchar_equals := =\n\na$(char_equals)b:\n")
 }
 
@@ -18,10 +18,11 @@ test "a long list goes on over several lines, and loses nothing" {
 test "every output is removed and checked, over as many lines as that takes" {
   outputs = List.filled_by(60, at => "file{at}")
   lines = checked(["\tgen\n"], outputs).lines()
-  expect lines.size == 7 and lines[3] == "\tgen"
-  expect lines[..3].map(line => line.trim_prefix("\t@rm -f -- ")).join(" ") == outputs.join(" ")
-  expect lines[4..].map(line => line.trim_prefix("\t@$(check_outputs) ")).join(" ")
-    == outputs.join(" ")
+  expect lines.size == 11 and lines[3] == "\tgen" and lines[7] == "\t@$(end_step)"
+  for (start, program) in [(0, "$(begin_step)"), (4, "$(check_outputs)"), (8, "touch -ch --")] {
+    expect lines[start..start + 3].map(line => line.trim_prefix("\t@{program} ")).join(" ")
+      == outputs.join(" ")
+  }
 }
 
 test "an output's pattern is quoted only if one of its files needs that" {

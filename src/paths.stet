@@ -59,6 +59,8 @@ pub fn is_device(name: Str) -> Bool {
   name.starts_with("/dev/") and not name.starts_with("/dev/shm/")
 }
 
+pub fn file_name(path: Str) -> Str { path.cut_last('/').1 else path }
+
 pub spec fn is_inside(name: Str, folder: Str) -> Bool {
   folder.size < name.size
     and name.bytes[..folder.size] == folder.bytes

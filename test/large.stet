@@ -42,8 +42,8 @@ fn wide_project(project: Project) {
     "{size}\nlink app\n",
   )
   project.check(
-    "grep file4321.o log | sed 's/.*; check/check/'",
-    "rm -f -- {object(4321)}\ncc -c src/part21/file4321.c -o {object(4321)}\ncheck {object(4321)}\n",
+    `grep file4321.o log | sed -E '/; (begin|check) /!{/^cc /!d}; s/.*; (begin|check) /\1 /; s/ && .*//'`,
+    "begin {object(4321)}\ncc -c src/part21/file4321.c -o {object(4321)}\ncheck {object(4321)}\n",
   )
   project.check(
     "mkdir -p out/part99; touch {object(size - 1)}; make -s clean; ls",

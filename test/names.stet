@@ -87,6 +87,14 @@ fn check_names(project: Project, first: Str, second: Str) {
     project.check_fails("make -s", "] Error 1")
     project.check("rmdir {one}; make -s clean; ls -A", "Makefile\nin\n")
   }
+
+  // Only their flags show that these steps failed.
+  _ = project.generate([first, second].map(file => script(`ln -s . "./$1"; false`, [
+    :output(file),
+  ])))
+  for _ in 0..2 { project.check("make -sk 2>&1 | grep -c '] Error 1'", "2\n") }
+  project.check("make -si > /dev/null 2>&1; make -sk 2>&1 | grep -c '] Error 1'", "2\n")
+  project.check("make -s clean; ls -A", "Makefile\nin\n")
 }
 
 fn copy_step(from: Str, to: Str) -> Step { script(`cp "./$1" "./$2"`, [:input(from), :output(to)]) }

@@ -96,19 +96,19 @@ fn is_stopped(top: Project, make: Str) -> Bool {
   top.attempt("cd work; setsid -w env {make} || exit 1").code != 0
 }
 
+// The label is a shell comment, which shows if a check fails.
 fn check_recovery(top: Project, label: Str) {
-  state = `$(find . -printf '%p %s %T@ %C@\n')`
-  for (line, expected) in [
-    (
-      "cd work; was={state}; make -n > /dev/null; make -q || echo $?; test \"$was\" = \"{state}\"",
-      "1\n",
-    ),
-    (
-      "cp -a work cleaned; cd cleaned; make -s clean; {list_files}",
-      ".\n./Makefile\n./a.in\n./b.in\n",
-    ),
-    ("cd work; make > /dev/null 2>&1; make -q; diff -r . ../whole; find *.in -newer ../then", ""),
-  ] {
-    top.check("{line} # {label}", expected)
-  }
+  // Asking changes nothing, and only a build that's whole is called up to date.
+  state = `"$(find . -printf '%p %s %T@ %C@\n')"`
+  ask = "if make -q 2>/dev/null; then diff -r . ../whole; else test $? = 1; fi"
+  top.check(
+    "cd work; was={state}; make -n > ../log 2>&1; {ask}; test \"$was\" = {state} # {label}",
+    "",
+  )
+
+  clean = "cp -a work cleaned; cd cleaned; make -s clean"
+  top.check("{clean}; {list_files} # {label}", ".\n./Makefile\n./a.in\n./b.in\n")
+
+  finish = "cd work; make > ../log 2>&1; make -q"
+  top.check("{finish}; diff -r . ../whole; find *.in -newer ../then # {label}", "")
 }

@@ -1,11 +1,16 @@
 // A step that began and didn't succeed has to run again, whatever it left.
 
+import makerules { Step }
 import ./support/project { Project, copy_step, list_files, script, with_project }
 
 fn main() {
   with_project(killed_step)
   with_project(killed_pattern)
   with_project(failed_links)
+  with_project(longest_names)
+  with_project(source_named_like_flag)
+  with_project(step_reads_its_folder)
+  with_project(failed_makefile)
 }
 
 // Writes a line to $2, waits if the file `hold` is there, and then appends $1.
@@ -49,4 +54,37 @@ fn failed_links(project: Project) {
     for _ in 0..2 { project.check_fails("make -s", "l] Error 1") }
     project.check("cat log; rm log; make -s clean; ls -A", "ran\nran\nMakefile\n")
   }
+}
+
+// A flag's name can't be made by adding to these. Each still has a flag of its own.
+fn longest_names(project: Project) {
+  long = "x".repeat(254)
+  link = `ln -s nowhere "$2"; test -s "$1"`
+  _ = project.generate(["a", "b"].map(stem => script(link, [:input(stem), :output(long + stem)])))
+  project.check_fails("touch a; echo 1 > b; make -sk", "a] Error 1")
+  project.check_fails("make -q {long}b; make -s", "a] Error 1")
+  project.check("make -s clean; ls -A", "Makefile\na\nb\n")
+}
+
+fn source_named_like_flag(project: Project) {
+  _ = project.generate([copy_step(".a.unfinished", "a")])
+  project.check("echo 1 > .a.unfinished; make -s; make -q; cat a", "1\n")
+  project.check("make -s clean; cat .a.unfinished", "1\n")
+}
+
+// Removing the flag changes the folder, which mustn't make the step due again.
+fn step_reads_its_folder(project: Project) {
+  list = script(`ls "$1" > "$2"`, [:input(project.absolute("out")), :output("out/list")])
+  for step in [copy list, Step { ..list, command: list.command + [:stdout("out/log")] }] {
+    _ = project.generate([copy step])
+    project.check("mkdir -p out; for _ in $(seq 20); do rm -f out/*; make -s; make -q; done", "")
+  }
+}
+
+// Make restarts whenever its makefile is written, which with -i a failure doesn't prevent.
+fn failed_makefile(project: Project) {
+  _ = project.generate([script(`cp "$1" "$2"; false`, [:input("saved"), :output("Makefile")])])
+  project.age()
+  project.check("cp Makefile saved; timeout 60 make -si", "")
+  project.check_fails("make -s", "Makefile] Error 1")
 }

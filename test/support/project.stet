@@ -22,6 +22,8 @@ pub fn with_project<E>(work: fn(Project) fails E | io.Error) {
   io.with_temp_folder(folder => work(Project { folder }))
 }
 
+pub fn Project.absolute(self, path: Str) -> Text { "{@folder.display()}/{path}" }
+
 // Writes the makefile for some steps, and returns its text.
 pub fn Project.generate(self, steps: [Step]) -> Text {
   text = makerules.plan(steps).text()
