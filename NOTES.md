@@ -2,7 +2,6 @@
 
 ## Open questions about the spec
 - **Which make?** The spec says "make-style". The text is for GNU make with a POSIX shell, since order-only prerequisites and static pattern rules aren't in POSIX make.
-- **What is "the same file"?** The package never looks at a disk, so it goes by spelling: `./a//b` is `a/b`. It can't tell that an absolute and a relative path, a symbolic link, or a name in another case lead to the same file. So an output that's a source by another name is removed like any output.
 - **May a step have no output,** as "run the tests" has none? It's refused, since make would have no file to tell it when the step is due. Such a step can send its standard output to a log.
 - **May an output be a folder?** No, since cleaning couldn't tell the build's files in it from a user's. If a folder is at an output's path, make fails until the user removes it, and cleaning removes all else and then fails. Even one that the command wrote is left, since `mv drafts site` puts sources there. So the two halves of rule 6 conflict, and "never a source" wins. The alternative is a kind of argument that says that a whole folder is the build's to delete.
 - **May an output stay a hard link?** No: make replaces it by a copy, and says so. A hard link has no date of its own, so leaving it alone leaves its readers stale, and touching it touches a source. The copy costs disk space, which a symbolic link doesn't. The alternative is to keep the link and give up rule 5 for it.
@@ -17,8 +16,11 @@
 5. After make succeeds, every output is there and up to date, even one of several that I had deleted, and no step has run twice.
 6. Cleaning removes every file that the build makes, and never a source.
 7. Make never succeeds on an output whose step didn't finish. A step that began and didn't succeed runs again on the next make that needs it, and so do its readers.
+8. Neither building nor cleaning removes or changes a file that's its step's own input.
 
 ## Other rules that a user would notice
+- Files are compared by spelling, so `./a//b` is `a/b`, and `plan` never looks at a disk. The one exception is make's check for a step's own input, which README.md gives.
+- A step that's due and would overwrite its own input stops the whole make, even with `-k`, `-i` or `-n`. A softer failure would let make run the command, or delete the file by itself. If the step isn't due, make says nothing.
 - A path is refused if it has a control character, `*`, `?`, `[` or `\`, begins with `~` or `-l`, ends with a space, `&` or `)`, or is a special target such as `.PHONY` or `.FORCE`. Make can't name those reliably.
 - A path has to end with a file's name, and may have `..` only at its start, since where `a/../b` leads depends on symbolic links.
 - An output can't be in /dev, apart from /dev/shm, since cleaning would remove it.

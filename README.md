@@ -82,6 +82,8 @@ An output is a file or a symbolic link, and is removed just before its step runs
 
 From when a step begins until it succeeds, a hidden *flag* such as `out/.a.o.unfinished` stands beside its output. So a step that failed or was killed, even by SIGKILL, runs again whatever it left, and then so do its readers. Cleaning removes flags too.
 
+An output is its step's *own input* if the two paths end in the same file name and their folders are the same folder on disk, as with `cp src/a out/a` when `out` is a link to `src`. Make never removes such a file. It names both paths and stops without running the command, and `make clean` removes everything else and then fails. An output that's only a link to its input is fine.
+
 ## The result
 `plan(steps, options)` returns a `BuildFile`. `Options` renames the targets `all` and `clean`.
 
@@ -129,5 +131,6 @@ Where the proofs stop:
 - `folders`, the cleanup's folders, and that no marker has a folder's name.
 - Everything about `text()`: its escapes, its check of the outputs, markers, folders, and the `all` and `clean` rules. The scripts in test/ run the real make on random projects, after edits, deletions and failures, with outputs that are missing, folders, symbolic or hard links, or dated in the past or the future, and with every punctuation mark in a name.
 - That an unfinished step runs again, and that cleaning leaves no trace of it. Builds are stopped by failures and signals, and killed at each program that they call.
+- That a step's own input is left alone, with absolute paths, `..` and linked folders, and with make's `-B`, `-k`, `-j` and `-i`.
 - That similar steps are found. It's a heuristic, and a step that it misses keeps a rule of its own.
 - Size: 100,000 compile steps take about 2 seconds and 500 MB.

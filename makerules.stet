@@ -12,6 +12,7 @@ import ./src/flags
 import ./src/folders
 import ./src/links
 import ./src/makefile
+import ./src/namesakes
 import ./src/paths
 import ./src/patterns
 import ./src/problems
@@ -395,11 +396,15 @@ pub fn BuildFile.text(self) -> Text {
     flags.for_target(rule.target, flag_suffix)
   })
 
+  groups = all_rules.flat_map(namesakes.in_rule)
+  is_guarded = not groups.is_empty()
+
   var sections: List<Text> = [makefile.phony(@default_rule)]
-  for rule in @patterns { sections.push(makefile.pattern_rule(rule)) }
-  for rule in @rules { sections.push(makefile.rule(rule)) }
+  for rule in @patterns { sections.push(makefile.pattern_rule(rule, is_guarded)) }
+  for rule in @rules { sections.push(makefile.rule(rule, is_guarded)) }
   sections.push(makefile.forced_steps(all_rules, flag_suffix))
+  if is_guarded { sections.push(makefile.namesake_checks(all_rules)) }
   for folder in @folders { sections.push(makefile.folder(folder)) }
-  sections.push(makefile.phony(@cleanup.rule(all_flags)))
+  sections.push(makefile.clean(@cleanup, all_flags, groups))
   makefile.file(sections, flag_suffix)
 }

@@ -41,17 +41,21 @@ pub fn Cleanup.rule(self, flags: [Text] = []) -> Rule {
 
 // As many commands as it takes to name all of the files.
 fn lines(start: [Text], files: [Text], end: [Text]) -> List<List<Text>> {
-  var batches = List<List<Text>>(), size = 0
-  for file in files {
-    word = operand(file)
-    if batches.is_empty() or size + word.size > max_line_bytes {
-      batches.push([])
+  batches(files.map(file => operand(file))).map(batch => start + batch + end)
+}
+
+// Splits some words into runs that each fit on a line for the shell.
+pub fn batches(words: [Text]) -> List<List<Text>> {
+  var all = List<List<Text>>(), size = 0
+  for word in words {
+    if all.is_empty() or size + word.size > max_line_bytes {
+      all.push([])
       size = 0
     }
 
     size += word.size + 1
-    batches[batches.size - 1].push(word)
+    all[all.size - 1].push(word)
   }
 
-  batches.map(batch => start + batch + end)
+  all
 }

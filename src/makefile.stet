@@ -1,8 +1,12 @@
 // The syntax of GNU make. Everything that's escaped for make is escaped here.
 
+part own_inputs
+
 import shlex
+import ./cleanup { Cleanup }
 import ./flags
 import ./folders { Folder }
+import ./namesakes { Namesakes }
 import ./patterns { PatternRule, Template }
 import ./rules { Rule, operand }
 
@@ -121,24 +125,25 @@ const directives: List<Text> = [
 ]
 
 // Make's escapes depend on where a name stands.
-type Place = target | prerequisite | order_only | wildcard
+type Place = target | prerequisite | order_only | wildcard | argument
 
 table escape(character: Char, place: Place) -> Str? {
-  '$' | _             => "$$"
-  ' ' | _             => "\\ "
-  '=' | _             => "$(char_equals)"
-  '#' | :wildcard     => "$(char_hash)"
-  '#' | _             => "\\#"
-  ':' | :wildcard     => "$(char_colon)"
-  ':' | _             => "\\:"
-  ';' | :wildcard     => "$(char_semicolon)"
-  ';' | _             => "\\$(char_semicolon)"
-  ',' | :wildcard     => "$(char_comma)"
-  '(' | :wildcard     => "$(char_open)"
-  ')' | :wildcard     => "$(char_close)"
-  '%' | :target       => "\\%"
-  '|' | :prerequisite => "\\|"
-  _   | _             => none
+  '$' | _                      => "$$"
+  ' ' | :argument              => none
+  ' ' | _                      => "\\ "
+  '=' | _                      => "$(char_equals)"
+  '#' | :wildcard or :argument => "$(char_hash)"
+  '#' | _                      => "\\#"
+  ':' | :wildcard or :argument => "$(char_colon)"
+  ':' | _                      => "\\:"
+  ';' | :wildcard or :argument => "$(char_semicolon)"
+  ';' | _                      => "\\$(char_semicolon)"
+  ',' | :wildcard or :argument => "$(char_comma)"
+  '(' | :wildcard or :argument => "$(char_open)"
+  ')' | :wildcard or :argument => "$(char_close)"
+  '%' | :target                => "\\%"
+  '|' | :prerequisite          => "\\|"
+  _   | _                      => none
 }
 
 fn escaped(text: Str, place: Place) -> Text {
@@ -205,20 +210,26 @@ fn checked(lines: [Text], outputs: [Text]) -> Text {
   recipe.join("")
 }
 
-pub fn rule(rule: Rule) -> Text {
+fn recipe_lines(rule: Rule) -> List<Text> {
+  rule.recipe.map(line => recipe_line(line.map(text => recipe_text(text))))
+}
+
+// A guarded rule first makes sure that none of its step's outputs is its own input.
+pub fn rule(rule: Rule, is_guarded: Bool = false) -> Text {
   prerequisites = rule.prerequisites.map(file => name(file, :prerequisite))
-  lines = rule.recipe.map(line => recipe_line(line.map(text => recipe_text(text))))
-  recipe = checked(lines, rule.outputs.map(file => recipe_text(shlex.quote(file))))
+  recipe = guard(is_guarded)
+    + checked(recipe_lines(rule), rule.outputs.map(file => recipe_text(shlex.quote(file))))
   "{name(rule.target, :target)}:{after_colon(prerequisites)}{recipe}"
 }
 
 // A static pattern rule, which lists the targets that it's for.
-pub fn pattern_rule(rule: PatternRule) -> Text {
+pub fn pattern_rule(rule: PatternRule, is_guarded: Bool) -> Text {
   pattern = rule.pattern
   targets = target_list(rule.stems.map(stem => pattern.target.expand(stem)))
   prerequisites = pattern.prerequisites.map(file => name_pattern(file, :prerequisite))
   lines = pattern.recipe.map(line => recipe_line(line.map(word_pattern)))
-  recipe = checked(lines, pattern.outputs.map(file => quoted_pattern(file, rule.stems)))
+  recipe = guard(is_guarded)
+    + checked(lines, pattern.outputs.map(file => quoted_pattern(file, rule.stems)))
   "{targets}: {name_pattern(pattern.target, :target)}:{after_colon(prerequisites)}{recipe}"
 }
 
@@ -296,5 +307,6 @@ pub fn file(sections: [Text], flag_suffix: Str) -> Text {
     definitions.push("flag_suffix = {flag_suffix}\n{step_definitions}\n")
   }
 
+  if body.contains("$(refuse_own_inputs)") { definitions.push("{own_input_definitions}\n") }
   "{settings}{definitions.join("")}\n{body}"
 }

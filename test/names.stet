@@ -88,6 +88,16 @@ fn check_names(project: Project, first: Str, second: Str) {
     project.check("rmdir {one}; make -s clean; ls -A", "Makefile\nin\n")
   }
 
+  // Each is its step's own input, if `same` is a link to the project's folder.
+  _ = project.generate([first, second].map(file => copy_step("same/{file}", file)))
+  _ = project.run("mkdir own; cd own; cp -R ../in/. .; cp ../Makefile .; ln -s . same")
+  for make in ["make -B", "make clean"] {
+    project.check_fails("cd own; {make}", "{first}: this is its step's own input, same/{first}\n")
+    project.check("cd own; cat {files}", "2\n2\n")
+  }
+
+  _ = project.run("rm -r own")
+
   // Only their flags show that these steps failed.
   _ = project.generate([first, second].map(file => script(`ln -s . "./$1"; false`, [
     :output(file),

@@ -1,12 +1,14 @@
 // An output that's its step's own input is a source, which make mustn't remove or change.
 
-import makerules { Step }
-import ./support/project { Project, copy_step, with_project }
+import makerules { Argument, Step }
+import ./support/project { Project, copy_step, script, with_project }
 
 fn main() {
   with_project(absolute_source)
   with_project(linked_folder)
   with_project(link_to_source)
+  with_project(generated_input)
+  with_project(many_namesakes)
 }
 
 fn refusal(output: Str, input: Str) -> Text { "{output}: this is its step's own input, {input}\n" }
@@ -45,4 +47,26 @@ fn link_to_source(project: Project) {
 
   project.check("mkdir src; echo a > src/a.txt; make -s; make -sB; cat out/a.txt", "a\n")
   project.check("make -s clean; ls -A; cat src/a.txt", "Makefile\nsrc\na\n")
+}
+
+// The folder isn't there to be compared when make starts.
+fn generated_input(project: Project) {
+  output = project.absolute("gen/a")
+  _ = project.generate([copy_step("s", "gen/a"), copy_step("gen/a", output)])
+  project.check_fails("echo 1 > s; make -s", refusal(output, "gen/a"))
+  project.check("cat gen/a", "1\n")
+}
+
+// The inputs are too many for one line of the shell, and only the last is one of the outputs.
+fn many_namesakes(project: Project) {
+  long = "x".repeat(200)
+  inputs = List.filled_by(1000, at => Argument.hidden_input("{long}{at}/a"))
+  _ = project.generate([script("touch $@", inputs + [:output("one/a"), :output("two/a")])])
+  _ = project.run("seq -f {long}%g 0 999 | xargs mkdir; seq -f {long}%g/a 0 999 | xargs touch")
+  _ = project.run("make -s; make -sB; rm -r two; ln -s {long}999 two")
+  for make in ["make -sB", "make -s clean"] {
+    project.check_fails(make, refusal("two/a", "{long}999/a"))
+  }
+
+  project.check("test ! -e one; ls two/", "a\n")
 }
