@@ -211,3 +211,20 @@ test "a plan is refused for a true reason, or else has each step's rule" (
 
   expect build.cleanup.files.all(file => outputs.has(file) or not files.has(file))
 }
+
+// What plan says against a step called "join", if anything.
+fn objection(arguments: [Argument]) -> Text? {
+  _ = plan([Step { name: "join", command: [Argument.word("cat")] + arguments }]) catch problem {
+    return "{problem}"
+  }
+
+  none
+}
+
+test "a stream can only be redirected once" {
+  expect objection([:stdin("a"), :stdin("b"), :stdout("c")])
+    == "step 0 (join) redirects standard input more than once"
+  expect objection([:stdin("a"), :stdout("c"), :stdout("c")])
+    == "step 0 (join) redirects standard output more than once"
+  expect objection([:stdin("a"), :stdout("c")]) is none
+}
