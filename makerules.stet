@@ -70,6 +70,11 @@ pub fn plan(all_steps: [Step], options: Options = Options {}) -> BuildFile fails
     every order: List<u32> { not can_run_in(order, all_steps) }
   }
 
+  // Every redirection takes effect, since none is overridden by a later one.
+  claim if succeeds {
+    every step in all_steps { not step.loses_a_redirection() }
+  }
+
   // Whatever a refusal says is so. So steps that have none of these problems aren't refused.
   claim if fails problem {
     is_true_of(problem, all_steps) or is_true_of_targets(problem, options, all_steps)

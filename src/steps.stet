@@ -80,6 +80,16 @@ pub spec fn Step.writes_just(self, files: [Text]) -> Bool {
   every file: Text { files.has(file) == @writes(file) }
 }
 
+// The shell only obeys the last redirection of each stream.
+pub spec fn Step.loses_a_redirection(self) -> Bool {
+  any at, later in @command {
+    any earlier in @command[..at] {
+      (earlier is :stdin(_) and later is :stdin(_))
+        or (earlier is :stdout(_) and later is :stdout(_))
+    }
+  }
+}
+
 pub spec fn Step.is_quoted_as(self, line: List<Text>) -> Bool { are_words_for(@command, line) }
 
 // Whether the line is the program, and then the words of each other argument in turn.
