@@ -6,7 +6,6 @@
 - **May an output be a folder?** No, since cleaning couldn't tell the build's files in it from a user's. If a folder is at an output's path, make fails until the user removes it, and cleaning removes all else and then fails. Even one that the command wrote is left, since `mv drafts site` puts sources there. So the two halves of rule 6 conflict, and "never a source" wins. The alternative is a kind of argument that says that a whole folder is the build's to delete.
 - **May an output stay a hard link?** No: make replaces it by a copy, and says so. A hard link has no date of its own, so leaving it alone leaves its readers stale, and touching it touches a source. The copy costs disk space, which a symbolic link doesn't. The alternative is to keep the link and give up rule 5 for it.
 - **Should a shell's built-in command be bypassed?** It isn't. With `:stdout`, `echo` is the shell's own, and dash's turns `\n` into a line break. Running it through `env` would avoid that, but wouldn't be the original command. `printf` has no such trouble.
-- **Should a second `:stdin` or `:stdout` be refused?** It isn't. As in the shell, the last one wins, and an earlier `:stdout` is left empty.
 
 ## Rules that must always hold
 1. No file has two producers.

@@ -66,7 +66,7 @@ demo/ is a whole C project with generated sources:
     make -C demo && demo/build/squares
 
 ## Steps
-A command begins with its program, which is a `:word`, or an `:input` such as `./tool` if the build should depend on it. Every step needs an output.
+A command begins with its program, which is a `:word`, or an `:input` such as `./tool` if the build should depend on it. Every step needs an output, and may have at most one `:stdin` and one `:stdout`.
 
 | Argument | In the command | The file is |
 |-|-|-|
@@ -107,6 +107,7 @@ It also refuses steps that name both a path and a file inside it when either is 
 For every list of steps that `plan` accepts:
 - No two steps write the same file, and there's no cycle.
 - Each step has a rule that runs its command once, with each argument's words in their place. Each of its outputs is that rule's target or waits for it. The rule's prerequisites are exactly the inputs that the step mentions.
+- No step has two `:stdin`s or two `:stdout`s.
 - No file has two rules, or is an output of two. Every rule runs a step or has an output wait for its marker, and none has the name of the default target or the clean target.
 - Each step with several outputs has a marker that lists them, and that no step reads or writes. Its name begins with an output's, followed by `.marker`.
 - Putting the stems into the pattern rules gives exactly the rules that they replaced, with none lost or added, and `expanded()` returns just those and the other rules. The search for stems only makes guesses, and each is compared with its rule before it's used.

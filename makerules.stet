@@ -26,6 +26,7 @@ pub type Step = steps.Step
 pub type Problem = problems.Problem
 pub type StepId = problems.StepId
 pub type Link = problems.Link
+pub type Stream = problems.Stream
 pub type Flaw = paths.Flaw
 
 pub type Rule = rules.Rule

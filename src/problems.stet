@@ -12,12 +12,18 @@ StepId is Shown {
 // A step in a cycle. It reads a file that the next step writes, or the first if it's the last.
 pub data Link { step: StepId, needs: Text }
 
+pub table Stream | title: Str {
+  stdin          | "standard input"
+  stdout         | "standard output"
+}
+
 pub type Problem =
   | no_program(step: StepId)
   | program_needs_folder(step: StepId, path: Text)
   | no_output(step: StepId)
   | bad_word(step: StepId, word: Text)
   | bad_path(step: StepId, path: Text, flaw: paths.Flaw)
+  | redirected_twice(step: StepId, stream: Stream)
   | two_producers(file: Text, first: StepId, second: StepId)
   | cycle(links: List<Link>)
   | file_is_folder(file: Text, inner: Text)
@@ -33,6 +39,7 @@ pub Problem is Shown {
       :no_output(step) => "{step} has no output, so make couldn't tell when to run it"
       :bad_word(step, word) => "{step} has a line break or a NUL in the word \"{word}\""
       :bad_path(step, path, flaw) => "{step} can't use the path \"{path}\": {flaw.reason}"
+      :redirected_twice(step, stream) => "{step} redirects {stream.title} more than once"
       :two_producers(file, first, second) => "{file} is written by both {first} and {second}"
       :cycle(links) => describe_cycle(links)
       :file_is_folder(file, inner) =>

@@ -2,7 +2,7 @@
 
 import shlex
 import ./paths
-import ./problems { Problem, StepId }
+import ./problems { Problem, StepId, Stream }
 
 // A part of a command. The program gets each word and path exactly as it's written here, and
 // nothing in it is expanded by make or the shell.
@@ -38,6 +38,14 @@ pub fn Argument.output_path(self) -> Str? {
   match self {
     :output(path) | :joined_output(_, path) | :stdout(path) | :hidden_output(path) => path
     :word(_) | :input(_) | :joined_input(_, _) | :stdin(_) | :hidden_input(_) => none
+  }
+}
+
+fn Argument.stream(self) -> Stream? {
+  match self {
+    :stdin(_) => :stdin
+    :stdout(_) => :stdout
+    else => none
   }
 }
 
@@ -82,11 +90,19 @@ pub spec fn Step.writes_just(self, files: [Text]) -> Bool {
 
 // The shell only obeys the last redirection of each stream.
 pub spec fn Step.loses_a_redirection(self) -> Bool {
-  any at, later in @command {
-    any earlier in @command[..at] {
-      (earlier is :stdin(_) and later is :stdin(_))
-        or (earlier is :stdout(_) and later is :stdout(_))
-    }
+  redirects_twice(@command, :stdin) or redirects_twice(@command, :stdout)
+}
+
+spec fn redirects_twice(command: [Argument], stream: Stream) -> Bool {
+  any at, later in command {
+    later.redirects(stream) and any earlier in command[..at] { earlier.redirects(stream) }
+  }
+}
+
+spec fn Argument.redirects(self, stream: Stream) -> Bool {
+  match stream {
+    :stdin => self is :stdin(_)
+    :stdout => self is :stdout(_)
   }
 }
 
@@ -142,6 +158,7 @@ pub spec fn is_job_for(job: Job, step: Step) -> Bool {
     and job.outputs.size > 0
     and job.outputs.all_distinct(file => file)
     and step.is_quoted_as(job.words)
+    and not step.loses_a_redirection()
 }
 
 // Whether the argument puts this word on the command line.
@@ -183,6 +200,7 @@ spec fn is_fault_of(problem: Problem, command: [Argument], id: StepId) -> Bool {
       and any argument in command { argument.spells(word) }
     :bad_path(step, path, flaw) => step == id
       and any argument in command { argument.has_flaw(path, flaw) }
+    :redirected_twice(step, stream) => step == id and redirects_twice(command, stream)
     else => false
   }
 }
@@ -237,7 +255,30 @@ fn Job.of(step: Step, index: Size) -> Job fails Problem {
 
   words = shell_words(step.command, id)
   if outputs.is_empty() { fail :no_output(id) }
+  if repeated_stream(step.command) is some(stream) { fail :redirected_twice(id, stream) }
   Job { id, inputs, outputs: outputs.keys(), words }
+}
+
+fn repeated_stream(command: [Argument]) -> Stream? {
+  claim match result {
+    some(stream) => redirects_twice(command, stream)
+    none => every stream: Stream { not redirects_twice(command, stream) }
+  }
+
+  var seen = List<Stream>()
+  for at, argument in command {
+    invariant every stream: Stream {
+      seen.has(stream) == any earlier in command[..at] { earlier.redirects(stream) }
+    }
+
+    invariant every stream: Stream { not redirects_twice(command[..at], stream) }
+
+    stream = argument.stream() else continue
+    if seen.has(stream) { return stream }
+    seen.push(stream)
+  }
+
+  none
 }
 
 fn file_name(path: Str, id: StepId) -> Text fails Problem {
