@@ -1,11 +1,7 @@
 # Notes
 
 ## Open questions about the spec
-- **Which make?** The spec says "make-style". The text is for GNU make with a POSIX shell, since order-only prerequisites and static pattern rules aren't in POSIX make.
-- **May a step have no output,** as "run the tests" has none? It's refused, since make would have no file to tell it when the step is due. Such a step can send its standard output to a log.
-- **May an output be a folder?** No, since cleaning couldn't tell the build's files in it from a user's. If a folder is at an output's path, make fails until the user removes it, and cleaning removes all else and then fails. Even one that the command wrote is left, since `mv drafts site` puts sources there. So the two halves of rule 6 conflict, and "never a source" wins. The alternative is a kind of argument that says that a whole folder is the build's to delete.
-- **May an output stay a hard link?** No: make replaces it by a copy, and says so. A hard link has no date of its own, so leaving it alone leaves its readers stale, and touching it touches a source. The copy costs disk space, which a symbolic link doesn't. The alternative is to keep the link and give up rule 5 for it.
-- **Should a shell's built-in command be bypassed?** It isn't. With `:stdout`, `echo` is the shell's own, and dash's turns `\n` into a line break. Running it through `env` would avoid that, but wouldn't be the original command. `printf` has no such trouble.
+- **May a command empty its own output's folder,** as `rsync --delete` does? That removes its flag. So if it's then killed, and has only one output, the next make accepts that output, against rule 7. Flags could be kept in make's own folder instead, but that may be read-only, and a saved folder of outputs would lose them. A second output, such as a log, makes the step safe.
 
 ## Rules that must always hold
 1. No file has two producers.
@@ -18,8 +14,13 @@
 8. Neither building nor cleaning removes or changes a file that's its step's own input.
 
 ## Other rules that a user would notice
+- The text is for GNU make with a POSIX shell.
 - Files are compared by spelling, so `./a//b` is `a/b`, and `plan` never looks at a disk. The one exception is make's check for a step's own input, which README.md gives.
 - A step that's due and would overwrite its own input stops the whole make, even with `-k`, `-i` or `-n`. A softer failure would let make run the command, or delete the file by itself. If the step isn't due, make says nothing.
+- A step with no output is refused. One such as "run the tests" can send its standard output to a log.
+- An output is never a folder, and a folder at an output's path is never removed, even if the command wrote it. Make fails until the user removes it, and cleaning removes all else and then fails.
+- An output that's a hard link is replaced by a copy, and make says so.
+- A shell's built-in commands aren't bypassed.
 - A path is refused if it has a control character, `*`, `?`, `[` or `\`, begins with `~` or `-l`, ends with a space, `&` or `)`, or is a special target such as `.PHONY` or `.FORCE`. Make can't name those reliably.
 - A path has to end with a file's name, and may have `..` only at its start, since where `a/../b` leads depends on symbolic links.
 - An output can't be in /dev, apart from /dev/shm, since cleaning would remove it.
@@ -27,14 +28,14 @@
 - A step that reads its own output is a cycle. One that names an output twice has one output.
 - Only the first problem is reported. A cycle may not be the shortest, and steps are counted from 0.
 - The two target names can't be the same, or a file of any step. The default one can't begin with `.` or have a `%`.
-- A marker is named after its step's first output, with `_` added until no step uses that name. A file of that name that no step mentions is overwritten. If the name is too long for the file system, make fails.
+- A marker is named after its step's first output, with `_` added until no step uses that name. If the name is too long for the file system, make fails.
 - A flag is named after its step's only output, or its marker. Every flag's name gets `_` added until no step's path contains its ending, and a hash stands for a name of over 200 bytes. A hard link's copy is made under the flag's name with `.copy` added.
-- `make -i` goes on after a failed command, as it's asked to, and the next make runs that step again. It passes every command to the shell.
+- `make -i` goes on after a failed command, as it's asked to, and the next make runs that step again.
+- `make -t` runs no recipe, so it neither removes a flag nor checks for a step's own input before it touches an output.
 - An output is touched when its step ends, whatever date its command gave it. If it can't be, as when it's another user's, an only output keeps its date and the build goes on.
 - Since a step's outputs are removed before it runs, a command can't add to what it wrote last time, and one that fails leaves no older output behind.
 - A symbolic link's date is the later of its own and its file's. One that leads nowhere counts as there. After `make -B`, a step that reads a link from one output to another of the same step may run once more.
 - An input that's a folder only counts as changed when an entry is added to it or removed, and not when a file in it is edited.
-- A command that needs the shell, as one with `:stdin` or `:stdout` does, fails on Linux if it's over 128 KB.
 - If a step writes the makefile itself, that's an output like any other, and cleaning removes it.
 - A stem is a file's name up to any dot, or all of it, with any of its folders. A pattern needs two rules, and has at most one gap in each word.
 - A rule isn't factored if its target has a space, or one of its files has a `%`. Stems that need shell quotes aren't put with those that don't.

@@ -84,6 +84,14 @@ From when a step begins until it succeeds, a hidden *flag* such as `out/.a.o.unf
 
 An output is its step's *own input* if the two paths end in the same file name and their folders are the same folder on disk, as with `cp src/a out/a` when `out` is a link to `src`. Make never removes such a file. It names both paths and stops without running the command, and `make clean` removes everything else and then fails. An output that's only a link to its input is fine.
 
+## Limits
+- With `:stdin` or `:stdout`, `echo` is the shell's own, and may read backslashes as escapes. Use `printf`.
+- A command that needs the shell fails if it's over 128 KB. One with `:stdin` or `:stdout` needs it, and so does every command under `make -i`.
+- A file that no step mentions is overwritten, and later removed, if it has a marker's name or another name that the build keeps for itself. Those are names such as `a.marker`, `.a.unfinished` and `.a.unfinished.copy`.
+- An output that's a source by any other name is removed, as when an input is a symbolic link to the output, or only another step reads the source. Just a step's own input is protected.
+- A command mustn't delete its flag, as it would by emptying its output's folder.
+- What a power failure loses from the disk isn't noticed.
+
 ## The result
 `plan(steps, options)` returns a `BuildFile`. `Options` renames the targets `all` and `clean`.
 
