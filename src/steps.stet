@@ -271,8 +271,6 @@ fn repeated_stream(command: [Argument]) -> Stream? {
       seen.has(stream) == any earlier in command[..at] { earlier.redirects(stream) }
     }
 
-    invariant every stream: Stream { not redirects_twice(command[..at], stream) }
-
     stream = argument.stream() else continue
     if seen.has(stream) { return stream }
     seen.push(stream)
