@@ -89,7 +89,7 @@ An output is its step's *own input* if the two paths end in the same file name a
 - A command that needs the shell fails if it's over 128 KB. One with `:stdin` or `:stdout` needs it, and so does every command under `make -i`.
 - A file that no step mentions is overwritten, and later removed, if it has a marker's name or another name that the build keeps for itself. Those are names such as `a.marker`, `.a.unfinished` and `.a.unfinished.copy`.
 - An output that's a source by any other name is removed, as when an input is a symbolic link to the output, or only another step reads the source. Just a step's own input is protected.
-- A command mustn't delete its flag, as it would by emptying its output's folder.
+- A command sees its flag if it lists the hidden files in its output's folder. If it deletes the flag and is then killed, the next make may accept its output.
 - What a power failure loses from the disk isn't noticed.
 
 ## The result
@@ -142,4 +142,4 @@ Where the proofs stop:
 - That an unfinished step runs again, and that cleaning leaves no trace of it. Builds are stopped by failures and signals, and killed at each program that they call.
 - That a step's own input is left alone, with absolute paths, `..` and linked folders, and with make's `-B`, `-k`, `-j` and `-i`.
 - That similar steps are found. It's a heuristic, and a step that it misses keeps a rule of its own.
-- Size: 100,000 compile steps take about 2 seconds and 500 MB.
+- Size: 100,000 compile steps take about 2 seconds and 500 MB. Make compares each output with each input of its step that has the same file name, which for 1,000 of each takes about 2 seconds.
