@@ -1,7 +1,7 @@
 # Notes
 
 ## Open questions about the spec
-- **May a command empty its own output's folder,** as `rsync --delete` does? That removes its flag. So if it's then killed, and has only one output, the next make accepts that output, against rule 7. Flags could be kept in make's own folder instead, but that may be read-only, and a saved folder of outputs would lose them. A second output, such as a log, makes the step safe.
+None.
 
 ## Rules that must always hold
 1. No file has two producers.
@@ -12,6 +12,9 @@
 6. Cleaning removes every file that the build makes, and never a source.
 7. Make never succeeds on an output whose step didn't finish. A step that began and didn't succeed runs again on the next make that needs it, and so do its readers.
 8. Neither building nor cleaning removes or changes a file that's its step's own input.
+9. After make succeeds, every step is up to date with every file that its dependency list names.
+10. A list is only data. Nothing in it is run, no file is removed for being listed, and no list can stop cleaning.
+11. Steps with no list and no awaited file give a makefile that has nothing of either in it.
 
 ## Other rules that a user would notice
 - The text is for GNU make with a POSIX shell.
@@ -42,3 +45,11 @@
 - Cleaning also removes markers, and the outputs' folders if they're then empty, unless their paths are absolute or begin with `..`.
 - Make's built-in rules are off, and its flags aren't passed to a command that runs another make.
 - Changing a step's command doesn't make its outputs stale. To get that, give the step the makefile as a hidden input.
+- A step that marks the same file twice as its list has one list.
+- A step with a list has a marker, even if the list is its only output. The list is checked after the marker is made and before any output is used, and a bad one costs the step its marker. So asking make for just the marker doesn't check the list.
+- An awaited file is treated as an input is when paths, folders and names are checked, and it's spared if it's also its step's output by another path. The default target still asks for an output that's only awaited.
+- In a list, blank lines before the rule are skipped, a rule needs a target, and a continued line's break separates names. The file may end at a continued line. A tab or a carriage return is a control character in a name.
+- A listed name can't be watched if a step couldn't read it (apart from `..` inside it), if it's the name of the default target or the clean target, or if it's over 4,095 bytes.
+- A listed marker counts as an output of its step.
+- A listed symbolic link that leads nowhere is gone. A step that keeps listing a file that's gone runs on every make.
+- Lists are read afresh by each make. So one that has been spoiled, or that a new makefile shows to have a missed dependency, makes its step run again.
