@@ -329,6 +329,7 @@ spec fn is_rule_of(step: Step, rule: Rule) -> Bool {
   (any line in rule.recipe { step.is_quoted_as(line) and rule.runs(line) })
     and (every file: Text { rule.prerequisites.has(file) == step.reads(file) })
     and step.writes_just(rule.outputs)
+    and step.lists_just_in(rule.dependency_list)
 }
 
 spec fn BuildFile.accounts_for(self, rule: Rule, all: [Step]) -> Bool {

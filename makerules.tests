@@ -228,3 +228,37 @@ test "a stream can only be redirected once" {
     == "step 0 (join) redirects standard output more than once"
   expect objection([:stdin("a"), :stdout("c")]) is none
 }
+
+test "a step has one dependency list, which counts as an output" {
+  expect objection([:dependency_list("a.d"), :hidden_dependency_list("b.d")])
+    == "step 0 (join) has more than one dependency list"
+  expect objection([:dependency_list("a.d"), :joined_dependency_list("-MF", "./a.d")]) is none
+  expect objection([:stdout("a.d"), :hidden_dependency_list("a.d")]) is none
+  expect plan([step([:word("cc"), :dependency_list("/dev/null")])]) fails :bad_path(
+    _, _, :is_device,
+  )
+
+  sharing = ["a.o", "b.o"].map(file => step([:word("cc"), :output(file), :dependency_list("a.d")]))
+  expect plan(sharing) fails :two_producers("a.d", _, _)
+}
+
+test "steps with lists share a pattern, however the list is given" {
+  (form, words) =
+    each((0, "cc out/a.d a.c out/a.o"), (1, "cc -MFout/a.d a.c out/a.o"), (2, "cc a.c out/a.o"))
+  build = plan(["a", "b"].map(stem => {
+    file = "out/{stem}.d"
+    lists: List<Argument> = [
+      :dependency_list(file),
+      :joined_dependency_list("-MF", file),
+      :hidden_dependency_list(file),
+    ]
+    step([:word("cc"), lists[form], :input("{stem}.c"), :output("out/{stem}.o")])
+  }))
+
+  expect build.rules.is_empty()
+  expect build.patterns[0].pattern.dependency_list == Template.around("out/", ".d")
+  rule = build.expanded()[0]
+  expect rule.dependency_list == "out/a.d" and rule.outputs == ["out/a.d", "out/a.o"]
+  expect rule.prerequisites == ["a.c"] and rule.recipe[1].join(" ") == words
+  expect build.cleanup.files.has("out/b.d")
+}

@@ -10,6 +10,7 @@ pub data Pattern {
   prerequisites: List<Template>,
   recipe: List<List<Template>>,
   outputs: List<Template> = [],
+  dependency_list: Template? = none,
 }
 
 // It applies only to these stems, so it can't capture a file that some other step was to make.
@@ -36,6 +37,7 @@ pub fn Pattern.expand(self, stem: Str) -> Rule {
     prerequisites: expand_all(@prerequisites, stem),
     recipe: @recipe.map(line => expand_all(line, stem)),
     outputs: expand_all(@outputs, stem),
+    dependency_list: @dependency_list.map(list => list.expand(stem)),
   }
 }
 
@@ -60,6 +62,10 @@ pub spec fn Pattern.gives(self, stem: Str, rule: Rule) -> Bool {
   @target.gives(stem, rule.target)
     and all_give(@prerequisites, stem, rule.prerequisites)
     and all_give(@outputs, stem, rule.outputs)
+    and match @dependency_list {
+      some(list) => rule.dependency_list is some(file) and list.gives(stem, file)
+      none => rule.dependency_list is none
+    }
     and rule.recipe.size == @recipe.size
     and every at, line in @recipe { all_give(line, stem, rule.recipe[at]) }
 }

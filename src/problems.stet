@@ -24,6 +24,7 @@ pub type Problem =
   | bad_word(step: StepId, word: Text)
   | bad_path(step: StepId, path: Text, flaw: paths.Flaw)
   | redirected_twice(step: StepId, stream: Stream)
+  | two_lists(step: StepId)
   | two_producers(file: Text, first: StepId, second: StepId)
   | cycle(links: List<Link>)
   | file_is_folder(file: Text, inner: Text)
@@ -40,6 +41,7 @@ pub Problem is Shown {
       :bad_word(step, word) => "{step} has a line break or a NUL in the word \"{word}\""
       :bad_path(step, path, flaw) => "{step} can't use the path \"{path}\": {flaw.reason}"
       :redirected_twice(step, stream) => "{step} redirects {stream.title} more than once"
+      :two_lists(step) => "{step} has more than one dependency list"
       :two_producers(file, first, second) => "{file} is written by both {first} and {second}"
       :cycle(links) => describe_cycle(links)
       :file_is_folder(file, inner) =>

@@ -13,6 +13,8 @@ pub data Rule {
   recipe: List<List<Text>>,
   // The files that a step's command has to write. A rule that runs no step has none.
   outputs: List<Text> = [],
+  // The output in which the command lists the files that it read.
+  dependency_list: Text? = none,
 }
 
 // A file that stands for a step's outputs. If each output had the command in a rule of its own, a
@@ -123,12 +125,16 @@ pub spec fn Rule.runs(self, command: List<Text>) -> Bool {
 pub spec fn Rule.waits_for(self, marker: Text) -> Bool {
   @prerequisites == [marker]
     and @outputs.is_empty()
+    and @dependency_list is none
     and @recipe.size == 1
     and @recipe[0] == ["@touch", "-ch", operand(@target)]
 }
 
 spec fn runs_job(rule: Rule, job: Job) -> Bool {
-  rule.prerequisites == job.inputs and rule.outputs == job.outputs and rule.runs(job.words)
+  rule.prerequisites == job.inputs
+    and rule.outputs == job.outputs
+    and rule.dependency_list == job.dependency_list
+    and rule.runs(job.words)
 }
 
 pub spec fn is_rule_for(rule: Rule, job: Job, all: [Rule]) -> Bool {
@@ -200,16 +206,24 @@ fn for_job(job: Job, target: Text) -> List<Rule> {
   claim any rule in result { rule.target == target }
   claim every rule in result { belongs_to(rule, job, target) }
 
-  if job.outputs.size == 1 {
-    return [Rule { target, prerequisites: job.inputs, recipe: [job.words], outputs: job.outputs }]
-  }
+  if job.outputs.size == 1 { return [running(job, target, [job.words])] }
 
   // The marker is removed first, so that a command that fails or is killed never looks finished.
   marker = operand(target)
   recipe: List<List<Text>> = [["@rm", "-f", marker], job.words, ["@touch", marker]]
-  var own: List<Rule> = [Rule { target, prerequisites: job.inputs, recipe, outputs: job.outputs }]
+  var own: List<Rule> = [running(job, target, recipe)]
   own.append(job.outputs.map(output => wait_for_marker(output, target)))
   own
+}
+
+fn running(job: Job, target: Text, take recipe: List<List<Text>>) -> Rule {
+  Rule {
+    target,
+    prerequisites: job.inputs,
+    recipe,
+    outputs: job.outputs,
+    dependency_list: job.dependency_list,
+  }
 }
 
 // The output is touched so that it's no older than the marker. With -h, a link to a source leaves

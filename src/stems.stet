@@ -40,10 +40,11 @@ fn can_be_factored(rule: Rule) -> Bool {
 }
 
 fn shape(rule: Rule) -> List<Int> {
-  [rule.prerequisites.size, rule.outputs.size] + rule.recipe.map(line => line.size)
+  list_count = if rule.dependency_list is none { 0 } else { 1 }
+  [rule.prerequisites.size, rule.outputs.size, list_count] + rule.recipe.map(line => line.size)
 }
 
-// The rule's target, prerequisites, words and outputs.
+// The rule's target, prerequisites, words, dependency list and outputs.
 fn texts_of(rule: Rule) -> List<Str> {
   var texts: List<Str> = [rule.target]
   for file in rule.prerequisites { texts.push(file) }
@@ -51,6 +52,7 @@ fn texts_of(rule: Rule) -> List<Str> {
     for word in line { texts.push(word) }
   }
 
+  if rule.dependency_list is some(file) { texts.push(file) }
   for file in rule.outputs { texts.push(file) }
   texts
 }
@@ -144,6 +146,11 @@ fn pattern_for(rule: Rule, reading: Reading, uses: Uses) -> Pattern {
   for line in rule.recipe {
     pattern.recipe.push(templates[next..next + line.size])
     next += line.size
+  }
+
+  if rule.dependency_list is not none {
+    pattern.dependency_list = templates[next]
+    next += 1
   }
 
   pattern.outputs = templates[next..]

@@ -19,25 +19,46 @@ pub type Argument =
   // A file that the program uses without being told its name, such as a header.
   | hidden_input(Text)
   | hidden_output(Text)
+  // An output in which the program lists the files that it read, as cc -MMD does.
+  | dependency_list(Text)
+  | joined_dependency_list(prefix: Text, path: Text)
+  | hidden_dependency_list(Text)
 
 // The name is only used in messages. The command begins with its program.
 pub data Step { name: Text, command: List<Argument> }
 
 // A step that has been checked. Its files have their canonical names, and its words are quoted for
 // the shell.
-pub data Job { id: StepId, inputs: List<Text>, outputs: List<Text>, words: List<Text> }
+pub data Job {
+  id: StepId,
+  inputs: List<Text>,
+  outputs: List<Text>,
+  words: List<Text>,
+  dependency_list: Text? = none,
+}
 
 pub fn Argument.input_path(self) -> Str? {
   match self {
     :input(path) | :joined_input(_, path) | :stdin(path) | :hidden_input(path) => path
     :word(_) | :output(_) | :joined_output(_, _) | :stdout(_) | :hidden_output(_) => none
+    :dependency_list(_) | :joined_dependency_list(_, _) | :hidden_dependency_list(_) => none
   }
 }
 
 pub fn Argument.output_path(self) -> Str? {
   match self {
     :output(path) | :joined_output(_, path) | :stdout(path) | :hidden_output(path) => path
+    :dependency_list(path) | :joined_dependency_list(_, path) | :hidden_dependency_list(path) =>
+      path
     :word(_) | :input(_) | :joined_input(_, _) | :stdin(_) | :hidden_input(_) => none
+  }
+}
+
+fn Argument.list_path(self) -> Str? {
+  match self {
+    :dependency_list(path) | :joined_dependency_list(_, path) | :hidden_dependency_list(path) =>
+      path
+    else => none
   }
 }
 
@@ -54,13 +75,14 @@ pub spec fn is_named(path: Str, file: Text) -> Bool {
   paths.canonical(path) returns name and name == file
 }
 
-// These two follow the README's table. They mustn't call input_path or output_path, or a slip there
-// would change the claims along with the code.
+// These follow the README's table. They mustn't call input_path or its like, or a slip there would
+// change the claims along with the code.
 spec fn Argument.reads(self, file: Text) -> Bool {
   match self {
     :input(path) | :joined_input(_, path) => is_named(path, file)
     :stdin(path) | :hidden_input(path) => is_named(path, file)
     :word(_) | :output(_) | :joined_output(_, _) | :stdout(_) | :hidden_output(_) => false
+    :dependency_list(_) | :joined_dependency_list(_, _) | :hidden_dependency_list(_) => false
   }
 }
 
@@ -68,7 +90,17 @@ spec fn Argument.writes(self, file: Text) -> Bool {
   match self {
     :output(path) | :joined_output(_, path) => is_named(path, file)
     :stdout(path) | :hidden_output(path) => is_named(path, file)
+    :dependency_list(path) | :joined_dependency_list(_, path) | :hidden_dependency_list(path) =>
+      is_named(path, file)
     :word(_) | :input(_) | :joined_input(_, _) | :stdin(_) | :hidden_input(_) => false
+  }
+}
+
+spec fn Argument.lists_in(self, file: Text) -> Bool {
+  match self {
+    :dependency_list(path) | :joined_dependency_list(_, path) | :hidden_dependency_list(path) =>
+      is_named(path, file)
+    else => false
   }
 }
 
@@ -78,6 +110,23 @@ spec fn reads_among(command: [Argument], file: Text) -> Bool {
 
 spec fn writes_among(command: [Argument], file: Text) -> Bool {
   any argument in command { argument.writes(file) }
+}
+
+spec fn lists_among(command: [Argument], file: Text) -> Bool {
+  any argument in command { argument.lists_in(file) }
+}
+
+spec fn has_two_lists(command: [Argument]) -> Bool {
+  any first: Text {
+    any second: Text {
+      first != second and lists_among(command, first) and lists_among(command, second)
+    }
+  }
+}
+
+// Whether the step marks this file as its dependency list and no other, or marks none.
+pub spec fn Step.lists_just_in(self, list: Text?) -> Bool {
+  every file: Text { (list == file) == lists_among(@command, file) }
 }
 
 pub spec fn Step.reads(self, file: Text) -> Bool { reads_among(@command, file) }
@@ -135,7 +184,7 @@ spec fn Argument.is_program(self, word: Text) -> Bool {
 
 spec fn Argument.word_count(self) -> Int {
   match self {
-    :hidden_input(_) | :hidden_output(_) => 0
+    :hidden_input(_) | :hidden_output(_) | :hidden_dependency_list(_) => 0
     :stdin(_) | :stdout(_) => 2
     else => 1
   }
@@ -143,7 +192,7 @@ spec fn Argument.word_count(self) -> Int {
 
 spec fn Argument.is_written_as(self, words: [Text]) -> Bool {
   words.size == @word_count() and match self {
-    :hidden_input(_) | :hidden_output(_) => true
+    :hidden_input(_) | :hidden_output(_) | :hidden_dependency_list(_) => true
     :stdin(path) => words[0] == "<" and words[1] == shlex.quote(path)
     :stdout(path) => words[0] == ">" and words[1] == shlex.quote(path)
     else => any word: Text { @spells(word) and words[0] == shlex.quote(word) }
@@ -155,6 +204,7 @@ pub spec fn is_job_for(job: Job, step: Step) -> Bool {
   job.id.name == step.name
     and (every file: Text { job.inputs.has(file) == step.reads(file) })
     and step.writes_just(job.outputs)
+    and step.lists_just_in(job.dependency_list)
     and job.outputs.size > 0
     and job.outputs.all_distinct(file => file)
     and step.is_quoted_as(job.words)
@@ -165,9 +215,11 @@ pub spec fn is_job_for(job: Job, step: Step) -> Bool {
 spec fn Argument.spells(self, word: Text) -> Bool {
   match self {
     :word(text) | :input(text) | :output(text) | :stdin(text) | :stdout(text) => word == text
-    :joined_input(prefix, path) | :joined_output(prefix, path) =>
-      word.bytes == prefix.bytes + path.bytes
-    :hidden_input(_) | :hidden_output(_) => false
+    :dependency_list(text) => word == text
+    :joined_input(prefix, path)
+      | :joined_output(prefix, path)
+      | :joined_dependency_list(prefix, path) => word.bytes == prefix.bytes + path.bytes
+    :hidden_input(_) | :hidden_output(_) | :hidden_dependency_list(_) => false
   }
 }
 
@@ -176,10 +228,16 @@ spec fn Argument.has_flaw(self, path: Text, flaw: paths.Flaw) -> Bool {
     :word(_) => false
     :input(own) | :joined_input(_, own) | :stdin(own) | :hidden_input(own) =>
       own == path and paths.is_refused(path, flaw)
-    :output(own) | :joined_output(_, own) | :stdout(own) | :hidden_output(own) => own == path
-      and (paths.is_refused(path, flaw)
-        or (flaw is :is_device and paths.canonical(path) returns name and paths.is_device(name)))
+    :output(own) | :joined_output(_, own) | :stdout(own) | :hidden_output(own) =>
+      own == path and is_refused_output(path, flaw)
+    :dependency_list(own) | :joined_dependency_list(_, own) | :hidden_dependency_list(own) =>
+      own == path and is_refused_output(path, flaw)
   }
+}
+
+spec fn is_refused_output(path: Text, flaw: paths.Flaw) -> Bool {
+  paths.is_refused(path, flaw)
+    or (flaw is :is_device and paths.canonical(path) returns name and paths.is_device(name))
 }
 
 // Whether the problem is about this one command, and what it says is so.
@@ -201,6 +259,7 @@ spec fn is_fault_of(problem: Problem, command: [Argument], id: StepId) -> Bool {
     :bad_path(step, path, flaw) => step == id
       and any argument in command { argument.has_flaw(path, flaw) }
     :redirected_twice(step, stream) => step == id and redirects_twice(command, stream)
+    :two_lists(step) => step == id and has_two_lists(command)
     else => false
   }
 }
@@ -256,7 +315,28 @@ fn Job.of(step: Step, index: Size) -> Job fails Problem {
   words = shell_words(step.command, id)
   if outputs.is_empty() { fail :no_output(id) }
   if repeated_stream(step.command) is some(stream) { fail :redirected_twice(id, stream) }
-  Job { id, inputs, outputs: outputs.keys(), words }
+  dependency_list = only_list(step.command, id)
+  Job { id, inputs, outputs: outputs.keys(), words, dependency_list }
+}
+
+fn only_list(command: [Argument], id: StepId) -> Text? fails Problem {
+  claim if succeeds {
+    every file: Text { (result == file) == lists_among(command, file) }
+  }
+
+  claim if fails problem { is_fault_of(problem, command, id) }
+
+  var list: Text? = none
+  for at, argument in command {
+    invariant every file: Text { (list == file) == lists_among(command[..at], file) }
+
+    path = argument.list_path() else continue
+    file = file_name(path, id)
+    if list is some(earlier) and earlier != file { fail :two_lists(id) }
+    list = file
+  }
+
+  list
 }
 
 fn repeated_stream(command: [Argument]) -> Stream? {
@@ -308,12 +388,14 @@ fn shell_words(command: [Argument], id: StepId) -> List<Text> fails Problem {
 
     spec before = words
     match argument {
-      :word(word) | :input(word) | :output(word) => words.push(quote(word, id))
-      :joined_input(prefix, path) | :joined_output(prefix, path) =>
-        words.push(quote(prefix + path, id))
+      :word(word) | :input(word) | :output(word) | :dependency_list(word) =>
+        words.push(quote(word, id))
+      :joined_input(prefix, path)
+        | :joined_output(prefix, path)
+        | :joined_dependency_list(prefix, path) => words.push(quote(prefix + path, id))
       :stdin(path) => words.append(["<", quote(path, id)])
       :stdout(path) => words.append([">", quote(path, id)])
-      :hidden_input(_) | :hidden_output(_) => {}
+      :hidden_input(_) | :hidden_output(_) | :hidden_dependency_list(_) => {}
     }
 
     prove argument.is_written_as(words[before.size..])
