@@ -60,7 +60,7 @@ pub fn plan(all_steps: [Step], options: Options = Options {}) -> BuildFile fails
   claim if fails :two_producers(file, first, second) { both_write(file, first, second, all_steps) }
 
   // There's no cycle, since the steps have an order with each one after the producers of its
-  // inputs.
+  // inputs and awaited files.
   claim if succeeds {
     any order: List<u32> { can_run_in(order, all_steps) }
   }
@@ -74,6 +74,11 @@ pub fn plan(all_steps: [Step], options: Options = Options {}) -> BuildFile fails
   // Every redirection takes effect, since none is overridden by a later one.
   claim if succeeds {
     every step in all_steps { not step.loses_a_redirection() }
+  }
+
+  // No step awaits a file without a list, since no change to the file could then rerun it.
+  claim if succeeds {
+    every step in all_steps { not steps.awaits_without_list(step.command) }
   }
 
   // Whatever a refusal says is so. So steps that have none of these problems aren't refused.
@@ -113,7 +118,7 @@ pub fn plan(all_steps: [Step], options: Options = Options {}) -> BuildFile fails
   claim if succeeds {
     every marker in result.markers {
       (any step in all_steps { step.writes_just(marker.outputs) })
-        and every step in all_steps { not step.reads(marker.file) and not step.writes(marker.file) }
+        and every step in all_steps { not step.needs(marker.file) and not step.writes(marker.file) }
     }
   }
 
@@ -257,7 +262,7 @@ spec fn is_true_of_targets(problem: Problem, options: Options, all: [Step]) -> B
 }
 
 spec fn is_mentioned(file: Text, all: [Step]) -> Bool {
-  any step in all { step.reads(file) or step.writes(file) }
+  any step in all { step.needs(file) or step.writes(file) }
 }
 
 spec fn is_final(file: Text, all: [Step]) -> Bool {
@@ -290,13 +295,13 @@ spec fn both_write(file: Text, first: StepId, second: StepId, all: [Step]) -> Bo
     and all[second.index].writes(file)
 }
 
-// Whether each of these steps reads a file that the next writes, and the last one that the first
+// Whether each of these steps needs a file that the next writes, and the last one that the first
 // does.
 spec fn is_cycle(cycle: [Link], all: [Step]) -> Bool {
   cycle.size > 0
     and (every link in cycle { is_id_among(link.step, all) })
     and every at, link in cycle {
-      all[link.step.index].reads(link.needs)
+      all[link.step.index].needs(link.needs)
         and all[cycle[if at + 1 < cycle.size { at + 1 } else { 0 }].step.index].writes(link.needs)
     }
 }
@@ -308,7 +313,7 @@ spec fn can_run_in(order: [u32], all: [Step]) -> Bool {
     and every at, consumer in order {
       consumer < all.size and every index, step in all {
         every file: Text {
-          if all[consumer].reads(file) and step.writes(file) {
+          if all[consumer].needs(file) and step.writes(file) {
             any earlier in 0..at { Int(order[earlier]) == index }
           }
         }
@@ -328,6 +333,7 @@ spec fn is_rule_of(step: Step, rule: Rule) -> Bool {
   opaque
   (any line in rule.recipe { step.is_quoted_as(line) and rule.runs(line) })
     and (every file: Text { rule.prerequisites.has(file) == step.reads(file) })
+    and (every file: Text { rule.awaited.has(file) == step.awaits(file) })
     and step.writes_just(rule.outputs)
     and step.lists_just_in(rule.dependency_list)
 }
@@ -382,7 +388,10 @@ fn phony_target(given: Str, jobs: [steps.Job]) -> Text fails Problem {
   }
 
   name = paths.canonical(given) catch flaw { fail :bad_target(given, flaw) }
-  if jobs.any(job => job.inputs.has(name) or job.outputs.has(name)) { fail :target_is_taken(name) }
+  if jobs.any(job => job.inputs.has(name) or job.awaited.has(name) or job.outputs.has(name)) {
+    fail :target_is_taken(name)
+  }
+
   name
 }
 

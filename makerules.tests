@@ -262,3 +262,53 @@ test "steps with lists share a pattern, however the list is given" {
   expect rule.prerequisites == ["a.c"] and rule.recipe[1].join(" ") == words
   expect build.cleanup.files.has("out/b.d")
 }
+
+fn awaiting(stem: Str, header: Str) -> Step {
+  step([
+    :word("cc"),
+    :input("{stem}.c"),
+    :output("{stem}.o"),
+    :dependency_list("{stem}.d"),
+    :awaited(header),
+  ])
+}
+
+test "an awaited file is kept apart from the inputs and the command" {
+  build = plan([awaiting("a", "./gen//a.h"), awaiting("b", "gen/b.h")])
+  rule = build.expanded()[0]
+  expect rule.prerequisites == ["a.c"] and rule.awaited == ["gen/a.h"]
+  expect rule.recipe[1] == ["cc", "a.c", "a.o", "a.d"]
+  expect build.text().contains(": %.o.marker: %.c | gen/%.h\n")
+}
+
+test "a file that's both awaited and an input is an input" {
+  rule = plan([awaiting("a", "./a.c")]).rules[0]
+  expect rule.prerequisites == ["a.c"] and rule.awaited.is_empty()
+}
+
+test "only a step with a list can await a file" {
+  expect objection([:input("a"), :output("b"), :awaited(each("a", "v.h"))])
+    == "step 0 (join) awaits a file, but has no dependency list to say whether it read it"
+}
+
+test "an awaited file counts for cycles" {
+  _ = plan([
+    awaiting("a", "gen/v.h"),
+    copy_step("app", "gen/v.h"),
+    copy_step("a.o", "app"),
+  ]) catch :cycle(cycle) {
+    expect cycle.map(link => "{link.step.index} {link.needs}") == ["0 gen/v.h", "1 app", "2 a.o"]
+    return
+  }
+
+  panic("the cycle wasn't found")
+}
+
+test "an awaited file's name is checked and kept clear, as an input's is" {
+  expect plan([awaiting("a", "*.h")]) fails :bad_path(_, "*.h", :has_wildcard)
+  expect plan([awaiting("a", "a.d")]) fails :cycle([_])
+  expect plan([awaiting("a", "clean")]) fails :target_is_taken("clean")
+  expect plan([awaiting("a", "gen"), copy_step("v", "gen/v.h")]) fails :file_is_folder("gen", _)
+  expect plan([awaiting("a", "a.o.marker")]).markers[0].file == "a.o.marker_"
+  expect plan([awaiting("a", ".unfinished")]).text().contains("flag_suffix = .unfinished_\n")
+}

@@ -13,7 +13,8 @@ pub fn choose_suffix(all_rules: [Rule]) -> Text {
   // Flags are overwritten and removed, so none may be a step's file or one of its folders.
   claim every rule in all_rules {
     not rule.target.contains(result)
-      and every file in rule.prerequisites { not file.contains(result) }
+      and (every file in rule.prerequisites { not file.contains(result) })
+      and every file in rule.awaited { not file.contains(result) }
   }
 
   var suffix = ".unfinished"
@@ -22,7 +23,9 @@ pub fn choose_suffix(all_rules: [Rule]) -> Text {
 }
 
 fn mentions(rule: Rule, text: Str) -> Bool {
-  rule.target.contains(text) or rule.prerequisites.any(file => file.contains(text))
+  rule.target.contains(text)
+    or rule.prerequisites.any(file => file.contains(text))
+    or rule.awaited.any(file => file.contains(text))
 }
 
 // What stands for the target's name in its flag, if that's too long. No target's name ends with &.

@@ -23,28 +23,28 @@ pub spec fn both_write(file: Text, first: StepId, second: StepId, jobs: [Job]) -
   }
 }
 
-// Whether the order has every job, and has each one after the producers of its inputs.
+// Whether the order has every job, and has each one after the producers of what it needs.
 pub spec fn can_run_in(order: [u32], jobs: [Job]) -> Bool {
   (every index in 0..jobs.size {
     any listed in order { Int(listed) == index }
   })
     and every at, consumer in order {
       consumer < jobs.size and every index, job in jobs {
-        if jobs[consumer].inputs.any(file => job.outputs.has(file)) {
+        if jobs[consumer].needs().any(file => job.outputs.has(file)) {
           any earlier in 0..at { Int(order[earlier]) == index }
         }
       }
     }
 }
 
-// Whether each of these jobs reads a file that the next writes, and the last one that the first
+// Whether each of these jobs needs a file that the next writes, and the last one that the first
 // does.
 pub spec fn is_cycle(cycle: [Link], jobs: [Job]) -> Bool {
   cycle.size > 0
     and (every link in cycle { link.step.index < jobs.size })
     and every at, link in cycle {
       jobs[link.step.index].id == link.step
-        and jobs[link.step.index].inputs.has(link.needs)
+        and jobs[link.step.index].needs().has(link.needs)
         and jobs[cycle[if at + 1 < cycle.size { at + 1 } else { 0 }].step.index].outputs.has(
           link.needs
         )
@@ -124,7 +124,7 @@ fn check_folders(jobs: [Job], producers: Map<Text, Size>) fails Problem {
   }
 
   for job in jobs {
-    for input in job.inputs {
+    for input in job.needs() {
       if output_inside.get(input) is some(output) { fail :file_is_folder(input, output) }
       for folder in paths.folders(input) {
         if producers.has(folder) { fail :file_is_folder(folder, input) }
@@ -140,8 +140,8 @@ fn find_order(jobs: [Job], producers: Map<Text, Size>) -> List<u32> fails Proble
 
   var edges = List<(Int, Int)>()
   for index, job in jobs {
-    for input in job.inputs {
-      invariant every done in 0..index { has_edges(edges, done, jobs[done].inputs, producers) }
+    for input in job.needs() {
+      invariant every done in 0..index { has_edges(edges, done, jobs[done].needs(), producers) }
 
       if producers.get(input) is some(producer) { edges.push((index, producer)) }
     }
@@ -173,7 +173,7 @@ fn links_of(cycle: [u32], jobs: [Job], producers: Map<Text, Size>) -> List<Link>
   List.filled_by(cycle.size, at => {
     job = jobs[cycle[at]]
     next = Int(cycle[(at + 1) % cycle.size])
-    needs = job.inputs.first_where(input => producers.get(input) == next)
+    needs = job.needs().first_where(input => producers.get(input) == next)
       else panic("each job in a cycle reads an output of the next")
     Link { step: job.id, needs }
   })

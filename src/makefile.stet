@@ -189,6 +189,11 @@ fn after_colon(words: [Text]) -> Text {
   if words.is_empty() { "\n" } else { " {wrapped(words)}\n" }
 }
 
+// Make brings the names after a | up to date, and doesn't look at their dates.
+fn order_only(take names: List<Text>) -> List<Text> {
+  if names.is_empty() { [] } else { ["|"] + names }
+}
+
 fn recipe_line(words: [Text]) -> Text { "\t{words.join(" ")}\n" }
 
 fn recipe_text(text: Str) -> Text { text.replace("$", "$$") }
@@ -217,6 +222,7 @@ fn recipe_lines(rule: Rule) -> List<Text> {
 // A guarded rule first makes sure that none of its step's outputs is its own input.
 pub fn rule(rule: Rule, is_guarded: Bool = false) -> Text {
   prerequisites = rule.prerequisites.map(file => name(file, :prerequisite))
+    + order_only(rule.awaited.map(file => name(file, :order_only)))
   recipe = guard(is_guarded)
     + checked(recipe_lines(rule), rule.outputs.map(file => recipe_text(shlex.quote(file))))
   "{name(rule.target, :target)}:{after_colon(prerequisites)}{recipe}"
@@ -227,6 +233,7 @@ pub fn pattern_rule(rule: PatternRule, is_guarded: Bool) -> Text {
   pattern = rule.pattern
   targets = target_list(rule.stems.map(stem => pattern.target.expand(stem)))
   prerequisites = pattern.prerequisites.map(file => name_pattern(file, :prerequisite))
+    + order_only(pattern.awaited.map(file => name_pattern(file, :order_only)))
   lines = pattern.recipe.map(line => recipe_line(line.map(word_pattern)))
   recipe = guard(is_guarded)
     + checked(lines, pattern.outputs.map(file => quoted_pattern(file, rule.stems)))

@@ -11,6 +11,7 @@ pub data Pattern {
   recipe: List<List<Template>>,
   outputs: List<Template> = [],
   dependency_list: Template? = none,
+  awaited: List<Template> = [],
 }
 
 // It applies only to these stems, so it can't capture a file that some other step was to make.
@@ -38,6 +39,7 @@ pub fn Pattern.expand(self, stem: Str) -> Rule {
     recipe: @recipe.map(line => expand_all(line, stem)),
     outputs: expand_all(@outputs, stem),
     dependency_list: @dependency_list.map(list => list.expand(stem)),
+    awaited: expand_all(@awaited, stem),
   }
 }
 
@@ -62,6 +64,7 @@ pub spec fn Pattern.gives(self, stem: Str, rule: Rule) -> Bool {
   @target.gives(stem, rule.target)
     and all_give(@prerequisites, stem, rule.prerequisites)
     and all_give(@outputs, stem, rule.outputs)
+    and all_give(@awaited, stem, rule.awaited)
     and match @dependency_list {
       some(list) => rule.dependency_list is some(file) and list.gives(stem, file)
       none => rule.dependency_list is none

@@ -9,7 +9,8 @@ StepId is Shown {
   fn text(self) -> Text { "step {@index} ({@name})" }
 }
 
-// A step in a cycle. It reads a file that the next step writes, or the first if it's the last.
+// A step in a cycle. It reads or awaits a file that the next step writes, or the first if it's the
+// last.
 pub data Link { step: StepId, needs: Text }
 
 pub table Stream | title: Str {
@@ -25,6 +26,7 @@ pub type Problem =
   | bad_path(step: StepId, path: Text, flaw: paths.Flaw)
   | redirected_twice(step: StepId, stream: Stream)
   | two_lists(step: StepId)
+  | awaits_without_list(step: StepId)
   | two_producers(file: Text, first: StepId, second: StepId)
   | cycle(links: List<Link>)
   | file_is_folder(file: Text, inner: Text)
@@ -42,6 +44,8 @@ pub Problem is Shown {
       :bad_path(step, path, flaw) => "{step} can't use the path \"{path}\": {flaw.reason}"
       :redirected_twice(step, stream) => "{step} redirects {stream.title} more than once"
       :two_lists(step) => "{step} has more than one dependency list"
+      :awaits_without_list(step) =>
+        "{step} awaits a file, but has no dependency list to say whether it read it"
       :two_producers(file, first, second) => "{file} is written by both {first} and {second}"
       :cycle(links) => describe_cycle(links)
       :file_is_folder(file, inner) =>

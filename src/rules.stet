@@ -15,6 +15,8 @@ pub data Rule {
   outputs: List<Text> = [],
   // The output in which the command lists the files that it read.
   dependency_list: Text? = none,
+  // These are made first, but a change to one only counts if the list has its file name.
+  awaited: List<Text> = [],
 }
 
 // A file that stands for a step's outputs. If each output had the command in a rule of its own, a
@@ -76,15 +78,15 @@ pub spec fn are_targets_for(targets: [Text], jobs: [Job]) -> Bool {
 
 fn names_in_use(jobs: [Job]) -> Set<Text> {
   claim every job in jobs {
-    (every file in job.inputs { result.has(file) })
+    (every file in job.needs() { result.has(file) })
       and every file in job.outputs { result.has(file) }
   }
 
   var names = Set<Text>()
   for job in jobs {
-    names.extend(job.inputs)
-    names.extend(job.outputs)
-    for file in job.inputs + job.outputs {
+    files = job.needs() + job.outputs
+    names.extend(files)
+    for file in files {
       for folder in paths.folders(file) { names.add(folder) }
     }
   }
@@ -126,6 +128,7 @@ pub spec fn Rule.waits_for(self, marker: Text) -> Bool {
   @prerequisites == [marker]
     and @outputs.is_empty()
     and @dependency_list is none
+    and @awaited.is_empty()
     and @recipe.size == 1
     and @recipe[0] == ["@touch", "-ch", operand(@target)]
 }
@@ -134,6 +137,7 @@ spec fn runs_job(rule: Rule, job: Job) -> Bool {
   rule.prerequisites == job.inputs
     and rule.outputs == job.outputs
     and rule.dependency_list == job.dependency_list
+    and rule.awaited == job.awaited
     and rule.runs(job.words)
 }
 
@@ -223,6 +227,7 @@ fn running(job: Job, target: Text, take recipe: List<List<Text>>) -> Rule {
     recipe,
     outputs: job.outputs,
     dependency_list: job.dependency_list,
+    awaited: job.awaited,
   }
 }
 

@@ -37,17 +37,20 @@ fn can_be_factored(rule: Rule) -> Bool {
   not rule.target.has(' ')
     and not rule.target.has('%')
     and rule.prerequisites.all(file => not file.has('%'))
+    and rule.awaited.all(file => not file.has('%'))
 }
 
 fn shape(rule: Rule) -> List<Int> {
   list_count = if rule.dependency_list is none { 0 } else { 1 }
-  [rule.prerequisites.size, rule.outputs.size, list_count] + rule.recipe.map(line => line.size)
+  [rule.prerequisites.size, rule.outputs.size, list_count, rule.awaited.size]
+    + rule.recipe.map(line => line.size)
 }
 
-// The rule's target, prerequisites, words, dependency list and outputs.
+// The rule's target, prerequisites, awaited files, words, dependency list and outputs.
 fn texts_of(rule: Rule) -> List<Str> {
   var texts: List<Str> = [rule.target]
   for file in rule.prerequisites { texts.push(file) }
+  for file in rule.awaited { texts.push(file) }
   for line in rule.recipe {
     for word in line { texts.push(word) }
   }
@@ -143,6 +146,8 @@ fn pattern_for(rule: Rule, reading: Reading, uses: Uses) -> Pattern {
 
   var next = 1 + rule.prerequisites.size
   var pattern = Pattern { target: templates[0], prerequisites: templates[1..next], recipe: [] }
+  pattern.awaited = templates[next..next + rule.awaited.size]
+  next += rule.awaited.size
   for line in rule.recipe {
     pattern.recipe.push(templates[next..next + line.size])
     next += line.size
@@ -163,6 +168,7 @@ fn candidate_stems(rule: Rule) -> List<Text> {
   var stems = Set<Text>()
   add_stems(edit stems, rule.target, rule.target)
   for file in rule.prerequisites { add_stems(edit stems, file, rule.target) }
+  for file in rule.awaited { add_stems(edit stems, file, rule.target) }
   stems.keys().sorted_by(stem => stem.size)
 }
 

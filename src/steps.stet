@@ -23,6 +23,9 @@ pub type Argument =
   | dependency_list(Text)
   | joined_dependency_list(prefix: Text, path: Text)
   | hidden_dependency_list(Text)
+  // A file that the program may read, such as a generated header. It's made before the step runs,
+  // and the step's dependency list says whether a change to it matters.
+  | awaited(Text)
 
 // The name is only used in messages. The command begins with its program.
 pub data Step { name: Text, command: List<Argument> }
@@ -35,13 +38,21 @@ pub data Job {
   outputs: List<Text>,
   words: List<Text>,
   dependency_list: Text? = none,
+  // None of these is among the inputs.
+  awaited: List<Text> = [],
 }
+
+// The files that have to be there before the job runs.
+pub fn Job.needs(self) -> List<Text> { @inputs + @awaited }
 
 pub fn Argument.input_path(self) -> Str? {
   match self {
     :input(path) | :joined_input(_, path) | :stdin(path) | :hidden_input(path) => path
     :word(_) | :output(_) | :joined_output(_, _) | :stdout(_) | :hidden_output(_) => none
-    :dependency_list(_) | :joined_dependency_list(_, _) | :hidden_dependency_list(_) => none
+    :dependency_list(_)
+      | :joined_dependency_list(_, _)
+      | :hidden_dependency_list(_)
+      | :awaited(_) => none
   }
 }
 
@@ -50,7 +61,7 @@ pub fn Argument.output_path(self) -> Str? {
     :output(path) | :joined_output(_, path) | :stdout(path) | :hidden_output(path) => path
     :dependency_list(path) | :joined_dependency_list(_, path) | :hidden_dependency_list(path) =>
       path
-    :word(_) | :input(_) | :joined_input(_, _) | :stdin(_) | :hidden_input(_) => none
+    :word(_) | :input(_) | :joined_input(_, _) | :stdin(_) | :hidden_input(_) | :awaited(_) => none
   }
 }
 
@@ -82,7 +93,10 @@ spec fn Argument.reads(self, file: Text) -> Bool {
     :input(path) | :joined_input(_, path) => is_named(path, file)
     :stdin(path) | :hidden_input(path) => is_named(path, file)
     :word(_) | :output(_) | :joined_output(_, _) | :stdout(_) | :hidden_output(_) => false
-    :dependency_list(_) | :joined_dependency_list(_, _) | :hidden_dependency_list(_) => false
+    :dependency_list(_)
+      | :joined_dependency_list(_, _)
+      | :hidden_dependency_list(_)
+      | :awaited(_) => false
   }
 }
 
@@ -92,7 +106,7 @@ spec fn Argument.writes(self, file: Text) -> Bool {
     :stdout(path) | :hidden_output(path) => is_named(path, file)
     :dependency_list(path) | :joined_dependency_list(_, path) | :hidden_dependency_list(path) =>
       is_named(path, file)
-    :word(_) | :input(_) | :joined_input(_, _) | :stdin(_) | :hidden_input(_) => false
+    :word(_) | :input(_) | :joined_input(_, _) | :stdin(_) | :hidden_input(_) | :awaited(_) => false
   }
 }
 
@@ -116,6 +130,10 @@ spec fn lists_among(command: [Argument], file: Text) -> Bool {
   any argument in command { argument.lists_in(file) }
 }
 
+spec fn awaits_among(command: [Argument], file: Text) -> Bool {
+  any argument in command { argument is :awaited(path) and is_named(path, file) }
+}
+
 spec fn has_two_lists(command: [Argument]) -> Bool {
   any first: Text {
     any second: Text {
@@ -124,12 +142,24 @@ spec fn has_two_lists(command: [Argument]) -> Bool {
   }
 }
 
+pub spec fn awaits_without_list(command: [Argument]) -> Bool {
+  (any file: Text { awaits_among(command, file) })
+    and every file: Text { not lists_among(command, file) }
+}
+
 // Whether the step marks this file as its dependency list and no other, or marks none.
 pub spec fn Step.lists_just_in(self, list: Text?) -> Bool {
   every file: Text { (list == file) == lists_among(@command, file) }
 }
 
 pub spec fn Step.reads(self, file: Text) -> Bool { reads_among(@command, file) }
+
+// A file that's both awaited and an input is an input.
+pub spec fn Step.awaits(self, file: Text) -> Bool {
+  awaits_among(@command, file) and not @reads(file)
+}
+
+pub spec fn Step.needs(self, file: Text) -> Bool { @reads(file) or @awaits(file) }
 
 pub spec fn Step.writes(self, file: Text) -> Bool { writes_among(@command, file) }
 
@@ -184,7 +214,7 @@ spec fn Argument.is_program(self, word: Text) -> Bool {
 
 spec fn Argument.word_count(self) -> Int {
   match self {
-    :hidden_input(_) | :hidden_output(_) | :hidden_dependency_list(_) => 0
+    :hidden_input(_) | :hidden_output(_) | :hidden_dependency_list(_) | :awaited(_) => 0
     :stdin(_) | :stdout(_) => 2
     else => 1
   }
@@ -192,7 +222,7 @@ spec fn Argument.word_count(self) -> Int {
 
 spec fn Argument.is_written_as(self, words: [Text]) -> Bool {
   words.size == @word_count() and match self {
-    :hidden_input(_) | :hidden_output(_) | :hidden_dependency_list(_) => true
+    :hidden_input(_) | :hidden_output(_) | :hidden_dependency_list(_) | :awaited(_) => true
     :stdin(path) => words[0] == "<" and words[1] == shlex.quote(path)
     :stdout(path) => words[0] == ">" and words[1] == shlex.quote(path)
     else => any word: Text { @spells(word) and words[0] == shlex.quote(word) }
@@ -205,6 +235,8 @@ pub spec fn is_job_for(job: Job, step: Step) -> Bool {
     and (every file: Text { job.inputs.has(file) == step.reads(file) })
     and step.writes_just(job.outputs)
     and step.lists_just_in(job.dependency_list)
+    and (every file: Text { job.awaited.has(file) == step.awaits(file) })
+    and not awaits_without_list(step.command)
     and job.outputs.size > 0
     and job.outputs.all_distinct(file => file)
     and step.is_quoted_as(job.words)
@@ -219,14 +251,14 @@ spec fn Argument.spells(self, word: Text) -> Bool {
     :joined_input(prefix, path)
       | :joined_output(prefix, path)
       | :joined_dependency_list(prefix, path) => word.bytes == prefix.bytes + path.bytes
-    :hidden_input(_) | :hidden_output(_) | :hidden_dependency_list(_) => false
+    :hidden_input(_) | :hidden_output(_) | :hidden_dependency_list(_) | :awaited(_) => false
   }
 }
 
 spec fn Argument.has_flaw(self, path: Text, flaw: paths.Flaw) -> Bool {
   match self {
     :word(_) => false
-    :input(own) | :joined_input(_, own) | :stdin(own) | :hidden_input(own) =>
+    :input(own) | :joined_input(_, own) | :stdin(own) | :hidden_input(own) | :awaited(own) =>
       own == path and paths.is_refused(path, flaw)
     :output(own) | :joined_output(_, own) | :stdout(own) | :hidden_output(own) =>
       own == path and is_refused_output(path, flaw)
@@ -260,6 +292,7 @@ spec fn is_fault_of(problem: Problem, command: [Argument], id: StepId) -> Bool {
       and any argument in command { argument.has_flaw(path, flaw) }
     :redirected_twice(step, stream) => step == id and redirects_twice(command, stream)
     :two_lists(step) => step == id and has_two_lists(command)
+    :awaits_without_list(step) => step == id and awaits_without_list(command)
     else => false
   }
 }
@@ -271,7 +304,7 @@ pub spec fn is_fault_of_a_step(problem: Problem, steps: [Step]) -> Bool {
 }
 
 pub spec fn is_used(file: Text, jobs: [Job]) -> Bool {
-  any job in jobs { job.inputs.has(file) or job.outputs.has(file) }
+  any job in jobs { job.needs().has(file) or job.outputs.has(file) }
 }
 
 pub spec fn are_numbered(jobs: [Job]) -> Bool {
@@ -316,7 +349,37 @@ fn Job.of(step: Step, index: Size) -> Job fails Problem {
   if outputs.is_empty() { fail :no_output(id) }
   if repeated_stream(step.command) is some(stream) { fail :redirected_twice(id, stream) }
   dependency_list = only_list(step.command, id)
-  Job { id, inputs, outputs: outputs.keys(), words, dependency_list }
+  marked = marked_as_awaited(step.command, id)
+  if dependency_list is none and not marked.is_empty() { fail :awaits_without_list(id) }
+  awaited = without(marked, inputs)
+  Job { id, inputs, outputs: outputs.keys(), words, dependency_list, awaited }
+}
+
+fn without(files: [Text], others: [Text]) -> List<Text> {
+  claim every file: Text {
+    result.has(file) == (files.has(file) and not others.has(file))
+  }
+
+  if files.is_empty() { return [] }
+  unwanted = Set.of(others)
+  files.filter(file => not unwanted.has(file))
+}
+
+fn marked_as_awaited(command: [Argument], id: StepId) -> List<Text> fails Problem {
+  claim if succeeds {
+    every file: Text { result.has(file) == awaits_among(command, file) }
+  }
+
+  claim if fails problem { is_fault_of(problem, command, id) }
+
+  var files = List<Text>()
+  for at, argument in command {
+    invariant every file: Text { files.has(file) == awaits_among(command[..at], file) }
+
+    if argument is :awaited(path) { files.push(file_name(path, id)) }
+  }
+
+  files
 }
 
 fn only_list(command: [Argument], id: StepId) -> Text? fails Problem {
@@ -395,7 +458,7 @@ fn shell_words(command: [Argument], id: StepId) -> List<Text> fails Problem {
         | :joined_dependency_list(prefix, path) => words.push(quote(prefix + path, id))
       :stdin(path) => words.append(["<", quote(path, id)])
       :stdout(path) => words.append([">", quote(path, id)])
-      :hidden_input(_) | :hidden_output(_) | :hidden_dependency_list(_) => {}
+      :hidden_input(_) | :hidden_output(_) | :hidden_dependency_list(_) | :awaited(_) => {}
     }
 
     prove argument.is_written_as(words[before.size..])
