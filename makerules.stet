@@ -420,6 +420,10 @@ pub fn BuildFile.text(self) -> Text {
   for rule in @rules { sections.push(makefile.rule(rule, is_guarded)) }
   sections.push(makefile.forced_steps(all_rules, flag_suffix))
   if is_guarded { sections.push(makefile.namesake_checks(all_rules)) }
+  if all_rules.any(rule => rule.dependency_list is not none) {
+    sections.push(makefile.lists(all_rules, @default_rule.target, @cleanup.target, flag_suffix))
+  }
+
   for folder in @folders { sections.push(makefile.folder(folder)) }
   sections.push(makefile.clean(@cleanup, all_flags, groups))
   makefile.file(sections, flag_suffix)

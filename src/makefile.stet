@@ -1,6 +1,6 @@
 // The syntax of GNU make. Everything that's escaped for make is escaped here.
 
-part own_inputs
+part list_reader, lists, own_inputs
 
 import shlex
 import ./cleanup { Cleanup }

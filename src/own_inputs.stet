@@ -30,6 +30,8 @@ const own_input_definitions = [
   `  '$(subst [,%,$(subst *, ,$(subst ','\'',$(path))))')`,
 ].join("\n")
 
+fn as_word(file: Str) -> Text { file.replace(" ", "*").replace("%", "[") }
+
 fn guard(is_guarded: Bool) -> Text {
   if is_guarded { "\t$(refuse_own_inputs)\n" } else { "" }
 }
@@ -77,7 +79,7 @@ pub fn clean(all: Cleanup, all_flags: [Text], groups: [Namesakes]) -> Text {
   if groups.is_empty() { return phony(all.rule(all_flags)) }
 
   doubtful = Set.of(groups.flat_map(group => group.outputs))
-  lists = calls("unless_kept", doubtful.map(file => file.replace(" ", "*").replace("%", "[")))
+  lists = calls("unless_kept", doubtful.map(file => as_word(file)))
   rest = Cleanup { ..all, files: all.files.filter(file => not doubtful.has(file)) }.rule(all_flags)
   [
     "all_namesakes = {own_inputs_among(groups)}\n",

@@ -14,7 +14,7 @@ pub table Flaw | reason: Str {
 }
 
 // These are make's own, apart from .FORCE, which the written file declares.
-const special_targets: List<Text> = [
+pub const special_targets: List<Text> = [
   ".DEFAULT", ".DELETE_ON_ERROR", ".EXPORT_ALL_VARIABLES", ".FORCE", ".IGNORE",
   ".INTERMEDIATE", ".LOW_RESOLUTION_TIME", ".NOTINTERMEDIATE", ".NOTPARALLEL", ".ONESHELL",
   ".PHONY", ".POSIX", ".PRECIOUS", ".SECONDARY", ".SECONDEXPANSION", ".SILENT", ".SUFFIXES",

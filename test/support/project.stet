@@ -24,10 +24,15 @@ pub fn with_project<E>(work: fn(Project) fails E | io.Error) {
 
 pub fn Project.absolute(self, path: Str) -> Text { "{@folder.display()}/{path}" }
 
+pub fn Project.write(self, path: Str, text: Str) {
+  file = @folder.inside(path) else panic("{path} is outside the project")
+  io.save(file, text, durable: false)
+}
+
 // Writes the makefile for some steps, and returns its text.
 pub fn Project.generate(self, steps: [Step]) -> Text {
   text = makerules.plan(steps).text()
-  io.save("{@folder}/Makefile", text, durable: false)
+  @write("Makefile", text)
   text
 }
 

@@ -1,0 +1,96 @@
+// The parts of the makefile that rerun a step for the files in its dependency list.
+//
+// Each make reads the lists as it starts, so nothing is saved that could fall behind a list or a
+// new makefile. A step has a key such as list_3/, which begins the names of its variables.
+
+part of makefile
+
+// In these variables a file is one word, with a * for each space and a [ for each %.
+//
+// `load_lists` runs read_lists, sets `names` for each good list and `gone/FILE` for each file
+// that's gone, and gives all the files. Only a key is ever expanded before an eval, and never a
+// name.
+const loading_definitions = [
+  `as_words = $(subst \, ,$(subst %,[,$(subst $(if ,, ),*,$1)))`,
+  `as_names = $(subst *,\ ,$(subst :,\:,$(subst ;,\;,$1)))`,
+  `as_targets = $(subst [,\%,$(call as_names,$1))`,
+  `as_prerequisites = $(subst [,%,$(subst |,\|,$(call as_names,$1)))`,
+  `load_lists = $(call load_fields,$(call as_words,$(shell $(read_lists) $1 $2)))`,
+  `load_quietly = $(call load_lists,$1,2>/dev/null)`,
+  `load_fields = $(foreach field,$(filter %/,$1),$(call load_names,$(subst ?, ,$(field)))) \`,
+  `  $(call load_files,$(filter-out ?%,$1))`,
+  `load_names = $(eval $(lastword $1)names := $$1)`,
+  `load_files = $(foreach path,$(filter %?,$1),$(eval gone/$$(subst ?,,$$(path)) := yes)) \`,
+  `  $(filter-out %?,$1)`,
+].join("\n")
+
+// These take a step's key. `watched_files` gives the prerequisites that its list adds, which
+// include each awaited file that has the file name of a listed one.
+const watching_definitions = [
+  `listed_files = $(filter-out $1 $($1outputs),$($1names))`,
+  `gone_files = $(strip $(foreach path,$(listed_files),$(value gone/$(path))))`,
+  `is_list_due = $(if $($1names),$(gone_files),yes)`,
+  `awaited_endings = $(addprefix %/,$(filter $(notdir $($1awaited)),$(notdir $(listed_files))))`,
+  `awaited_and_listed = $(if $($1awaited), \`,
+  `  $(patsubst /%,%,$(filter $(awaited_endings),$(addprefix /,$($1awaited)))))`,
+  `watched_files = $(if $(is_list_due),.FORCE, \`,
+  `  $(call as_prerequisites,$(awaited_and_listed) $(listed_files)))`,
+].join("\n")
+
+// The section for all of the steps that have lists.
+pub fn lists(
+  all_rules: [Rule],
+  default_target: Text,
+  clean_target: Text,
+  flag_suffix: Str,
+) -> Text {
+  var arguments = List<Text>(), steps = List<Text>()
+  for number, rule in all_rules {
+    list = rule.dependency_list else continue
+    key = "list_{number}/"
+    flag = flags.for_target(rule.target, flag_suffix)
+    arguments.push("{key} {shlex.quote(list)} {shlex.quote(flag)}")
+    steps.push(watch(rule, key))
+  }
+
+  [
+    "# Run a step if a file in its dependency list has changed or is gone.\n",
+    reader_definitions([default_target, clean_target]),
+    "{loading_definitions}\n{watching_definitions}\n",
+    load(arguments, all_rules, clean_target),
+    steps.join(""),
+  ].join("")
+}
+
+// Reads the lists, unless make is only to clean. A listed file gets an empty rule, so that make
+// goes on if it vanishes during the build. A source that some step needs doesn't, as it has to be
+// there.
+fn load(arguments: [Text], all_rules: [Rule], clean_target: Str) -> Text {
+  targets = Set.of(all_rules.map(rule => rule.target))
+  var sources = Set<Text>()
+  for rule in all_rules {
+    sources.extend(rule.prerequisites)
+    sources.extend(rule.awaited)
+  }
+
+  [
+    file_variable("needed_sources", sources.difference(targets).keys()),
+    "ifneq ($(MAKECMDGOALS),{escaped(clean_target, :argument)})\n",
+    "all_listed := $(sort {wrapped(calls("load_quietly", arguments))})\n",
+    "$(call as_targets,$(filter-out $(needed_sources),$(all_listed))):\n",
+    "endif\n",
+  ].join("")
+}
+
+fn watch(rule: Rule, key: Str) -> Text {
+  [
+    "\n",
+    file_variable("{key}outputs", rule.outputs + [rule.target]),
+    file_variable("{key}awaited", rule.awaited),
+    "{name(rule.target, :target)}: $(call watched_files,{key})\n",
+  ].join("")
+}
+
+fn file_variable(variable: Str, files: [Text]) -> Text {
+  "{variable} :={after_colon(files.map(file => escaped(as_word(file), :argument)))}"
+}
