@@ -345,7 +345,7 @@ spec fn BuildFile.accounts_for(self, rule: Rule, all: [Step]) -> Bool {
     }
   } else {
     (any step in all { is_rule_of(step, rule) })
-      and if rule.outputs.size > 1 {
+      and if rule.outputs.size > 1 or rule.dependency_list is not none {
         any marker in @markers {
           marker.file == rule.target and marker.outputs == rule.outputs
         }

@@ -1,7 +1,8 @@
 // The parts of the makefile that rerun a step for the files in its dependency list.
 //
 // Each make reads the lists as it starts, so nothing is saved that could fall behind a list or a
-// new makefile. A step has a key such as list_3/, which begins the names of its variables.
+// new makefile. A step has a key such as list//3/, which is no file's name, and which begins the
+// names of its variables.
 
 part of makefile
 
@@ -37,6 +38,23 @@ const watching_definitions = [
   `  $(call as_prerequisites,$(awaited_and_listed) $(listed_files)))`,
 ].join("\n")
 
+// Make expands a whole recipe before it runs any of it. So a new list is checked by another rule,
+// named by the step's key, which waits for the marker and which the outputs wait for. If the list
+// is bad, that removes the marker and fails.
+//
+// The step's flag is gone by then. A parallel make may start every other step before it comes back
+// to this one, and they'd all run again if it were stopped. The next make checks the list anyway.
+const checking_definitions = [
+  `note_new_list = $(if $(findstring n,$(filter-out --% -I% -O%,$(firstword $(MFLAGS)))),, \`,
+  `  $(eval ran/$$@ := yes))`,
+  `as_shell_word = '$(subst [,%,$(subst *, ,$(subst ','\'',$1)))'`,
+  `quoted_list = $(call as_shell_word,$($1file))`,
+  `reload_list = $(eval $1names :=)$(if $(call load_lists,$1 $(quoted_list) '',),)`,
+  `refuse_list = rm -f -- '$(subst ','\'',$<)'; false`,
+  `judge_list = $(if $($1names),,$(refuse_list))`,
+  `check_list = $(if $(value ran/$<),$(call reload_list,$@)$(call judge_list,$@))`,
+].join("\n")
+
 // The section for all of the steps that have lists.
 pub fn lists(
   all_rules: [Rule],
@@ -44,21 +62,24 @@ pub fn lists(
   clean_target: Text,
   flag_suffix: Str,
 ) -> Text {
-  var arguments = List<Text>(), steps = List<Text>()
+  var keys = List<Text>(), arguments = List<Text>(), steps = List<Text>()
   for number, rule in all_rules {
     list = rule.dependency_list else continue
-    key = "list_{number}/"
+    key = "list//{number}/"
     flag = flags.for_target(rule.target, flag_suffix)
     arguments.push("{key} {shlex.quote(list)} {shlex.quote(flag)}")
-    steps.push(watch(rule, key))
+    steps.push(watch(rule, list, key))
+    keys.push(key)
   }
 
   [
     "# Run a step if a file in its dependency list has changed or is gone.\n",
     reader_definitions([default_target, clean_target]),
-    "{loading_definitions}\n{watching_definitions}\n",
+    "{loading_definitions}\n{watching_definitions}\n{checking_definitions}\n",
     load(arguments, all_rules, clean_target),
     steps.join(""),
+    "\nlist_keys := {wrapped(keys)}\n",
+    "$(list_keys):\n\t@$(check_list)\n.PHONY: $(list_keys)\n",
   ].join("")
 }
 
@@ -82,12 +103,15 @@ fn load(arguments: [Text], all_rules: [Rule], clean_target: Str) -> Text {
   ].join("")
 }
 
-fn watch(rule: Rule, key: Str) -> Text {
+fn watch(rule: Rule, list: Text, key: Str) -> Text {
   [
     "\n",
+    file_variable("{key}file", [list]),
     file_variable("{key}outputs", rule.outputs + [rule.target]),
     file_variable("{key}awaited", rule.awaited),
     "{name(rule.target, :target)}: $(call watched_files,{key})\n",
+    "{key}: {name(rule.target, :prerequisite)}\n",
+    "{target_list(rule.outputs)}: | {key}\n",
   ].join("")
 }
 

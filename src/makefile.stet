@@ -199,12 +199,13 @@ fn recipe_line(words: [Text]) -> Text { "\t{words.join(" ")}\n" }
 fn recipe_text(text: Str) -> Text { text.replace("$", "$$") }
 
 // Puts the beginning of a step before a recipe's lines, and its check and its end after them.
-fn checked(lines: [Text], outputs: [Text]) -> Text {
+fn checked(lines: [Text], outputs: [Text], has_list: Bool = false) -> Text {
   batches = outputs.chunks(max_outputs_per_line).map(batch => batch.join(" "))
   var recipe = batches.map(batch => recipe_line(["@$(begin_step)", batch])) + lines
-  if outputs is [output] {
+  if has_list { recipe.push(recipe_line(["$(note_new_list)"])) }
+  if outputs is [output] and not has_list {
     recipe.push(recipe_line(["@$(check_outputs)", output, "&& $(end_step)"]))
-  } else if outputs.size > 1 {
+  } else if not outputs.is_empty() {
     recipe += batches.map(batch => recipe_line(["@$(check_outputs)", batch]))
     recipe.push(recipe_line(["@$(end_step)"]))
 
@@ -223,8 +224,9 @@ fn recipe_lines(rule: Rule) -> List<Text> {
 pub fn rule(rule: Rule, is_guarded: Bool = false) -> Text {
   prerequisites = rule.prerequisites.map(file => name(file, :prerequisite))
     + order_only(rule.awaited.map(file => name(file, :order_only)))
-  recipe = guard(is_guarded)
-    + checked(recipe_lines(rule), rule.outputs.map(file => recipe_text(shlex.quote(file))))
+  outputs = rule.outputs.map(file => recipe_text(shlex.quote(file)))
+  recipe =
+    guard(is_guarded) + checked(recipe_lines(rule), outputs, rule.dependency_list is not none)
   "{name(rule.target, :target)}:{after_colon(prerequisites)}{recipe}"
 }
 
@@ -235,8 +237,8 @@ pub fn pattern_rule(rule: PatternRule, is_guarded: Bool) -> Text {
   prerequisites = pattern.prerequisites.map(file => name_pattern(file, :prerequisite))
     + order_only(pattern.awaited.map(file => name_pattern(file, :order_only)))
   lines = pattern.recipe.map(line => recipe_line(line.map(word_pattern)))
-  recipe = guard(is_guarded)
-    + checked(lines, pattern.outputs.map(file => quoted_pattern(file, rule.stems)))
+  outputs = pattern.outputs.map(file => quoted_pattern(file, rule.stems))
+  recipe = guard(is_guarded) + checked(lines, outputs, pattern.dependency_list is not none)
   "{targets}: {name_pattern(pattern.target, :target)}:{after_colon(prerequisites)}{recipe}"
 }
 

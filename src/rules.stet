@@ -1,4 +1,4 @@
-// Turns each job into a rule, with a marker file if it has several outputs.
+// Turns each job into a rule, with a marker file if it has several outputs or a dependency list.
 
 import shlex
 import ./links
@@ -28,7 +28,7 @@ pub fn choose_targets(jobs: [Job], reserved: [Text]) -> List<Text> {
   claim result.size == jobs.size
   claim are_targets_for(result, jobs)
   claim every index, target in result {
-    if jobs[index].outputs.size != 1 { not reserved.has(target) }
+    if jobs[index].has_marker() { not reserved.has(target) }
   }
 
   var taken = names_in_use(jobs), targets = List<Text>()
@@ -40,24 +40,24 @@ pub fn choose_targets(jobs: [Job], reserved: [Text]) -> List<Text> {
 
     invariant every index, target in targets {
       is_target_for(target, jobs[index], jobs)
-        and if jobs[index].outputs.size != 1 {
+        and if jobs[index].has_marker() {
           taken.has(target)
             and not reserved.has(target)
             and every earlier in 0..index { targets[earlier] != target }
         }
     }
 
-    targets.push(if job.outputs.size == 1 { job.outputs[0] } else { new_marker(job, edit taken) })
+    targets.push(if job.has_marker() { new_marker(job, edit taken) } else { job.outputs[0] })
   }
 
   targets
 }
 
 spec fn is_target_for(target: Text, job: Job, jobs: [Job]) -> Bool {
-  if job.outputs.size == 1 {
-    target == job.outputs[0]
-  } else {
+  if job.has_marker() {
     not is_used(target, jobs) and is_marker_name(target, job.outputs)
+  } else {
+    target == job.outputs[0]
   }
 }
 
@@ -70,7 +70,7 @@ pub spec fn is_marker_name(file: Text, outputs: [Text]) -> Bool {
 pub spec fn are_targets_for(targets: [Text], jobs: [Job]) -> Bool {
   targets.size == jobs.size and every index, target in targets {
     is_target_for(target, jobs[index], jobs)
-      and if jobs[index].outputs.size != 1 {
+      and if jobs[index].has_marker() {
         every earlier in 0..index { targets[earlier] != target }
       }
   }
@@ -113,7 +113,7 @@ pub spec fn leads_to(file: Text, rule: Rule, all: [Rule]) -> Bool {
 
 // Whether the recipe runs this command once, and does nothing else but renew the rule's marker.
 pub spec fn Rule.runs(self, command: List<Text>) -> Bool {
-  if @outputs.size == 1 {
+  if @outputs.size == 1 and @dependency_list is none {
     @target == @outputs[0] and @recipe.size == 1 and @recipe[0] == command
   } else {
     @recipe.size == 3
@@ -150,7 +150,7 @@ pub spec fn belongs_to(rule: Rule, job: Job, target: Text) -> Bool {
   if rule.target == target {
     runs_job(rule, job)
   } else {
-    job.outputs.size > 1 and job.outputs.has(rule.target) and rule.waits_for(target)
+    job.has_marker() and job.outputs.has(rule.target) and rule.waits_for(target)
   }
 }
 
@@ -198,10 +198,10 @@ pub fn for_jobs(jobs: [Job], targets: [Text]) -> List<Rule> {
 }
 
 fn for_job(job: Job, target: Text) -> List<Rule> {
-  proved require if job.outputs.size == 1 {
-    target == job.outputs[0]
-  } else {
+  proved require if job.has_marker() {
     not job.outputs.has(target)
+  } else {
+    target == job.outputs[0]
   }
 
   proved require job.outputs.all_distinct(file => file)
@@ -210,7 +210,7 @@ fn for_job(job: Job, target: Text) -> List<Rule> {
   claim any rule in result { rule.target == target }
   claim every rule in result { belongs_to(rule, job, target) }
 
-  if job.outputs.size == 1 { return [running(job, target, [job.words])] }
+  if not job.has_marker() { return [running(job, target, [job.words])] }
 
   // The marker is removed first, so that a command that fails or is killed never looks finished.
   marker = operand(target)
@@ -239,11 +239,11 @@ fn wait_for_marker(output: Text, marker: Text) -> Rule {
   Rule { target: output, prerequisites: [marker], recipe: [["@touch", "-ch", operand(output)]] }
 }
 
-// There's a marker for each job with several outputs, and no other.
+// There's a marker for each job that needs one, and no other.
 pub spec fn are_markers_for(all: [Marker], jobs: [Job], targets: [Text]) -> Bool {
   targets.size == jobs.size
     and (every index, job in jobs {
-      if job.outputs.size > 1 {
+      if job.has_marker() {
         any marker in all {
           marker.file == targets[index] and marker.outputs == job.outputs
         }
@@ -251,7 +251,7 @@ pub spec fn are_markers_for(all: [Marker], jobs: [Job], targets: [Text]) -> Bool
     })
     and every marker in all {
       any index, job in jobs {
-        job.outputs.size > 1 and marker.file == targets[index] and marker.outputs == job.outputs
+        job.has_marker() and marker.file == targets[index] and marker.outputs == job.outputs
       }
     }
 }
@@ -262,7 +262,7 @@ pub fn markers(jobs: [Job], targets: [Text]) -> List<Marker> {
 
   var found = List<Marker>()
   for index, job in jobs {
-    if job.outputs.size > 1 {
+    if job.has_marker() {
       found.push(Marker { file: targets[index], outputs: job.outputs })
     }
   }

@@ -42,6 +42,9 @@ pub data Job {
   awaited: List<Text> = [],
 }
 
+// A list is checked between its step's marker and its outputs, so it needs one even if it's alone.
+pub fn Job.has_marker(self) -> Bool { @outputs.size != 1 or @dependency_list is not none }
+
 // The files that have to be there before the job runs.
 pub fn Job.needs(self) -> List<Text> { @inputs + @awaited }
 
