@@ -26,11 +26,14 @@ const loading_definitions = [
 ].join("\n")
 
 // These take a step's key. `watched_files` gives the prerequisites that its list adds, which
-// include each awaited file that has the file name of a listed one.
+// include each awaited file that has the file name of a listed one. A step is forced to run instead
+// if its list is bad or names a file that's gone, so a list never adds a link between two steps.
 const watching_definitions = [
   `listed_files = $(filter-out $1 $($1outputs),$($1names))`,
   `gone_files = $(strip $(foreach path,$(listed_files),$(value gone/$(path))))`,
-  `is_list_due = $(if $($1names),$(gone_files),yes)`,
+  `missed_files = $(strip $(foreach path,$(filter-out $($1inputs) $($1awaited),$(listed_files)), \`,
+  `  $(value made/$(path))))`,
+  `is_list_due = $(if $($1names),$(gone_files)$(missed_files),yes)`,
   `awaited_endings = $(addprefix %/,$(filter $(notdir $($1awaited)),$(notdir $(listed_files))))`,
   `awaited_and_listed = $(if $($1awaited), \`,
   `  $(patsubst /%,%,$(filter $(awaited_endings),$(addprefix /,$($1awaited)))))`,
@@ -51,7 +54,9 @@ const checking_definitions = [
   `quoted_list = $(call as_shell_word,$($1file))`,
   `reload_list = $(eval $1names :=)$(if $(call load_lists,$1 $(quoted_list) '',),)`,
   `refuse_list = rm -f -- '$(subst ','\'',$<)'; false`,
-  `judge_list = $(if $($1names),,$(refuse_list))`,
+  `report_missed = printf '%s: another step makes %s, so it has to be awaited or be an input\n' \`,
+  `  $(quoted_list) $(call as_shell_word,$(firstword $(missed_files))) >&2;`,
+  `judge_list = $(if $($1names),$(if $(missed_files),$(report_missed) $(refuse_list)),$(refuse_list))`,
   `check_list = $(if $(value ran/$<),$(call reload_list,$@)$(call judge_list,$@))`,
 ].join("\n")
 
@@ -96,6 +101,8 @@ fn load(arguments: [Text], all_rules: [Rule], clean_target: Str) -> Text {
 
   [
     file_variable("needed_sources", sources.difference(targets).keys()),
+    file_variable("made_files", targets.keys()),
+    "$(foreach path,$(made_files),$(eval made/$$(path) := $$(path)))\n",
     "ifneq ($(MAKECMDGOALS),{escaped(clean_target, :argument)})\n",
     "all_listed := $(sort {wrapped(calls("load_quietly", arguments))})\n",
     "$(call as_targets,$(filter-out $(needed_sources),$(all_listed))):\n",
@@ -108,6 +115,7 @@ fn watch(rule: Rule, list: Text, key: Str) -> Text {
     "\n",
     file_variable("{key}file", [list]),
     file_variable("{key}outputs", rule.outputs + [rule.target]),
+    file_variable("{key}inputs", rule.prerequisites),
     file_variable("{key}awaited", rule.awaited),
     "{name(rule.target, :target)}: $(call watched_files,{key})\n",
     "{key}: {name(rule.target, :prerequisite)}\n",
