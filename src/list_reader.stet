@@ -22,6 +22,8 @@ const awk_canonical: List<Text> = [
 // Prints each name of a list after a ?, and returns what's wrong with the list, if anything. A line
 // break stands for an escaped space while a line is split, and \043 is a #.
 const awk_print_names: List<Text> = [
+  `function unescaped(word) {`,
+  `  gsub(/\n/, " ", word); gsub("\\\\\043", "\043", word); gsub(/\$$\$$/, "$$", word); return word; }`,
   `function print_names(list,  status, line, goes_on, has_target, has_colon, count, words, at, word) {`,
   `  while ((status = (getline line < list)) > 0) {`,
   `    goes_on = sub(/\\$$/, "", line);`,
@@ -29,13 +31,12 @@ const awk_print_names: List<Text> = [
   `      has_colon = match(line " ", /: /);`,
   `      if ((has_colon ? substr(line, 1, RSTART - 1) : line) ~ /[^ ]/) has_target = 1;`,
   `      line = has_colon ? substr(line, RSTART + 1) : ""; }`,
-  `    gsub(/\\ /, "\n", line); gsub("\\\\\043", "\043", line); gsub(/\$$\$$/, "$$", line);`,
+  `    gsub(/\\ /, "\n", line);`,
   `    count = split(line, words, /[ ]/);`,
   `    for (at = 1; at <= count; at++) {`,
   `      word = words[at] ""; if (word == "") continue;`,
-  `      gsub(/\n/, " ", word);`,
-  `      if (!(word in names)) names[word] = canonical(word);`,
-  `      if (names[word] == "") return "make can\047t watch this name: " word;`,
+  `      if (!(word in names)) names[word] = canonical(unescaped(word));`,
+  `      if (names[word] == "") return "make can\047t watch this name: " unescaped(word);`,
   `      printf "?%s", names[word]; }`,
   `    if (!goes_on && (has_target || has_colon)) break; }`,
   `  if (status < 0 || !has_target != !has_colon) return "this isn\047t a dependency list"; }`,

@@ -16,29 +16,31 @@ const loading_definitions = [
   `as_names = $(subst *,\ ,$(subst :,\:,$(subst ;,\;,$1)))`,
   `as_targets = $(subst [,\%,$(call as_names,$1))`,
   `as_prerequisites = $(subst [,%,$(subst |,\|,$(call as_names,$1)))`,
+  `is_any_gone :=`,
   `load_lists = $(call load_fields,$(call as_words,$(shell $(read_lists) $1 $2)))`,
   `load_quietly = $(call load_lists,$1,2>/dev/null)`,
   `load_fields = $(foreach field,$(filter %/,$1),$(call load_names,$(subst ?, ,$(field)))) \`,
   `  $(call load_files,$(filter-out ?%,$1))`,
   `load_names = $(eval $(lastword $1)names := $$1)`,
   `load_files = $(foreach path,$(filter %?,$1),$(eval gone/$$(subst ?,,$$(path)) := yes)) \`,
-  `  $(filter-out %?,$1)`,
+  `  $(if $(filter %?,$1),$(eval is_any_gone := yes))$(filter-out %?,$1)`,
 ].join("\n")
 
-// These take a step's key. `watched_files` gives the prerequisites that its list adds, which
-// include each awaited file that has the file name of a listed one. A step is forced to run instead
-// if its list is bad or names a file that's gone, so a list never adds a link between two steps.
+// These take a step's key, and most also take its `listed_files`, which `with_list` works out once.
+//
+// `watched_files` gives the prerequisites that a list adds, which include each awaited file that
+// has the file name of a listed one. If the list is bad or names a file that's gone, the step is
+// forced to run instead. So a list never makes one step wait for another.
 const watching_definitions = [
   `listed_files = $(filter-out $1 $($1outputs),$($1names))`,
-  `gone_files = $(strip $(foreach path,$(listed_files),$(value gone/$(path))))`,
-  `missed_files = $(strip $(foreach path,$(filter-out $($1inputs) $($1awaited),$(listed_files)), \`,
-  `  $(value made/$(path))))`,
+  `with_list = $(call $2,$1,$(listed_files))`,
+  `gone_files = $(if $(is_any_gone),$(strip $(foreach path,$2,$(value gone/$(path)))))`,
+  `missed_files = $(filter-out $($1inputs) $($1awaited),$(foreach path,$2,$(value made/$(path))))`,
   `is_list_due = $(if $($1names),$(gone_files)$(missed_files),yes)`,
-  `awaited_endings = $(addprefix %/,$(filter $(notdir $($1awaited)),$(notdir $(listed_files))))`,
+  `awaited_endings = $(addprefix %/,$(filter $(notdir $($1awaited)),$(notdir $2)))`,
   `awaited_and_listed = $(if $($1awaited), \`,
   `  $(patsubst /%,%,$(filter $(awaited_endings),$(addprefix /,$($1awaited)))))`,
-  `watched_files = $(if $(is_list_due),.FORCE, \`,
-  `  $(call as_prerequisites,$(awaited_and_listed) $(listed_files)))`,
+  `watched_files = $(if $(is_list_due),.FORCE,$(call as_prerequisites,$(awaited_and_listed) $2))`,
 ].join("\n")
 
 // Make expands a whole recipe before it runs any of it. So a new list is checked by another rule,
@@ -57,7 +59,7 @@ const checking_definitions = [
   `report_missed = printf '%s: another step makes %s, so it has to be awaited or be an input\n' \`,
   `  $(quoted_list) $(call as_shell_word,$(firstword $(missed_files))) >&2;`,
   `judge_list = $(if $($1names),$(if $(missed_files),$(report_missed) $(refuse_list)),$(refuse_list))`,
-  `check_list = $(if $(value ran/$<),$(call reload_list,$@)$(call judge_list,$@))`,
+  `check_list = $(if $(value ran/$<),$(call reload_list,$@)$(call with_list,$@,judge_list))`,
 ].join("\n")
 
 // The section for all of the steps that have lists.
@@ -117,7 +119,7 @@ fn watch(rule: Rule, list: Text, key: Str) -> Text {
     file_variable("{key}outputs", rule.outputs + [rule.target]),
     file_variable("{key}inputs", rule.prerequisites),
     file_variable("{key}awaited", rule.awaited),
-    "{name(rule.target, :target)}: $(call watched_files,{key})\n",
+    "{name(rule.target, :target)}: $(call with_list,{key},watched_files)\n",
     "{key}: {name(rule.target, :prerequisite)}\n",
     "{target_list(rule.outputs)}: | {key}\n",
   ].join("")
