@@ -4,51 +4,18 @@
 import makerules { Argument, Step }
 import shlex
 import tasks
+import ./support/odd_names
 import ./support/project { Project, script, with_project }
 
 fn main() {
-  var odd: List<Text> = [
-    "define", "export", "include", "override", "private", "vpath", "-", "a  b", ".c.o", "é",
-    "$(x)y", "$*", "a (1) b", "a := b", "a: b", "a%b%c", "'a'",
-  ]
-
-  for byte in u8(' ')..='~' {
-    if byte.is_letter() or byte.is_digit() or byte == '/' { continue }
-    odd.append(["{Char(byte)}a", "a{Char(byte)}b", "a{Char(byte)}"])
-  }
-
-  with_project(project => check_words(project, odd))
+  with_project(project => check_words(project, odd_names.texts()))
   with_project(check_programs)
 
-  // The rest are 52 with one of *?[\, 6 that end with a space, & or ), and 3 that begin with ~.
-  accepted = odd.flat_map(text => layouts(text)).filter(((first, _)) => is_accepted(first))
-  if accepted.size != 391 {
-    panic("{accepted.size} of {odd.size * 4} layouts were accepted")
-  }
-
   _ = tasks.map(
-    accepted,
+    odd_names.pairs(),
     4,
     ((first, second)) => with_project(project => check_names(project, first, second)),
   )
-}
-
-// Pairs of names, each of which puts the text in a different part of a pattern.
-fn layouts(text: Str) -> List<(Text, Text)> {
-  [
-    ("{text}", "plain"),
-    ("{text}/one", "{text}/two"),
-    ("one.{text}", "two.{text}"),
-    ("{text}1.f", "{text}2.f"),
-  ]
-}
-
-fn is_accepted(file: Str) -> Bool {
-  _ = makerules.plan([Step { name: "try", command: [:word("true"), :output(file)] }]) catch _ {
-    return false
-  }
-
-  true
 }
 
 // The names are used in turn as sources, as only outputs, as one of several outputs and as hidden
