@@ -40,7 +40,8 @@ const watching_definitions = [
   `awaited_endings = $(addprefix %/,$(filter $(notdir $($1awaited)),$(notdir $2)))`,
   `awaited_and_listed = $(if $($1awaited), \`,
   `  $(patsubst /%,%,$(filter $(awaited_endings),$(addprefix /,$($1awaited)))))`,
-  `watched_files = $(if $(is_list_due),.FORCE,$(call as_prerequisites,$(awaited_and_listed) $2))`,
+  `watched_files = $(if $(is_list_due),$(if $(has_restarted_make),,.FORCE), \`,
+  `  $(call as_prerequisites,$(awaited_and_listed) $2))`,
 ].join("\n")
 
 // Make expands a whole recipe before it runs any of it. So a new list is checked by another rule,
@@ -58,11 +59,22 @@ const checking_definitions = [
   `refuse_list = rm -f -- '$(subst ','\'',$<)'; false`,
   `report_missed = printf '%s: another step makes %s, so it has to be awaited or be an input\n' \`,
   `  $(quoted_list) $(call as_shell_word,$(firstword $(missed_files))) >&2;`,
-  `judge_list = $(if $($1names),$(if $(missed_files),$(report_missed) $(refuse_list)),$(refuse_list))`,
+  `judge_list = $(stop_restarting)$(if $($1names), \`,
+  `  $(if $(missed_files),$(report_missed) $(refuse_list)),$(refuse_list))`,
   `check_list = $(if $(value ran/$<),$(call reload_list,$@)$(call with_list,$@,judge_list))`,
 ].join("\n")
 
-// The section for all of the steps that have lists.
+// Make restarts whenever its makefile is written, which would go on forever if a list kept naming a
+// file that's gone. So a list doesn't force the step that has just written the makefile. If it's
+// the list of an earlier step, make stops at the second restart.
+const restart_definitions = [
+  `has_restarted_make = $(and $(MAKE_RESTARTS),$(filter $(MAKEFILE_LIST),$($1outputs)))`,
+  `stop_restarting = $(if $(and $(filter-out 1,$(MAKE_RESTARTS)),$(is_list_due)), \`,
+  `  $(error $(quoted_list) keeps the makefile out of date))`,
+].join("\n")
+
+// The section for all of the steps that have lists. It's skipped if make is only to clean, so that
+// no list can stop that, even by way of a step that writes the makefile.
 pub fn lists(
   all_rules: [Rule],
   default_target: Text,
@@ -82,18 +94,20 @@ pub fn lists(
   [
     "# Run a step if a file in its dependency list has changed or is gone.\n",
     reader_definitions([default_target, clean_target]),
-    "{loading_definitions}\n{watching_definitions}\n{checking_definitions}\n",
-    load(arguments, all_rules, clean_target),
+    "{loading_definitions}\n{watching_definitions}\n{checking_definitions}\n{restart_definitions}\n",
+    "ifneq (?$(MAKECMDGOALS),?{escaped(clean_target, :argument)})\n",
+    load(arguments, all_rules),
     steps.join(""),
     "\nlist_keys := {wrapped(keys)}\n",
     "$(list_keys):\n\t@$(check_list)\n.PHONY: $(list_keys)\n",
+    "endif\n",
   ].join("")
 }
 
-// Reads the lists, unless make is only to clean. A listed file gets an empty rule, so that make
+// Reads the lists. A listed file gets an empty rule, so that make
 // goes on if it vanishes during the build. A source that some step needs doesn't, as it has to be
 // there.
-fn load(arguments: [Text], all_rules: [Rule], clean_target: Str) -> Text {
+fn load(arguments: [Text], all_rules: [Rule]) -> Text {
   targets = Set.of(all_rules.map(rule => rule.target))
   var sources = Set<Text>()
   for rule in all_rules {
@@ -105,10 +119,8 @@ fn load(arguments: [Text], all_rules: [Rule], clean_target: Str) -> Text {
     file_variable("needed_sources", sources.difference(targets).keys()),
     file_variable("made_files", targets.keys()),
     "$(foreach path,$(made_files),$(eval made/$$(path) := $$(path)))\n",
-    "ifneq ($(MAKECMDGOALS),{escaped(clean_target, :argument)})\n",
     "all_listed := $(sort {wrapped(calls("load_quietly", arguments))})\n",
     "$(call as_targets,$(filter-out $(needed_sources),$(all_listed))):\n",
-    "endif\n",
   ].join("")
 }
 

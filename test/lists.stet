@@ -79,6 +79,8 @@ fn main() {
   }
 
   with_project(only_output)
+  with_project(gone_files)
+  with_project(written_makefile)
   with_project(failure_elsewhere)
 }
 
@@ -141,4 +143,33 @@ fn failure_elsewhere(project: Project) {
   _ = project.generate([write] + ["y", "z"].map(file => script(wait, [:output(file)])))
   project.check_fails("make -s -j2", "ran\n")
   project.check("touch -t 200001010000 a; make -s", "")
+}
+
+fn gone_files(project: Project) {
+  set_up(project, "x: link\n")
+  project.check("make -s; make -s", "ran\nran\n")
+  project.check("ln -s a link; make -s > /dev/null; make -q; rm a; make -s", "ran\n")
+
+  // This step removes the listed file after make has started.
+  remove = script("rm b; touch $1", [:output("y")])
+  _ = project.generate([remove, script("echo ran; echo x: b > $1", [:dependency_list("x.d")])])
+  project.check("make -s x.d; make -s", "ran\nran\n")
+}
+
+// A file that stays gone mustn't restart make forever.
+fn written_makefile(project: Project) {
+  write = script("echo ran; echo x: gone > $1; cp saved $2", [
+    :dependency_list("x.d"),
+    :output("Makefile"),
+  ])
+  _ = project.generate([write])
+  project.check("cp Makefile saved; timeout 60 make -s", "ran\n")
+
+  earlier = script("echo x: gone > $1; cp saved $2", [:dependency_list("x.d"), :output("next")])
+  _ = project.generate([earlier, copy_step("next", "Makefile")])
+  project.check_fails(
+    "cp Makefile saved; timeout 60 make -s",
+    "'x.d' keeps the makefile out of date",
+  )
+  project.check("timeout 60 make -s clean; ls -A", "saved\n")
 }
