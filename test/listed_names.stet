@@ -24,7 +24,7 @@ fn check_listed(project: Project, first: Str, second: Str) {
   reruns = "make -s; make -q"
 
   _ = project.generate([list_step("x.d", [])])
-  _ = project.run(`for file in ` + files + `; do mkdir -p "${file%/*}"; touch "$file"; done`)
+  _ = project.run(`for name in ` + files + `; do mkdir -p "${name%/*}"; touch "$name"; done`)
   project.check(reruns, "ran\n")
   project.age()
   project.check("touch {one}; {reruns}; rm {files}; make -s; make -s clean", "ran\nran\n")

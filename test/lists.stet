@@ -80,6 +80,7 @@ fn main() {
 
   with_project(only_output)
   with_project(gone_files)
+  with_project(awaited_source_is_output)
   with_project(written_makefile)
   with_project(failure_elsewhere)
 }
@@ -172,4 +173,16 @@ fn written_makefile(project: Project) {
     "'x.d' keeps the makefile out of date",
   )
   project.check("timeout 60 make -s clean; ls -A", "saved\n")
+}
+
+fn awaited_source_is_output(project: Project) {
+  _ = project.generate([
+    script("touch $1 $2", [:dependency_list("x.d"), :output("out/a"), :awaited("src/a")]),
+  ])
+  _ = project.run("mkdir src; echo mine > src/a; ln -s src out")
+  for make in ["make", "make clean"] {
+    project.check_fails(make, "out/a: this is its step's own input, src/a\n")
+  }
+
+  project.check("cat src/a", "mine\n")
 }

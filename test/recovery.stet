@@ -45,6 +45,9 @@ fn main() {
     for writer in writers {
       with_project(project => kill_at_each_call(project, shape, writer))
     }
+
+    lister = "echo half > $2; echo half a li > $3; cp $1 $2; echo $2: $1 > $3"
+    with_project(project => kill_at_each_call(project, shape, lister, has_list: true))
   })
 }
 
@@ -58,10 +61,10 @@ fn stop_in_command(top: Project, shape: Shape, leftover: Str, ending: Ending) {
   check_recovery(top, "{leftover}, {ending}, {shape}")
 }
 
-fn kill_at_each_call(top: Project, shape: Shape, writer: Str) {
-  set_up(top, shape, writer)
+fn kill_at_each_call(top: Project, shape: Shape, writer: Str, has_list: Bool = false) {
+  set_up(top, shape, writer, has_list)
   _ = top.run("mkdir killers; cd killers; printf %s '{killer}' > killer; chmod +x killer")
-  _ = top.run("for name in cp find mkdir mv rm touch; do ln -s killer killers/$name; done")
+  _ = top.run("for name in awk cp find mkdir mv rm touch; do ln -s killer killers/$name; done")
   var call = 0
   while is_stopped(top, "FATAL_CALL={call} PATH=\"$PWD/../killers:$PATH\" make") {
     check_recovery(top, "{writer}, call {call}, {shape}")
@@ -71,17 +74,18 @@ fn kill_at_each_call(top: Project, shape: Shape, writer: Str) {
   if call < 4 { panic("the build only made {call} calls") }
 }
 
-fn steps_for(stem: Str, shape: Shape, command: Str) -> List<Step> {
+fn steps_for(stem: Str, shape: Shape, command: Str, has_list: Bool) -> List<Step> {
   var files: List<Argument> = [:input("{stem}.in"), :output("out/{stem}")]
+  if has_list { files.push(:dependency_list("out/{stem}.d")) }
   if shape.has_marker { files.push(:stdout("logs/{stem}")) }
   [script(command, files), script("cp $1 $2", [:input("out/{stem}"), :output("{stem}.result")])]
 }
 
 // Leaves a build whose sources have since been edited in start/, and what make does to it in
 // whole/.
-fn set_up(top: Project, shape: Shape, command: Str) {
+fn set_up(top: Project, shape: Shape, command: Str, has_list: Bool = false) {
   stems: List<Text> = if shape.is_pattern { ["a", "b"] } else { ["a"] }
-  text = top.generate(stems.flat_map(stem => steps_for(stem, shape, command)))
+  text = top.generate(stems.flat_map(stem => steps_for(stem, shape, command, has_list)))
   if text.contains("%.in") != shape.is_pattern { panic("the rules don't have {shape}") }
 
   _ = top.run("mkdir start; mv Makefile start; cd start; echo old | tee a.in b.in; make")
