@@ -40,6 +40,11 @@ proof fn same_rules_are_distinct(all: [Rule], listed: [Rule]) {
   pigeonhole(all, rule => rule.target, listed.map(rule => rule.target))
 }
 
+proof fn runs_step(rule: Rule, job: steps.Job, step: Step) {
+  require steps.is_job_for(job, step), rules.runs_job(rule, job)
+  claim is_rule_of(step, rule)
+}
+
 proof fn no_other_rules(
   all_steps: [Step],
   jobs: [steps.Job],
@@ -57,6 +62,8 @@ proof fn no_other_rules(
     every index, job in jobs {
       if rules.belongs_to(rule, job, targets[index]) { build.accounts_for(rule, all_steps) }
     }
+  } by {
+    if rules.runs_job(rule, job) { runs_step(rule, job, all_steps[index]) }
   }
 }
 

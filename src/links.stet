@@ -30,7 +30,7 @@ pub spec fn can_run_in(order: [u32], jobs: [Job]) -> Bool {
   })
     and every at, consumer in order {
       consumer < jobs.size and every index, job in jobs {
-        if jobs[consumer].needs().any(file => job.outputs.has(file)) {
+        if any file in job.outputs { jobs[consumer].needs(file) } {
           any earlier in 0..at { Int(order[earlier]) == index }
         }
       }
@@ -44,7 +44,7 @@ pub spec fn is_cycle(cycle: [Link], jobs: [Job]) -> Bool {
     and (every link in cycle { link.step.index < jobs.size })
     and every at, link in cycle {
       jobs[link.step.index].id == link.step
-        and jobs[link.step.index].needs().has(link.needs)
+        and jobs[link.step.index].needs(link.needs)
         and jobs[cycle[if at + 1 < cycle.size { at + 1 } else { 0 }].step.index].outputs.has(
           link.needs
         )
@@ -124,7 +124,7 @@ fn check_folders(jobs: [Job], producers: Map<Text, Size>) fails Problem {
   }
 
   for job in jobs {
-    for input in job.needs() {
+    for input in job.needed_files() {
       if output_inside.get(input) is some(output) { fail :file_is_folder(input, output) }
       for folder in paths.folders(input) {
         if producers.has(folder) { fail :file_is_folder(folder, input) }
@@ -140,8 +140,12 @@ fn find_order(jobs: [Job], producers: Map<Text, Size>) -> List<u32> fails Proble
 
   var edges = List<(Int, Int)>()
   for index, job in jobs {
-    for input in job.needs() {
-      invariant every done in 0..index { has_edges(edges, done, jobs[done].needs(), producers) }
+    invariant every done in 0..index { has_edges(edges, done, jobs[done], producers) }
+
+    needed = job.needed_files()
+    for at, input in needed {
+      invariant every done in 0..index { has_edges(edges, done, jobs[done], producers) }
+      invariant every file in needed[..at] { has_edge(edges, index, file, producers) }
 
       if producers.get(input) is some(producer) { edges.push((index, producer)) }
     }
@@ -151,16 +155,14 @@ fn find_order(jobs: [Job], producers: Map<Text, Size>) -> List<u32> fails Proble
   needs.reverse_toposort() catch cycle { fail :cycle(links_of(cycle.nodes, jobs, producers)) }
 }
 
-spec fn has_edges(
-  edges: [(Int, Int)],
-  job: Int,
-  inputs: [Text],
-  producers: Map<Text, Size>,
-) -> Bool {
-  every input in inputs {
-    if producers.get(input) is some(producer) {
-      any edge in edges { edge.0 == job and edge.1 == producer }
-    }
+spec fn has_edges(edges: [(Int, Int)], index: Int, job: Job, producers: Map<Text, Size>) -> Bool {
+  (every file in job.inputs { has_edge(edges, index, file, producers) })
+    and every file in job.awaited { has_edge(edges, index, file, producers) }
+}
+
+spec fn has_edge(edges: [(Int, Int)], index: Int, file: Text, producers: Map<Text, Size>) -> Bool {
+  if producers.get(file) is some(producer) {
+    any edge in edges { edge.0 == index and edge.1 == producer }
   }
 }
 
@@ -173,7 +175,7 @@ fn links_of(cycle: [u32], jobs: [Job], producers: Map<Text, Size>) -> List<Link>
   List.filled_by(cycle.size, at => {
     job = jobs[cycle[at]]
     next = Int(cycle[(at + 1) % cycle.size])
-    needs = job.needs().first_where(input => producers.get(input) == next)
+    needs = job.needed_files().first_where(input => producers.get(input) == next)
       else panic("each job in a cycle reads an output of the next")
     Link { step: job.id, needs }
   })

@@ -77,14 +77,13 @@ pub spec fn are_targets_for(targets: [Text], jobs: [Job]) -> Bool {
 }
 
 fn names_in_use(jobs: [Job]) -> Set<Text> {
-  claim every job in jobs {
-    (every file in job.needs() { result.has(file) })
-      and every file in job.outputs { result.has(file) }
+  claim every file: Text {
+    if is_used(file, jobs) { result.has(file) }
   }
 
   var names = Set<Text>()
   for job in jobs {
-    files = job.needs() + job.outputs
+    files = job.needed_files() + job.outputs
     names.extend(files)
     for file in files {
       for folder in paths.folders(file) { names.add(folder) }
@@ -133,7 +132,7 @@ pub spec fn Rule.waits_for(self, marker: Text) -> Bool {
     and @recipe[0] == ["@touch", "-ch", operand(@target)]
 }
 
-spec fn runs_job(rule: Rule, job: Job) -> Bool {
+pub spec fn runs_job(rule: Rule, job: Job) -> Bool {
   rule.prerequisites == job.inputs
     and rule.outputs == job.outputs
     and rule.dependency_list == job.dependency_list

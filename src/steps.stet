@@ -46,7 +46,13 @@ pub data Job {
 pub fn Job.has_marker(self) -> Bool { @outputs.size != 1 or @dependency_list is not none }
 
 // The files that have to be there before the job runs.
-pub fn Job.needs(self) -> List<Text> { @inputs + @awaited }
+pub fn Job.needed_files(self) -> List<Text> {
+  claim every file: Text { result.has(file) == @needs(file) }
+
+  @inputs + @awaited
+}
+
+pub spec fn Job.needs(self, file: Text) -> Bool { @inputs.has(file) or @awaited.has(file) }
 
 pub fn Argument.input_path(self) -> Str? {
   match self {
@@ -307,7 +313,7 @@ pub spec fn is_fault_of_a_step(problem: Problem, steps: [Step]) -> Bool {
 }
 
 pub spec fn is_used(file: Text, jobs: [Job]) -> Bool {
-  any job in jobs { job.needs().has(file) or job.outputs.has(file) }
+  any job in jobs { job.needs(file) or job.outputs.has(file) }
 }
 
 pub spec fn are_numbered(jobs: [Job]) -> Bool {
@@ -354,6 +360,7 @@ fn Job.of(step: Step, index: Size) -> Job fails Problem {
   dependency_list = only_list(step.command, id)
   marked = marked_as_awaited(step.command, id)
   if dependency_list is none and not marked.is_empty() { fail :awaits_without_list(id) }
+  prove if dependency_list is some(list) { lists_among(step.command, list) }
   awaited = without(marked, inputs)
   Job { id, inputs, outputs: outputs.keys(), words, dependency_list, awaited }
 }
@@ -398,7 +405,11 @@ fn only_list(command: [Argument], id: StepId) -> Text? fails Problem {
 
     path = argument.list_path() else continue
     file = file_name(path, id)
-    if list is some(earlier) and earlier != file { fail :two_lists(id) }
+    if list is some(earlier) and earlier != file {
+      prove lists_among(command, earlier) and lists_among(command, file)
+      fail :two_lists(id)
+    }
+
     list = file
   }
 
