@@ -3,17 +3,20 @@
 import io
 import makerules { Argument, Step }
 
+// The compiler lists the headers, so only the one that has to be generated first is mentioned.
 fn compile(stem: Str, folder: Str) -> Step {
   Step {
     name: "compile {stem}",
     command: [
       :word("cc"),
       :word("-Ibuild/gen"),
+      :word("-MMD"),
+      :joined_dependency_list("-MF", "build/{stem}.d"),
       :word("-c"),
       :input("{folder}/{stem}.c"),
       :word("-o"),
       :output("build/{stem}.o"),
-      :hidden_input("build/gen/squares.h"),
+      :awaited("build/gen/squares.h"),
     ],
   }
 }
