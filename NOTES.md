@@ -1,7 +1,7 @@
 # Notes
 
 ## Open questions about the spec
-None.
+- **Does rule 9 cover a listed file that's edited while its step is running?** Today it's treated as an input is under rule 5: the outputs are dated when the step ends, so the edit may go unnoticed. Comparing with the time that the step began would catch it, but a step that writes a file and lists it, without declaring it, would then run on every make.
 
 ## Rules that must always hold
 1. No file has two producers.
@@ -53,3 +53,5 @@ None.
 - A listed marker counts as an output of its step.
 - A listed symbolic link that leads nowhere is gone. A step that keeps listing a file that's gone runs on every make.
 - Lists are read afresh by each make. So one that has been spoiled, or that a new makefile shows to have a missed dependency, makes its step run again.
+- `make clean` reads no list.
+- If the step that writes the makefile lists a file that stays gone, it runs once for each make. If an earlier step that the makefile needs does, make would restart forever, so it stops at the second restart and names the list.

@@ -60,7 +60,7 @@ clean:
 .PHONY: clean
 ```
 
-demo/ is a whole C project with generated sources:
+demo/ is a whole C project with generated sources and dependency lists:
 
     stet run demo/main.stet > demo/Makefile
     make -C demo && demo/build/squares
@@ -75,6 +75,8 @@ A command begins with its program, which is a `:word`, or an `:input` such as `.
 | `:joined_input(prefix, path)`, `:joined_output(prefix, path)` | one word, such as `--out=a.c` | read, written |
 | `:stdin(path)`, `:stdout(path)` | `< path`, `> path` | read, written |
 | `:hidden_input(path)`, `:hidden_output(path)` | nothing, as for a header | read, written |
+| `:dependency_list(path)`, `:joined_dependency_list(prefix, path)`, `:hidden_dependency_list(path)` | as for an output | written, and lists the files that were read |
+| `:awaited(path)` | nothing | made first, and perhaps read |
 
 The program gets each word exactly as you wrote it, so `$(CC)`, `*` and `&&` are just characters. For a pipeline, run `sh -c` and pass it the files as arguments. A file that's only named in a `:word` isn't a dependency.
 
@@ -84,7 +86,37 @@ From when a step begins until it succeeds, a hidden *flag* such as `out/.a.o.unf
 
 An output is its step's *own input* if the two paths end in the same file name and their folders are the same folder on disk, as with `cp src/a out/a` when `out` is a link to `src`. Make never removes such a file. It names both paths and stops without running the command, and `make clean` removes everything else and then fails. An output that's only a link to its input is fine.
 
+## Dependency lists
+You needn't know which headers a source includes. Have the compiler write a list of them, and mark that file:
+
+```stet
+fn compile(stem: Str) -> Step {
+  Step {
+    name: "compile {stem}",
+    command: [
+      :word("cc"), :word("-Igen"), :word("-MMD"), :word("-MF"), :dependency_list("out/{stem}.d"),
+      :word("-c"), :input("src/{stem}.c"), :word("-o"), :output("out/{stem}.o"),
+      :awaited("gen/v.h"),
+    ],
+  }
+}
+```
+
+A step may have one list, which counts as an output. The step runs again when a file in its latest list changes or is gone, with no need for a new makefile. Its own outputs are ignored there.
+
+There's no list before the first build, so *await* each generated header that the step might include. An awaited file has to exist or be built, is brought up to date first, and counts for cycles. But a change to it only reruns the step if the list has a path that ends in the same file name. Only a step with a list can await a file, and one that's also an input is just an input.
+
+If a list names another step's output that its own step neither awaits nor has as an input, the build only worked by luck, and the step fails:
+
+    out/a.d: another step makes gen/v.h, so it has to be awaited or be an input
+
+A list is empty, or has targets, a colon followed by a space or the line's end, and names separated by spaces. A backslash at a line's end continues the line, and `\ `, `\#` and `$$` stand for a space, `#` and `$`. The targets and any later lines are ignored. A name can be any path that a step may use, and may have `..` inside it. With another form, or a name that make can't watch, the step fails and names the list.
+
+A list is only data, and make never includes it. The makefile reads lists with `awk`, hundreds to a process.
+
 ## Limits
+- A listed path is compared with outputs by its spelling, so `./gen//v.h` is `gen/v.h`, but `src/../gen/v.h` or an absolute path isn't. A missed dependency that's spelled in such a way isn't reported, and the step doesn't wait for it. A step that lists its own output in such a way may run on every make.
+- As with an input, an edit to a listed file while its step is running may go unnoticed.
 - With `:stdin` or `:stdout`, `echo` is the shell's own, and may read backslashes as escapes. Use `printf`.
 - A command that needs the shell fails if it's over 128 KB. One with `:stdin` or `:stdout` needs it, and so does every command under `make -i`.
 - A file that no step mentions is overwritten, and later removed, if it has a marker's name or another name that the build keeps for itself. Those are names such as `a.marker`, `.a.unfinished` and `.a.unfinished.copy`.
@@ -99,8 +131,8 @@ An output is its step's *own input* if the two paths end in the same file name a
 |-|-|
 | `text()` | The makefile. |
 | `patterns`, `rules` | The pattern rules with their stems, and the other rules. A pattern applies only to the targets that it lists. |
-| `expanded()` | All of those as plain rules. A rule's `outputs` are the files that its command writes. The flags, and the lines that remove and check the outputs, are added by `text()`. |
-| `markers` | A file for each step with several outputs, such as `a.c.marker`. The step runs once, even under `make -j`, and again if an output is deleted. |
+| `expanded()` | All of those as plain rules. A rule's `outputs` are the files that its command writes, and `dependency_list` says which is its list. Its `prerequisites` are its inputs, and `awaited` has its awaited files. The flags, and the lines that remove and check the outputs, are added by `text()`. |
+| `markers` | A file for each step with several outputs or a list, such as `a.c.marker`. The step runs once, even under `make -j`, and again if an output is deleted. |
 | `folders` | The folders that are created, and the targets that wait for each. |
 | `default_rule`, `cleanup` | What `make` builds, and what `make clean` removes. |
 
@@ -113,15 +145,16 @@ It also refuses steps that name both a path and a file inside it when either is 
 
 ## What's proved
 For every list of steps that `plan` accepts:
-- No two steps write the same file, and there's no cycle.
+- No two steps write the same file, and there's no cycle of inputs and awaited files.
 - Each step has a rule that runs its command once, with each argument's words in their place. Each of its outputs is that rule's target or waits for it. The rule's prerequisites are exactly the inputs that the step mentions.
+- That rule's `dependency_list` is the one file that the step marks, if any, and its `awaited` is exactly the awaited files that aren't inputs. No step awaits a file without a list.
 - No step has two `:stdin`s or two `:stdout`s.
 - No file has two rules, or is an output of two. Every rule runs a step or has an output wait for its marker, and none has the name of the default target or the clean target.
-- Each step with several outputs has a marker that lists them, and that no step reads or writes. Its name begins with an output's, followed by `.marker`.
+- Each step with several outputs or a list has a marker that lists its outputs, and that no step reads, awaits or writes. Its name begins with an output's, followed by `.marker`.
 - Putting the stems into the pattern rules gives exactly the rules that they replaced, with none lost or added, and `expanded()` returns just those and the other rules. The search for stems only makes guesses, and each is compared with its rule before it's used.
 - The default target and the clean target have the names that `Options` gives them. The default one runs no command, and asks for exactly the outputs that no step reads.
 - The cleanup's list of files is exactly the outputs and the markers, so it has no file that steps only read.
-- The ending that's chosen for flags' names isn't in any rule's target or prerequisites.
+- The ending that's chosen for flags' names isn't in any rule's target, prerequisites or awaited files.
 
 For every list that it refuses, what the `Problem` says is true. For instance, both of two producers do write the file, and have the names that it gives them. So steps that have none of the problems are never refused.
 
@@ -131,7 +164,7 @@ Where the proofs stop:
 - They cover the calls that return, and don't rule out a panic.
 
 ## What's checked as it runs
-- That a reported cycle is real. The graph library finds it, and `plan` checks each link on every call and panics at a false one. Given that check, it's proved that each step in the report reads a file that the next writes, and that steps which could all run are never refused for a cycle. All 65,536 ways to link four steps are compared with a model, and none panics.
+- That a reported cycle is real. The graph library finds it, and `plan` checks each link on every call and panics at a false one. Given that check, it's proved that each step in the report reads or awaits a file that the next writes, and that steps which could all run are never refused for a cycle. All 65,536 ways to link four steps are compared with a model, and none panics.
 - That each output is there and isn't a folder. The makefile checks that when make starts, and after the output's step.
 
 ## What's only tested
@@ -141,5 +174,7 @@ Where the proofs stop:
 - Everything about `text()`: its escapes, its check of the outputs, markers, folders, and the `all` and `clean` rules. The scripts in test/ run the real make on random projects, after edits, deletions and failures, with outputs that are missing, folders, symbolic or hard links, or dated in the past or the future, and with every punctuation mark in a name.
 - That an unfinished step runs again, and that cleaning leaves no trace of it. Builds are stopped by failures and signals, and killed at each program that they call.
 - That a step's own input is left alone, with absolute paths, `..` and linked folders, and with make's `-B`, `-k`, `-j` and `-i`.
+- All that make does with lists and awaited files. The scripts use the real C compiler, lists of good and bad forms, every punctuation mark in a name, killed steps, and random projects that are compared with a model and with a fresh build. The only awk that was tried is mawk.
+- That steps with no list get a makefile with nothing of lists in it.
 - That similar steps are found. It's a heuristic, and a step that it misses keeps a rule of its own.
-- Size: 100,000 compile steps take about 2 seconds and 500 MB. Make compares each output with each input of its step that has the same file name, which for 1,000 of each takes about 2 seconds.
+- Size: 100,000 compile steps take about 2 seconds and 500 MB. Make compares each output with each input of its step that has the same file name, which for 1,000 of each takes about 2 seconds. With 5,000 lists of 50 headers, a make with nothing to do takes about a second, and checking a new list adds about 4 ms to its step.

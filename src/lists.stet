@@ -9,8 +9,7 @@ part of makefile
 // In these variables a file is one word, with a * for each space and a [ for each %.
 //
 // `load_lists` runs read_lists, sets `names` for each good list and `gone/FILE` for each file
-// that's gone, and gives all the files. Only a key is ever expanded before an eval, and never a
-// name.
+// that's gone, and gives all the files. Only a key is expanded before an eval, and never a name.
 const loading_definitions = [
   `as_words = $(subst \, ,$(subst %,[,$(subst $(if ,, ),*,$1)))`,
   `as_names = $(subst *,\ ,$(subst :,\:,$(subst ;,\;,$1)))`,
@@ -29,8 +28,8 @@ const loading_definitions = [
 // These take a step's key, and most also take its `listed_files`, which `with_list` works out once.
 //
 // `watched_files` gives the prerequisites that a list adds, which include each awaited file that
-// has the file name of a listed one. If the list is bad or names a file that's gone, the step is
-// forced to run instead. So a list never makes one step wait for another.
+// has the file name of a listed one. If the list is bad, or names a file that's gone or a missed
+// dependency, the step is forced to run instead. So a list never makes one step wait for another.
 const watching_definitions = [
   `listed_files = $(filter-out $1 $($1outputs),$($1names))`,
   `with_list = $(call $2,$1,$(listed_files))`,
@@ -104,9 +103,8 @@ pub fn lists(
   ].join("")
 }
 
-// Reads the lists. A listed file gets an empty rule, so that make
-// goes on if it vanishes during the build. A source that some step needs doesn't, as it has to be
-// there.
+// Reads the lists. A listed file gets an empty rule, so that make goes on if it vanishes during the
+// build. A source that some step needs doesn't, as it has to be there.
 fn load(arguments: [Text], all_rules: [Rule]) -> Text {
   targets = Set.of(all_rules.map(rule => rule.target))
   var sources = Set<Text>()
