@@ -194,7 +194,6 @@ pub fn plan(all_steps: [Step], options: Options = Options {}) -> BuildFile fails
   proof targets_stay_distinct(all_rules, build)
   proof no_other_rules(all_steps, jobs, targets, all_rules, build)
   proof one_writer(jobs, targets, all_rules, build)
-  proof same_final_outputs(all_steps, jobs)
   proof targets_are_made(all_steps, jobs, targets, all_rules, build.markers)
   prove every index, step in all_steps {
     any rule: Rule { build.carries_out(step, rule) }

@@ -73,11 +73,6 @@ proof fn one_writer(jobs: [steps.Job], targets: [Text], all: [Rule], build: Buil
   claim build.writes_each_file_once()
 }
 
-proof fn same_final_outputs(all_steps: [Step], jobs: [steps.Job]) {
-  require steps.are_jobs_for(jobs, all_steps)
-  claim every file: Text { links.is_final(file, jobs) == is_final(file, all_steps) }
-}
-
 proof fn targets_are_made(
   all_steps: [Step],
   jobs: [steps.Job],

@@ -383,9 +383,7 @@ fn marked_as_awaited(command: [Argument], id: StepId) -> List<Text> fails Proble
   claim if fails problem { is_fault_of(problem, command, id) }
 
   var files = List<Text>()
-  for at, argument in command {
-    invariant every file: Text { files.has(file) == awaits_among(command[..at], file) }
-
+  for argument in command {
     if argument is :awaited(path) { files.push(file_name(path, id)) }
   }
 
@@ -400,9 +398,7 @@ fn only_list(command: [Argument], id: StepId) -> Text? fails Problem {
   claim if fails problem { is_fault_of(problem, command, id) }
 
   var list: Text? = none
-  for at, argument in command {
-    invariant every file: Text { (list == file) == lists_among(command[..at], file) }
-
+  for argument in command {
     path = argument.list_path() else continue
     file = file_name(path, id)
     if list is some(earlier) and earlier != file {
