@@ -1,7 +1,8 @@
 # Notes
 
 ## Open questions about the spec
-- **Does rule 9 cover a listed file that's edited while its step is running?** Today it's treated as an input is under rule 5: the outputs are dated when the step ends, so the edit may go unnoticed. Comparing with the time that the step began would catch it, but a step that writes a file and lists it, without declaring it, would then run on every make.
+- **Should an extra file that's a source be removed?** The ticket has cleaning remove each extra file, but rules 6 and 8 spare sources, and they win. Planning refuses an extra file that a step reads or awaits and no step writes. If it's such a file by another path to its folder, cleaning leaves it and fails.
+- **Should a marker or a flag give way to an extra file of the same name?** Today it doesn't, so building uses that file as its own, although it otherwise never looks for or removes an extra file. A new name would break rule 13: adding the extra file would rerun a finished step, or forget an unfinished one.
 
 ## Rules that must always hold
 1. No file has two producers.
@@ -15,10 +16,13 @@
 9. After make succeeds, every step is up to date with every file that its dependency list names.
 10. A list is only data. Nothing in it is run, no file is removed for being listed, and no list can stop cleaning.
 11. Steps with no list and no awaited file give a makefile that has nothing of either in it.
+12. After cleaning succeeds, no extra file is there.
+13. Extra files never change which of the steps' commands a build runs.
+14. With no extra files, the makefile has nothing of them in it.
 
 ## Other rules that a user would notice
 - The text is for GNU make with a POSIX shell.
-- Files are compared by spelling, so `./a//b` is `a/b`, and `plan` never looks at a disk. The one exception is make's check for a step's own input, which README.md gives.
+- Files are compared by spelling, so `./a//b` is `a/b`, and `plan` never looks at a disk. The exceptions are make's checks for a step's own input and for an extra file that's a source, which README.md gives.
 - A step that's due and would overwrite its own input stops the whole make, even with `-k`, `-i` or `-n`. A softer failure would let make run the command, or delete the file by itself. If the step isn't due, make says nothing.
 - A step with no output is refused. One such as "run the tests" can send its standard output to a log.
 - An output is never a folder, and a folder at an output's path is never removed, even if the command wrote it. Make fails until the user removes it, and cleaning removes all else and then fails.
@@ -55,3 +59,5 @@
 - Lists are read afresh by each make. So one that has been spoiled, or that a new makefile shows to have a missed dependency, makes its step run again.
 - `make clean` reads no list.
 - If the step that writes the makefile lists a file that stays gone, it runs once for each make. If an earlier step that the makefile needs does, make would restart forever, so it stops at the second restart and names the list.
+- An extra file is treated as an output is when paths and folders are checked. So it can't hold, or be inside, another extra file or a file of any step.
+- An extra file may have the name of the default target or the clean target, since it gets no rule.
