@@ -37,8 +37,14 @@ pub type Marker = rules.Marker
 pub type Folder = folders.Folder
 pub type Cleanup = cleanup.Cleanup
 
-// The names of the targets that aren't files.
-pub data Options { default_target: Text = "all", clean_target: Text = "clean" }
+pub data Options {
+  // The names of the targets that aren't files.
+  default_target: Text = "all",
+  clean_target: Text = "clean",
+  // More files for cleaning to remove, such as those that running the program leaves. Each is one
+  // path, and never a wildcard.
+  extra_files: List<Text> = [],
+}
 
 pub type BuildFile {
   // Builds the outputs that no step reads, and so all of the others.
@@ -83,7 +89,9 @@ pub fn plan(all_steps: [Step], options: Options = Options {}) -> BuildFile fails
 
   // Whatever a refusal says is so. So steps that have none of these problems aren't refused.
   claim if fails problem {
-    is_true_of(problem, all_steps) or is_true_of_targets(problem, options, all_steps)
+    is_true_of(problem, all_steps)
+      or is_true_of_targets(problem, options, all_steps)
+      or is_true_of_extras(problem, options.extra_files)
   }
 
   // Each step has a rule that all of its outputs lead to, whose prerequisites are just its inputs.
@@ -142,10 +150,12 @@ pub fn plan(all_steps: [Step], options: Options = Options {}) -> BuildFile fails
     }
   }
 
-  // Cleaning lists just the outputs and the markers.
+  // Cleaning lists just the outputs, the markers and the extra files, once each.
+  claim if succeeds { result.cleanup.files.all_distinct(file => file) }
   claim if succeeds {
     every file: Text {
-      result.cleanup.files.has(file) == is_made(file, all_steps, result.markers)
+      result.cleanup.files.has(file)
+        == (is_made(file, all_steps, result.markers) or cleanup.is_among(file, options.extra_files))
     }
   }
 
@@ -166,6 +176,16 @@ pub fn plan(all_steps: [Step], options: Options = Options {}) -> BuildFile fails
     }
   }
 
+  // No extra file is passed over, or has a path that an output couldn't.
+  claim if succeeds {
+    every path in options.extra_files {
+      paths.canonical(path) returns file
+        and not paths.is_device(file)
+        and result.cleanup.files.has(file)
+    }
+  }
+
+  extras = cleanup.extra_names(options.extra_files)
   jobs = linked_jobs(all_steps)
   default_target = phony_target(options.default_target, jobs)
   if default_target.starts_with(".") or default_target.has('%') {
@@ -188,7 +208,7 @@ pub fn plan(all_steps: [Step], options: Options = Options {}) -> BuildFile fails
     patterns: factored.patterns,
     markers: rules.markers(jobs, targets),
     folders: folders.needed(jobs, targets),
-    cleanup: cleanup.for_rules(clean_target, all_rules),
+    cleanup: cleanup.for_rules(clean_target, all_rules, extras),
   }
 
   proof targets_stay_distinct(all_rules, build)
@@ -256,6 +276,13 @@ spec fn is_true_of_targets(problem: Problem, options: Options, all: [Step]) -> B
       is_clean = steps.is_named(options.clean_target, name)
       (is_default and is_clean) or ((is_default or is_clean) and is_mentioned(name, all))
     }
+    else => false
+  }
+}
+
+spec fn is_true_of_extras(problem: Problem, given: [Text]) -> Bool {
+  match problem {
+    :bad_extra_file(path, flaw) => given.has(path) and steps.is_refused_output(path, flaw)
     else => false
   }
 }

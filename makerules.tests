@@ -312,3 +312,29 @@ test "an awaited file's name is checked and kept clear, as an input's is" {
   expect plan([awaiting("a", "a.o.marker")]).markers[0].file == "a.o.marker_"
   expect plan([awaiting("a", ".unfinished")]).text().contains("flag_suffix = .unfinished_\n")
 }
+
+fn plan_with_extras(extra_files: List<Text>) -> BuildFile {
+  plan([copy_step("src/a.txt", "out/b.txt")], Options { extra_files })
+}
+
+test "an extra file that's given twice, or is an output, counts once" {
+  expect plan_with_extras(["core", "./core", "out//b.txt"]).cleanup.files == ["out/b.txt", "core"]
+  expect plan_with_extras(["./out/b.txt"]).text() == plan_with_extras([]).text()
+}
+
+test "a path that's bad for an output is bad for an extra file" {
+  expect plan_with_extras(["core", "*.gcda"]) fails :bad_extra_file("*.gcda", :has_wildcard)
+  expect plan_with_extras(["tmp/"]) fails :bad_extra_file("tmp/", :not_a_file)
+  expect plan_with_extras([""]) fails :bad_extra_file("", :not_a_file)
+  expect plan_with_extras(["x/../y"]) fails :bad_extra_file("x/../y", :goes_back_up)
+  expect plan_with_extras(["/dev/null"]) fails :bad_extra_file("/dev/null", :is_device)
+  expect plan_with_extras(["//dev/./null"]) fails :bad_extra_file("//dev/./null", :is_device)
+}
+
+test "an extra file changes only the clean rule, even if the build has a use for its name" {
+  all_steps = [awaiting("a", "v.h"), awaiting("b", "v.h"), copy_step("v.in", "v.h")]
+  extra: Text = each("logs/run", "a.d", "v.h", "a.o.marker", ".v.h.unfinished", "all", "clean")
+  build = plan(all_steps, Options { extra_files: [extra] })
+  expect build.cleanup.files.count(file => file == extra) == 1
+  expect build.text().cut_text("\nclean:").0 == plan(all_steps).text().cut_text("\nclean:").0
+}

@@ -1,7 +1,9 @@
-// The target that removes what a build made.
+// The target that removes what a build made, and any extra files that the caller names.
 
 import ./paths
+import ./problems { Problem }
 import ./rules { Rule, operand }
+import ./steps
 
 // The folders are removed only if they're empty, and each comes before the one that it's in.
 pub data Cleanup { target: Text, files: List<Text>, folders: List<Text> }
@@ -9,11 +11,41 @@ pub data Cleanup { target: Text, files: List<Text>, folders: List<Text> }
 // Linux limits a line that's passed to the shell to 128 KB.
 const max_line_bytes = 32_000
 
-// Removes the target of each of these rules.
-pub fn for_rules(target: Str, all_rules: [Rule]) -> Cleanup {
-  claim result.target == target and result.files == all_rules.map(rule => rule.target)
+// Whether `file` is the canonical name of one of the paths.
+pub spec fn is_among(file: Text, given: [Text]) -> Bool {
+  any path in given { steps.is_named(path, file) }
+}
 
-  files = all_rules.map(rule => rule.target)
+// The canonical names of the extra files, whose paths have to be fit for outputs.
+pub fn extra_names(given: [Text]) -> List<Text> fails Problem {
+  claim if succeeds {
+    every file: Text { result.has(file) == is_among(file, given) }
+  }
+
+  claim if fails problem {
+    problem is :bad_extra_file(path, flaw)
+      and given.has(path)
+      and steps.is_refused_output(path, flaw)
+  }
+
+  var files = List<Text>()
+  for path in given {
+    file = paths.canonical(path) catch flaw { fail :bad_extra_file(path, flaw) }
+    if paths.is_device(file) { fail :bad_extra_file(path, :is_device) }
+    files.push(file)
+  }
+
+  files
+}
+
+// Removes the target of each of these rules, and the extra files.
+pub fn for_rules(target: Str, all_rules: [Rule], extras: [Text] = []) -> Cleanup {
+  claim result.target == target and result.files.all_distinct(file => file)
+  claim every file: Text {
+    result.files.has(file) == (extras.has(file) or any rule in all_rules { rule.target == file })
+  }
+
+  files = Set.of(all_rules.map(rule => rule.target) + extras).keys()
 
   // A folder outside the project, such as /usr/local/bin, may be wanted even when it's empty.
   var inside = Set<Text>()

@@ -32,6 +32,7 @@ pub type Problem =
   | file_is_folder(file: Text, inner: Text)
   | bad_target(name: Text, flaw: paths.Flaw)
   | target_is_taken(name: Text)
+  | bad_extra_file(path: Text, flaw: paths.Flaw)
 
 pub Problem is Shown {
   fn text(self) -> Text {
@@ -53,6 +54,7 @@ pub Problem is Shown {
       :bad_target(name, flaw) => "a target can't be called \"{name}\": {flaw.reason}"
       :target_is_taken(name) =>
         "the target {name} is also a file or a target, so rename it in Options"
+      :bad_extra_file(path, flaw) => "an extra file can't have the path \"{path}\": {flaw.reason}"
     }
   }
 }

@@ -21,3 +21,8 @@ test "a problem with a name says which" {
   expect message(:target_is_taken("all"))
     == "the target all is also a file or a target, so rename it in Options"
 }
+
+test "a problem with an extra file gives its path and the reason" {
+  expect message(:bad_extra_file("tmp/", :not_a_file))
+    == "an extra file can't have the path \"tmp/\": it doesn't end with a file's name"
+}

@@ -276,7 +276,7 @@ spec fn Argument.has_flaw(self, path: Text, flaw: paths.Flaw) -> Bool {
   }
 }
 
-spec fn is_refused_output(path: Text, flaw: paths.Flaw) -> Bool {
+pub spec fn is_refused_output(path: Text, flaw: paths.Flaw) -> Bool {
   paths.is_refused(path, flaw)
     or (flaw is :is_device and paths.canonical(path) returns name and paths.is_device(name))
 }

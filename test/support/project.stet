@@ -2,7 +2,7 @@
 
 import exec
 import io
-import makerules { Argument, Step }
+import makerules { Argument, Options, Step }
 
 pub type Project { folder: Path }
 
@@ -30,8 +30,8 @@ pub fn Project.write(self, path: Str, text: Str) {
 }
 
 // Writes the makefile for some steps, and returns its text.
-pub fn Project.generate(self, steps: [Step]) -> Text {
-  text = makerules.plan(steps).text()
+pub fn Project.generate(self, steps: [Step], options: Options = Options {}) -> Text {
+  text = makerules.plan(steps, options).text()
   @write("Makefile", text)
   text
 }
