@@ -89,9 +89,8 @@ pub fn plan(all_steps: [Step], options: Options = Options {}) -> BuildFile fails
 
   // Whatever a refusal says is so. So steps that have none of these problems aren't refused.
   claim if fails problem {
-    is_true_of(problem, all_steps)
+    is_true_of(problem, all_steps, options.extra_files)
       or is_true_of_targets(problem, options, all_steps)
-      or is_true_of_extras(problem, options.extra_files)
   }
 
   // Each step has a rule that all of its outputs lead to, whose prerequisites are just its inputs.
@@ -159,7 +158,7 @@ pub fn plan(all_steps: [Step], options: Options = Options {}) -> BuildFile fails
     }
   }
 
-  // Cleaning lists every output, and no file that steps only read.
+  // Cleaning lists every output, and no file that steps only read or await.
   claim if succeeds {
     every step in all_steps {
       every file: Text {
@@ -170,7 +169,7 @@ pub fn plan(all_steps: [Step], options: Options = Options {}) -> BuildFile fails
 
   claim if succeeds {
     every file in result.cleanup.files {
-      if any step in all_steps { step.reads(file) } {
+      if any step in all_steps { step.needs(file) } {
         any step in all_steps { step.writes(file) }
       }
     }
@@ -185,8 +184,7 @@ pub fn plan(all_steps: [Step], options: Options = Options {}) -> BuildFile fails
     }
   }
 
-  extras = cleanup.extra_names(options.extra_files)
-  jobs = linked_jobs(all_steps)
+  (jobs, extras) = linked(all_steps, options.extra_files)
   default_target = phony_target(options.default_target, jobs)
   if default_target.starts_with(".") or default_target.has('%') {
     fail :bad_target(options.default_target, :not_a_goal)
@@ -232,10 +230,14 @@ pub fn plan(all_steps: [Step], options: Options = Options {}) -> BuildFile fails
   build
 }
 
-// The job for each step, if they fit together.
-fn linked_jobs(all_steps: [Step]) -> List<steps.Job> fails Problem {
+// The job for each step and the name of each extra file, if they all fit together.
+fn linked(all_steps: [Step], extra_files: [Text]) -> (List<steps.Job>, List<Text>) fails Problem {
   claim if succeeds {
-    steps.are_jobs_for(result, all_steps) and links.have_one_producer(result)
+    steps.are_jobs_for(result.0, all_steps) and links.have_one_producer(result.0)
+  }
+
+  claim if succeeds {
+    cleanup.are_names_for(result.1, extra_files) and links.has_no_source(result.1, result.0)
   }
 
   claim if succeeds { have_one_producer(all_steps) }
@@ -245,21 +247,31 @@ fn linked_jobs(all_steps: [Step]) -> List<steps.Job> fails Problem {
 
   claim if fails :two_producers(file, first, second) { both_write(file, first, second, all_steps) }
   claim if fails :cycle(cycle) { is_cycle(cycle, all_steps) }
-  claim if fails problem { is_true_of(problem, all_steps) }
+  claim if fails problem { is_true_of(problem, all_steps, extra_files) }
 
   jobs = steps.jobs_for(all_steps)
-  order = links.check(jobs)
-  jobs
+  extras = cleanup.extra_names(extra_files)
+  order = links.check(jobs, extras)
+  (jobs, extras)
 }
 
-spec fn is_true_of(problem: Problem, all: [Step]) -> Bool {
+spec fn is_true_of(problem: Problem, all: [Step], extra_files: [Text]) -> Bool {
   match problem {
     :two_producers(file, first, second) => both_write(file, first, second, all)
     :cycle(cycle) => is_cycle(cycle, all)
-    :file_is_folder(file, inner) => paths.is_inside(inner, file)
-      and is_mentioned(file, all)
-      and is_mentioned(inner, all)
-      and any step in all { step.writes(file) or step.writes(inner) }
+    :file_is_folder(file, inner) => {
+      is_extra = cleanup.is_among(file, extra_files)
+      holds_extra = cleanup.is_among(inner, extra_files)
+      paths.is_inside(inner, file)
+        and (is_extra or is_mentioned(file, all))
+        and (holds_extra or is_mentioned(inner, all))
+        and (is_extra or holds_extra or any step in all { step.writes(file) or step.writes(inner) })
+    }
+    :bad_extra_file(path, flaw) => extra_files.has(path) and steps.is_refused_output(path, flaw)
+    :extra_file_is_source(file, id) => cleanup.is_among(file, extra_files)
+      and is_id_among(id, all)
+      and all[id.index].needs(file)
+      and not any step in all { step.writes(file) }
     else => steps.is_fault_of_a_step(problem, all)
   }
 }
@@ -276,13 +288,6 @@ spec fn is_true_of_targets(problem: Problem, options: Options, all: [Step]) -> B
       is_clean = steps.is_named(options.clean_target, name)
       (is_default and is_clean) or ((is_default or is_clean) and is_mentioned(name, all))
     }
-    else => false
-  }
-}
-
-spec fn is_true_of_extras(problem: Problem, given: [Text]) -> Bool {
-  match problem {
-    :bad_extra_file(path, flaw) => given.has(path) and steps.is_refused_output(path, flaw)
     else => false
   }
 }

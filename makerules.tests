@@ -338,3 +338,23 @@ test "an extra file changes only the clean rule, even if the build has a use for
   expect build.cleanup.files.count(file => file == extra) == 1
   expect build.text().cut_text("\nclean:").0 == plan(all_steps).text().cut_text("\nclean:").0
 }
+
+test "a source can't be an extra file, whether it's read or awaited" {
+  all_steps = [copy_step("a.o", "app"), awaiting("a", "inc//v.h")]
+  (path, file) = each(("a.c", "a.c"), (".//a.c", "a.c"), ("inc/v.h", "inc/v.h"))
+  _ = plan(all_steps, Options { extra_files: ["a.o", path] }) catch problem {
+    expect problem == :extra_file_is_source(file, StepId { index: 1, name: "step" })
+    return
+  }
+
+  panic("the source was accepted")
+}
+
+test "an extra file can't hold another file or be inside one, just as an output can't" {
+  expect plan_with_extras(["out"]) fails :file_is_folder("out", "out/b.txt")
+  expect plan_with_extras(["./src"]) fails :file_is_folder("src", "src/a.txt")
+  expect plan_with_extras(["out/b.txt/x"]) fails :file_is_folder("out/b.txt", "out/b.txt/x")
+  expect plan_with_extras(["src/a.txt/x"]) fails :file_is_folder("src/a.txt", "src/a.txt/x")
+  expect plan_with_extras(["logs/a/b", "logs"]) fails :file_is_folder("logs", "logs/a/b")
+  expect plan_with_extras(["src/a", "src/a.txt~", "ou"]).cleanup.files.size == 4
+}

@@ -16,12 +16,15 @@ pub spec fn is_among(file: Text, given: [Text]) -> Bool {
   any path in given { steps.is_named(path, file) }
 }
 
+pub spec fn are_names_for(files: [Text], given: [Text]) -> Bool {
+  (every file: Text { files.has(file) == is_among(file, given) }) and every path in given {
+    paths.canonical(path) returns file and not paths.is_device(file)
+  }
+}
+
 // The canonical names of the extra files, whose paths have to be fit for outputs.
 pub fn extra_names(given: [Text]) -> List<Text> fails Problem {
-  claim if succeeds {
-    every file: Text { result.has(file) == is_among(file, given) }
-  }
-
+  claim if succeeds { are_names_for(result, given) }
   claim if fails problem {
     problem is :bad_extra_file(path, flaw)
       and given.has(path)

@@ -51,28 +51,55 @@ pub spec fn is_cycle(cycle: [Link], jobs: [Job]) -> Bool {
     }
 }
 
-// Whether the jobs use a file and also one inside it, and write at least one of the two.
-pub spec fn is_used_as_folder(file: Text, inner: Text, jobs: [Job]) -> Bool {
-  paths.is_inside(inner, file)
-    and is_used(file, jobs)
-    and is_used(inner, jobs)
-    and any job in jobs { job.outputs.has(file) or job.outputs.has(inner) }
+spec fn is_cleaned(file: Text, jobs: [Job], extras: [Text]) -> Bool {
+  extras.has(file) or any job in jobs { job.outputs.has(file) }
 }
 
-// Returns an order in which the jobs could run.
-pub fn check(jobs: [Job]) -> List<u32> fails Problem {
+// Whether a file is named and so is one inside it, and cleaning removes at least one of the two.
+pub spec fn is_used_as_folder(file: Text, inner: Text, jobs: [Job], extras: [Text]) -> Bool {
+  paths.is_inside(inner, file)
+    and (is_used(file, jobs) or extras.has(file))
+    and (is_used(inner, jobs) or extras.has(inner))
+    and (is_cleaned(file, jobs, extras) or is_cleaned(inner, jobs, extras))
+}
+
+// Whether this job needs the file, and none writes it.
+pub spec fn is_source_of(file: Text, id: StepId, jobs: [Job]) -> Bool {
+  (any job in jobs { job.id == id and job.needs(file) })
+    and not any job in jobs { job.outputs.has(file) }
+}
+
+pub spec fn has_no_source(files: [Text], jobs: [Job]) -> Bool {
+  every file in files {
+    if any job in jobs { job.needs(file) } {
+      any job in jobs { job.outputs.has(file) }
+    }
+  }
+}
+
+// Returns an order in which the jobs could run. `extras` are the other files that cleaning removes.
+pub fn check(jobs: [Job], extras: [Text] = []) -> List<u32> fails Problem {
   proved require are_numbered(jobs)
   claim if fails problem {
-    problem is :two_producers(_, _, _) | :file_is_folder(_, _) | :cycle(_)
+    problem is :two_producers(_, _, _)
+      | :file_is_folder(_, _)
+      | :extra_file_is_source(_, _)
+      | :cycle(_)
   }
 
-  claim if fails :file_is_folder(file, inner) { is_used_as_folder(file, inner, jobs) }
+  claim if fails :file_is_folder(file, inner) { is_used_as_folder(file, inner, jobs, extras) }
+  claim if fails :extra_file_is_source(file, id) {
+    extras.has(file) and is_source_of(file, id, jobs)
+  }
+
+  claim if succeeds { has_no_source(extras, jobs) }
   claim if fails :cycle(cycle) { is_cycle(cycle, jobs) }
   claim if succeeds { have_one_producer(jobs) and can_run_in(result, jobs) }
   claim if fails :two_producers(file, first, second) { both_write(file, first, second, jobs) }
 
   producers = find_producers(jobs)
-  check_folders(jobs, producers)
+  check_folders(jobs, producers, extras)
+  check_sources(jobs, producers, extras)
   find_order(jobs, producers)
 }
 
@@ -105,30 +132,51 @@ fn find_producers(jobs: [Job]) -> Map<Text, Size> fails Problem {
 
 // Links go by whole names. So a step that read a folder wouldn't wait for the outputs inside it,
 // and one that used a file inside an output wouldn't wait for that.
-fn check_folders(jobs: [Job], producers: Map<Text, Size>) fails Problem {
+//
+// Extra files count as outputs here. Otherwise cleaning could remove a folder at an extra file's
+// path, a folder that's an input, or a link in a source's path.
+fn check_folders(jobs: [Job], producers: Map<Text, Size>, extras: [Text]) fails Problem {
   proved require lists_producers(producers, jobs)
   claim if fails problem {
-    problem is :file_is_folder(file, inner) and is_used_as_folder(file, inner, jobs)
+    problem is :file_is_folder(file, inner) and is_used_as_folder(file, inner, jobs, extras)
   }
 
-  var output_inside = Map<Text, Text>()
-  for output, _ in producers {
-    invariant every folder, inner in output_inside {
-      producers.has(inner) and paths.is_inside(inner, folder)
+  cleaned = Set.of(producers.keys() + extras)
+  var cleaned_inside = Map<Text, Text>()
+  for file in cleaned {
+    invariant every folder, inner in cleaned_inside {
+      cleaned.has(inner) and paths.is_inside(inner, folder)
     }
 
-    for folder in paths.folders(output) {
-      if producers.has(folder) { fail :file_is_folder(folder, output) }
-      if not output_inside.has(folder) { output_inside[folder] = output }
+    for folder in paths.folders(file) {
+      if cleaned.has(folder) { fail :file_is_folder(folder, file) }
+      if not cleaned_inside.has(folder) { cleaned_inside[folder] = file }
     }
   }
 
   for job in jobs {
     for input in job.needed_files() {
-      if output_inside.get(input) is some(output) { fail :file_is_folder(input, output) }
+      if cleaned_inside.get(input) is some(inner) { fail :file_is_folder(input, inner) }
       for folder in paths.folders(input) {
-        if producers.has(folder) { fail :file_is_folder(folder, input) }
+        if cleaned.has(folder) { fail :file_is_folder(folder, input) }
       }
+    }
+  }
+}
+
+// Cleaning never removes a source, since no build could bring it back.
+fn check_sources(jobs: [Job], producers: Map<Text, Size>, extras: [Text]) fails Problem {
+  proved require lists_producers(producers, jobs)
+  claim if succeeds { has_no_source(extras, jobs) }
+  claim if fails problem {
+    problem is :extra_file_is_source(file, id) and extras.has(file) and is_source_of(file, id, jobs)
+  }
+
+  unwritten = Set.of(extras.filter(file => not producers.has(file)))
+  if unwritten.is_empty() { return }
+  for job in jobs {
+    for file in job.needed_files() {
+      if unwritten.has(file) { fail :extra_file_is_source(file, job.id) }
     }
   }
 }

@@ -33,6 +33,7 @@ pub type Problem =
   | bad_target(name: Text, flaw: paths.Flaw)
   | target_is_taken(name: Text)
   | bad_extra_file(path: Text, flaw: paths.Flaw)
+  | extra_file_is_source(file: Text, step: StepId)
 
 pub Problem is Shown {
   fn text(self) -> Text {
@@ -55,6 +56,8 @@ pub Problem is Shown {
       :target_is_taken(name) =>
         "the target {name} is also a file or a target, so rename it in Options"
       :bad_extra_file(path, flaw) => "an extra file can't have the path \"{path}\": {flaw.reason}"
+      :extra_file_is_source(file, step) =>
+        "{file} can't be an extra file: it's a source of {step}, and cleaning never removes one"
     }
   }
 }

@@ -25,4 +25,6 @@ test "a problem with a name says which" {
 test "a problem with an extra file gives its path and the reason" {
   expect message(:bad_extra_file("tmp/", :not_a_file))
     == "an extra file can't have the path \"tmp/\": it doesn't end with a file's name"
+  expect message(:extra_file_is_source("a.c", link))
+    == "a.c can't be an extra file: it's a source of step 2 (link), and cleaning never removes one"
 }
