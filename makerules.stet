@@ -456,6 +456,7 @@ pub fn BuildFile.text(self) -> Text {
   }
 
   for folder in @folders { sections.push(makefile.folder(folder)) }
-  sections.push(makefile.clean(@cleanup, all_flags, groups))
+  extra_groups = namesakes.of_extra_files(@cleanup.files, all_rules)
+  sections.push(makefile.clean(@cleanup, all_flags, groups, extra_groups))
   makefile.file(sections, flag_suffix)
 }

@@ -358,3 +358,11 @@ test "an extra file can't hold another file or be inside one, just as an output 
   expect plan_with_extras(["logs/a/b", "logs"]) fails :file_is_folder("logs", "logs/a/b")
   expect plan_with_extras(["src/a", "src/a.txt~", "ou"]).cleanup.files.size == 4
 }
+
+test "make only compares extra files with sources that have the same file name" {
+  all_steps = [copy_step("src/a", "out/a")]
+  (extra, is_compared) = each(("logs/a", true), ("logs/b", false), ("out/a", false))
+  text = plan(all_steps, Options { extra_files: [extra] }).text()
+  expect text.contains("extra_sources") == is_compared
+  expect not plan(all_steps).text().contains("extra")
+}

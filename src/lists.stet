@@ -107,14 +107,8 @@ pub fn lists(
 // build. A source that some step needs doesn't, as it has to be there.
 fn load(arguments: [Text], all_rules: [Rule]) -> Text {
   targets = Set.of(all_rules.map(rule => rule.target))
-  var sources = Set<Text>()
-  for rule in all_rules {
-    sources.extend(rule.prerequisites)
-    sources.extend(rule.awaited)
-  }
-
   [
-    file_variable("needed_sources", sources.difference(targets).keys()),
+    file_variable("needed_sources", rules.sources(all_rules, targets)),
     file_variable("made_files", targets.keys()),
     "$(foreach path,$(made_files),$(eval made/$$(path) := $$(path)))\n",
     "all_listed := $(sort {wrapped(calls("load_quietly", arguments))})\n",

@@ -316,6 +316,9 @@ pub fn file(sections: [Text], flag_suffix: Str) -> Text {
     definitions.push("flag_suffix = {flag_suffix}\n{step_definitions}\n")
   }
 
-  if body.contains("$(refuse_own_inputs)") { definitions.push("{own_input_definitions}\n") }
+  if body.contains("$(refuse_own_inputs)") or body.contains("\nall_namesakes = ") {
+    definitions.push("{own_input_definitions}\n")
+  }
+
   "{settings}{definitions.join("")}\n{body}"
 }

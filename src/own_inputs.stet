@@ -1,4 +1,5 @@
-// The parts of the makefile that spare an output that's its step's own input.
+// The parts of the makefile that spare an output that's its step's own input, or an extra file
+// that's a source.
 
 part of makefile
 
@@ -30,6 +31,12 @@ const own_input_definitions = [
   `  '$(subst [,%,$(subst *, ,$(subst ','\'',$(path))))')`,
 ].join("\n")
 
+// As `own_inputs`, but for extra files and sources, and so with another message.
+const extra_sources_definition = [
+  `extra_sources = $(shell $(subst its step's own input,a source,$(compare_folders)) $1)$(if \`,
+  `  $(filter-out 0,$(.SHELLSTATUS)),$(error Can't compare extra files with sources))`,
+].join("\n")
+
 fn as_word(file: Str) -> Text { file.replace(" ", "*").replace("%", "[") }
 
 fn guard(is_guarded: Bool) -> Text {
@@ -46,14 +53,14 @@ pub fn namesake_checks(all_rules: [Rule]) -> Text {
     // An output that waits for a marker is touched by a rule of its own.
     targets = target_list(Set.of([rule.target] + groups.flat_map(group => group.outputs)).keys())
     text.add("{targets}: private step_number = {number}\n")
-    text.add("namesakes_{number} = {own_inputs_among(groups)}\n")
+    text.add("namesakes_{number} = {comparisons("own_inputs", groups)}\n")
   }
 
   text
 }
 
-// As many calls of own_inputs as it takes to compare each output with each of its namesakes.
-fn own_inputs_among(groups: [Namesakes]) -> Text {
+// As many calls of the function as it takes to compare each output with each of its namesakes.
+fn comparisons(function: Str, groups: [Namesakes]) -> Text {
   var pairs = List<Text>()
   for group in groups {
     input_lists = joined_lists(group.inputs)
@@ -62,7 +69,7 @@ fn own_inputs_among(groups: [Namesakes]) -> Text {
     }
   }
 
-  calls("own_inputs", pairs).join("")
+  calls(function, pairs).join("")
 }
 
 fn joined_lists(files: [Text]) -> List<Text> {
@@ -73,16 +80,24 @@ fn calls(function: Str, words: [Text]) -> List<Text> {
   cleanup.batches(words).map(batch => "$(call {function},{escaped(batch.join(" "), :argument)})")
 }
 
-// The clean target. It removes everything but the steps' own inputs, and then fails if there are
-// any.
-pub fn clean(all: Cleanup, all_flags: [Text], groups: [Namesakes]) -> Text {
+// The clean target. It removes everything but the steps' own inputs and the extra files that are
+// sources, and then fails if there are any.
+pub fn clean(
+  all: Cleanup,
+  all_flags: [Text],
+  of_steps: [Namesakes],
+  of_extras: [Namesakes],
+) -> Text {
+  groups = of_steps + of_extras
   if groups.is_empty() { return phony(all.rule(all_flags)) }
 
   doubtful = Set.of(groups.flat_map(group => group.outputs))
   lists = calls("unless_kept", doubtful.map(file => as_word(file)))
   rest = Cleanup { ..all, files: all.files.filter(file => not doubtful.has(file)) }.rule(all_flags)
+  checks = comparisons("own_inputs", of_steps) + comparisons("extra_sources", of_extras)
   [
-    "all_namesakes = {own_inputs_among(groups)}\n",
+    if of_extras.is_empty() { "" } else { "{extra_sources_definition}\n" },
+    "all_namesakes = {checks}\n",
     "{name(all.target, :target)}:\n",
     "\t$(eval kept := $$(call as_list,$$(all_namesakes)))\n",
     lists.map(list => "\t@rm -f -- {list} 2>/dev/null || true\n").join(""),

@@ -269,6 +269,17 @@ pub fn markers(jobs: [Job], targets: [Text]) -> List<Marker> {
   found
 }
 
+// The files that the rules read or await, apart from their `targets`.
+pub fn sources(all: [Rule], targets: Set<Text>) -> List<Text> {
+  var needed = Set<Text>()
+  for rule in all {
+    needed.extend(rule.prerequisites)
+    needed.extend(rule.awaited)
+  }
+
+  needed.difference(targets).keys()
+}
+
 // A file as a shell word that can't be taken for an option, or for standard output.
 pub fn operand(file: Str) -> Text {
   // It's given to rm, so it mustn't name another file.

@@ -1,6 +1,7 @@
-// An output that's its step's own input is a source, which make mustn't remove or change.
+// An output that's its step's own input is a source, which make mustn't remove or change. Nor may
+// cleaning remove an extra file that's a source by another path.
 
-import makerules { Argument, Step }
+import makerules { Argument, Options, Step }
 import ./support/project { Project, copy_step, script, with_project }
 
 fn main() {
@@ -9,6 +10,9 @@ fn main() {
   with_project(link_to_source)
   with_project(generated_input)
   with_project(many_namesakes)
+  with_project(extra_source)
+  with_project(extra_own_input)
+  with_project(extra_output)
 }
 
 fn refusal(output: Str, input: Str) -> Text { "{output}: this is its step's own input, {input}\n" }
@@ -69,4 +73,38 @@ fn many_namesakes(project: Project) {
   }
 
   project.check("test ! -e one; ls two/", "a\n")
+}
+
+// One source is read, and the other awaited. Building goes on as if there were no extra files.
+fn extra_source(project: Project) {
+  step = script("touch $2", [:input("src/a.c"), :dependency_list("out/a.d"), :awaited("src/v.h")])
+  _ = project.run("mkdir -p work/src; cd work; ln -s src same; echo mine | tee src/a.c src/v.h")
+  folders: List<Text> = ["same", "../work/src", project.absolute("work/src")]
+  for folder in folders {
+    for name in ["a.c", "v.h"] {
+      extra = "{folder}/{name}"
+      _ = project.generate([copy step], Options { extra_files: [extra, "logs/{name}", "core"] })
+      _ = project.run(
+        "mv Makefile work; cd work; mkdir logs; touch logs/{name} core; make; make -q"
+      )
+      project.check_fails("make -sC work clean", "{extra}: this is a source, src/{name}\n")
+      _ = project.run("make -iC work clean")
+      project.check("cd work; LC_ALL=C ls -A; cat src/*", "Makefile\nsame\nsrc\nmine\nmine\n")
+    }
+  }
+}
+
+fn extra_own_input(project: Project) {
+  extra_files: List<Text> = ["out/a", project.absolute("out/a"), "core"]
+  _ = project.generate([copy_step("src/a", "out/a")], Options { extra_files })
+  _ = project.run("mkdir src; echo mine > src/a; ln -s src out; touch core")
+  project.check_fails("make -s clean", refusal("out/a", "src/a"))
+  project.check("test ! -e core; cat src/a", "mine\n")
+}
+
+// An input that a step writes isn't a source.
+fn extra_output(project: Project) {
+  options = Options { extra_files: [project.absolute("gen/a")] }
+  _ = project.generate([copy_step("s", "gen/a"), copy_step("gen/a", "b")], options)
+  project.check("touch s; make -s; make -s clean; LC_ALL=C ls -A", "Makefile\ns\n")
 }
