@@ -114,18 +114,31 @@ A list is empty, or has targets, a colon followed by a space or the line's end, 
 
 A list is only data, and make never includes it. The makefile reads lists with `awk`, hundreds to a process.
 
+## Extra files
+Some files are written by no step, such as those that a program built with `--coverage` leaves when it's run. To have cleaning remove them too, list them in `Options`:
+
+```stet
+options = makerules.Options { extra_files: ["out/a.gcda", "out/b.gcda"] }
+text = makerules.plan(steps, options).text()
+```
+
+Each is a single path, and never a wildcard. Cleaning treats it as it does an output: one that isn't there is no error, a symbolic link is removed and not followed, and the folders in its path go if they're then empty. If a folder is at the path, it stays, and cleaning removes all else and then fails. Being an extra file makes no difference to building. A file that's given twice, or that's also an output, counts once.
+
+`plan` refuses a path that an output couldn't have. It also refuses a *source*, which is a file that a step reads or awaits and no step writes. If an extra file has a source's file name, and their folders are the same folder on disk, `make clean` names both paths, removes everything else and then fails.
+
 ## Limits
 - A listed path is compared with outputs by its spelling, so `./gen//v.h` is `gen/v.h`, but `src/../gen/v.h` or an absolute path isn't. A missed dependency that's spelled in such a way isn't reported, and the step doesn't wait for it. A step that lists its own output in such a way may run on every make.
 - As with an input, an edit to a listed file while its step is running may go unnoticed.
 - With `:stdin` or `:stdout`, `echo` is the shell's own, and may read backslashes as escapes. Use `printf`.
 - A command that needs the shell fails if it's over 128 KB. One with `:stdin` or `:stdout` needs it, and so does every command under `make -i`.
-- A file that no step mentions is overwritten, and later removed, if it has a marker's name or another name that the build keeps for itself. Those are names such as `a.marker`, `.a.unfinished` and `.a.unfinished.copy`.
+- A file that no step mentions is overwritten, and later removed, if it has a marker's name or another name that the build keeps for itself. Those are names such as `a.marker`, `.a.unfinished` and `.a.unfinished.copy`. That goes for an extra file too.
 - An output that's a source by any other name is removed, as when an input is a symbolic link to the output, or only another step reads the source. Just a step's own input is protected.
+- An extra file is removed even if an input is a symbolic link to it, or a dependency list names it.
 - A command sees its flag if it lists the hidden files in its output's folder. If it deletes the flag and is then killed, the next make may accept its output.
 - What a power failure loses from the disk isn't noticed.
 
 ## The result
-`plan(steps, options)` returns a `BuildFile`. `Options` renames the targets `all` and `clean`.
+`plan(steps, options)` returns a `BuildFile`. `Options` renames the targets `all` and `clean`, and lists any extra files.
 
 | Member | What it is |
 |-|-|
@@ -134,14 +147,14 @@ A list is only data, and make never includes it. The makefile reads lists with `
 | `expanded()` | All of those as plain rules. A rule's `outputs` are the files that its command writes, and `dependency_list` says which is its list. Its `prerequisites` are its inputs, and `awaited` has its awaited files. The flags, and the lines that remove and check the outputs, are added by `text()`. |
 | `markers` | A file for each step with several outputs or a list, such as `a.c.marker`. The step runs once, even under `make -j`, and again if an output is deleted. |
 | `folders` | The folders that are created, and the targets that wait for each. |
-| `default_rule`, `cleanup` | What `make` builds, and what `make clean` removes. |
+| `default_rule`, `cleanup` | What `make` builds, and what `make clean` removes. The cleanup's `files` include the extra files. |
 
 Or it fails with a `Problem`, which you can match or print:
 
     b is written by both step 0 (first) and step 1 (second)
     cycle: step 0 (first) needs b from step 1 (second) needs a from step 0 (first)
 
-It also refuses steps that name both a path and a file inside it when either is an output, a word with a line break, and the few names that make would misread. NOTES.md lists those. It can't tell that any other path is a folder, which only shows when make runs.
+It also refuses a path along with a file inside it when either is an output or an extra file, a word with a line break, and the few names that make would misread. NOTES.md lists those. It can't tell that any other path is a folder, which only shows when make runs.
 
 ## What's proved
 For every list of steps that `plan` accepts:
@@ -153,7 +166,8 @@ For every list of steps that `plan` accepts:
 - Each step with several outputs or a list has a marker that lists its outputs, and that no step reads, awaits or writes. Its name begins with an output's, followed by `.marker`.
 - Putting the stems into the pattern rules gives exactly the rules that they replaced, with none lost or added, and `expanded()` returns just those and the other rules. The search for stems only makes guesses, and each is compared with its rule before it's used.
 - The default target and the clean target have the names that `Options` gives them. The default one runs no command, and asks for exactly the outputs that no step reads.
-- The cleanup's list of files is exactly the outputs and the markers, so it has no file that steps only read.
+- The cleanup's list of files is exactly the outputs, the markers and the extra files, once each. It has no file that steps only read or await.
+- No extra file has a name that's refused for an output, such as a wildcard or a device.
 - The ending that's chosen for flags' names isn't in any rule's target, prerequisites or awaited files.
 
 For every list that it refuses, what the `Problem` says is true. For instance, both of two producers do write the file, and have the names that it gives them. So steps that have none of the problems are never refused.
@@ -175,6 +189,7 @@ Where the proofs stop:
 - That an unfinished step runs again, and that cleaning leaves no trace of it. Builds are stopped by failures and signals, and killed at each program that they call.
 - That a step's own input is left alone, with absolute paths, `..` and linked folders, and with make's `-B`, `-k`, `-j` and `-i`.
 - All that make does with lists and awaited files. The scripts use the real C compiler, lists of good and bad forms, every punctuation mark in a name, killed steps, and random projects that are compared with a model and with a fresh build. The only awk that was tried is mawk.
+- That cleaning removes the extra files and spares one that's a source by another path, with every punctuation mark in a name, and that extra files make no difference to building.
 - That steps with no list get a makefile with nothing of lists in it.
 - That similar steps are found. It's a heuristic, and a step that it misses keeps a rule of its own.
-- Size: 100,000 compile steps take about 2 seconds and 500 MB. Make compares each output with each input of its step that has the same file name, which for 1,000 of each takes about 2 seconds. With 5,000 lists of 50 headers, a make with nothing to do takes about a second, and checking a new list adds about 4 ms to its step.
+- Size: 100,000 compile steps take about 2 seconds and 500 MB. Make compares each output with each input of its step that has the same file name, which for 1,000 of each takes about 2 seconds. Cleaning compares extra files with sources in the same way, and removes 20,000 extra files in under a second. With 5,000 lists of 50 headers, a make with nothing to do takes about a second, and checking a new list adds about 4 ms to its step.
