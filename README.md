@@ -157,32 +157,36 @@ Or it fails with a `Problem`, which you can match or print:
 It also refuses a path along with a file inside it when either is an output or an extra file, a word with a line break, and the few names that make would misread. NOTES.md lists those. It can't tell that any other path is a folder, which only shows when make runs.
 
 ## What's proved
-For every list of steps that `plan` accepts:
-- No two steps write the same file, and there's no cycle of inputs and awaited files.
-- Each step has a rule that runs its command once, with each argument's words in their place. Each of its outputs is that rule's target or waits for it. The rule's prerequisites are exactly the inputs that the step mentions.
-- That rule's `dependency_list` is the one file that the step marks, if any, and its `awaited` is exactly the awaited files that aren't inputs. No step awaits a file without a list.
-- No step has two `:stdin`s or two `:stdout`s.
-- No file has two rules, or is an output of two. Every rule runs a step or has an output wait for its marker, and none has the name of the default target or the clean target.
-- Each step with several outputs or a list has a marker that lists its outputs, and that no step reads, awaits or writes. Its name begins with an output's, followed by `.marker`.
-- Putting the stems into the pattern rules gives exactly the rules that they replaced, with none lost or added, and `expanded()` returns just those and the other rules. The search for stems only makes guesses, and each is compared with its rule before it's used.
-- The default target and the clean target have the names that `Options` gives them. The default one runs no command, and asks for exactly the outputs that no step reads.
-- The cleanup's list of files is exactly the outputs, the markers and the extra files, once each. It has no file that steps only read or await.
-- No extra file has a name that's refused for an output, such as a wildcard or a device.
-- The ending that's chosen for flags' names isn't in any rule's target, prerequisites or awaited files.
+The proofs are about the data that `plan` and `expanded()` return. The makefile that `text()` writes from it, and all that make then does, are only tested.
 
-For every list that it refuses, what the `Problem` says is true. For instance, both of two producers do write the file, and have the names that it gives them. So steps that have none of the problems are never refused.
+Whenever `plan` accepts your steps:
+- No two steps write the same file, and no steps wait on each other in a cycle.
+- Each step has a rule that runs its command once, with its arguments in order. Each of its outputs is that rule's target or waits for it.
+- That rule's prerequisites are exactly the step's inputs. It also has exactly the step's dependency list, if any, and the awaited files that aren't inputs.
+- No step has two `:stdin`s or two `:stdout`s, or awaits a file without having a dependency list.
+- Each step with several outputs or a dependency list has a marker for just those outputs. No step mentions that file, and its name begins with an output's name and `.marker`.
+- No file has two rules, or is written by two. Every rule runs a step or makes an output wait for its marker.
+- Expanding the pattern rules gives exactly the rules that they replaced, with none lost or added. `expanded()` returns just those and the other rules.
+- The default target and the clean target have the names that `Options` gives them, and no other rule has either name. The default one runs no command, and asks for exactly the outputs that aren't any step's input.
+- The cleanup's files are exactly the outputs, the markers and the extra files, once each. An input or an awaited file is among them only if a step writes it.
+- Each extra file's path has passed the same checks as an output's.
+
+Whenever `plan` refuses your steps, the `Problem` is true. For instance, two steps that are blamed for writing one file both do write it. So steps that have none of the problems are never refused.
+
+It's also proved that the ending chosen for flags, usually `.unfinished`, is in no step's path.
 
 Where the proofs stop:
-- Apart from the choice of that ending, they're about the `BuildFile`'s fields and `expanded()`, and say nothing of `text()` or of what make does.
-- They take as given a path's canonical name, which names are refused, and how one word is quoted for the shell.
-- They cover the calls that return, and don't rule out a panic.
+- Files are told apart by their paths, so two paths that lead to one file on disk can count as two files. That `./a//b` is taken for `a/b` is only tested.
+- That a bad path, such as a wildcard, is refused is only tested. The proofs don't say which paths are bad, or rule out that an input with a bad path is just ignored.
+- How a word is quoted for the shell is only tested.
+- They don't rule out a panic.
 
 ## What's checked as it runs
 - That a reported cycle is real. The graph library finds it, and `plan` checks each link on every call and panics at a false one. Given that check, it's proved that each step in the report reads or awaits a file that the next writes, and that steps which could all run are never refused for a cycle. All 65,536 ways to link four steps are compared with a model, and none panics.
 - That each output is there and isn't a folder. The makefile checks that when make starts, and after the output's step.
 
 ## What's only tested
-- Canonical names, where every path of up to eight of `a`, `.` and `/` is compared with a model, a word's quoting, and that a program isn't taken for a shell keyword.
+- Which spellings are the same path, where every path of up to eight of `a`, `.` and `/` is compared with a model, a word's quoting, and that a program isn't taken for a shell keyword.
 - That bad names, words and programs are refused, and so is a path that's used as both a file and a folder.
 - `folders`, the cleanup's folders, and that no marker has a folder's name.
 - Everything about `text()`: its escapes, its check of the outputs, markers, folders, and the `all` and `clean` rules. The scripts in test/ run the real make on random projects, after edits, deletions and failures, with outputs that are missing, folders, symbolic or hard links, or dated in the past or the future, and with every punctuation mark in a name.
