@@ -48,3 +48,40 @@ Make succeeds with a stale or wrong result:
 These aren't named anywhere:
 - If a step writes the makefile and fails, the makefile is gone. If one of that step's sources is missing, `make clean` fails and removes nothing.
 - `plan` accepts a clean target with `=` in its name, but `make mode=clean` sets a variable and builds.
+
+## 2027-01-07, at cdc5452
+A second review of the same code, where the first didn't look. Its four bugs are still open, and aren't repeated here. I used a caller of my own, GNU make 4.3 and an 8 MB stack.
+
+These found nothing wrong: 600 random projects with odd names, markers, lists and awaited files, whose builds failed or were killed under mixes of `-i`, `-k`, `-j`, `-B`, `-O`, `-e`, `-n`, `-q` and `SHELL=/bin/bash`, and were then built again and compared with a model; Japanese and Cyrillic headers with the real compiler; programs with names such as `A=b`, `!` and `[[`; a list of 100,000 names; extra files with no steps; and a makefile that's written by a step with a list.
+
+### Bugs, worst first
+**1. A step that empties its output's folder and then fails can count as finished.**
+- Input: one step is `sh -ec 'rm -rf dist; mkdir dist; echo half > dist/app.js; exit 1'`, with the hidden output dist/app.js. Another copies that to c. Run `make -i`, and then `make`.
+- Right: the second make runs the step again and fails, as it does without the `rm` and `mkdir` (NOTES.md, rule 7 and the line on `make -i`). README.md only excepts a command that deletes its flag and is then *killed*.
+- Seen: "Nothing to be done", with exit 0. c holds "half", and `make -q` exits with 0.
+- It needs no `-i` if the output is a link to a folder. With `rm -rf dist; mkdir dist; ln -s ../assets dist/latest; exit 1`, the first make fails and the second succeeds with nothing to do.
+
+**2. Make crashes once the lists name about 175,000 different files in all.**
+- Input: each of 180 folders assets/N has 1,000 files. Each has the step `sh -ec 'echo "$2:" $1/* > $3; : > $2' sh assets/N out/N.pak out/N.d`, with the output out/N.pak and the list out/N.d. Run `make` twice.
+- Right: the second has nothing to do, as with 170 folders, where it takes 1.6 s. README.md gives no such limit, and speaks of 100,000 compile steps.
+- Seen: the first succeeds. After that, `make` and `make clean all` die of SIGSEGV and print nothing. `make clean` still works, and so does `make` with a 64 MB stack.
+- It also crashes with 60,000 compile steps that each list their source and one header of their own, but not with 50,000. I wrote those lists by hand.
+
+**3. `make -e` misses a change to an input that's a symbolic link.**
+- Input: the step is `cp l out/b`. Write x and y, link l to x, and run `make`. Then run `ln -sf y l` and `make -e`.
+- Right: out/b is a copy of y, as it is after a plain `make` (rule 5, and NOTES.md on a link's date).
+- Seen: "Nothing to be done", with exit 0, and out/b is still x.
+
+**4. A source that's dated in the future makes the makefile's own step run again and again.**
+- Input: the step is `cp mk.in Makefile`, with the hidden input conf, and mk.in holds the generated text. Build, and then run `touch -d '+3 sec' conf` and `make`.
+- Right: the step runs once (rule 5), or make stops and says why, as it does for a listed file that stays gone.
+- Seen: the step runs about 700 times, until the clock catches up, and make exits with 0. It also loops if conf is only in the step's list. With an input an hour ahead, `make` and `make clean` both ran until I killed them.
+- A makefile written by hand loops in the same way, so the owner may prefer to call this a limit.
+
+### For the owner to decide
+README.md allows each of these, but make succeeds with a wrong result in an ordinary setup:
+- **One project inside another.** Both makefiles come from this package. In sub, one step writes a.c and a.h, and a second writes lib.a. The outer step is `make -C sub`, with the hidden outputs sub/a.c, sub/a.h and sub/lib.a. Give the build SIGKILL while lib.a is half-written. The next make uses the half, and exits with 0. That's the settled limit on a command that deletes its flag, but here the package's own makefile does it, and the user can't see that. With sub/a.h named first, the step runs again.
+- **A precompiled header.** One step compiles src/p.h into gen/p.h.gch, which a `cc -Igen -Isrc -MMD` step awaits. The compiler lists neither file. After an edit to p.h, make renews the .gch, and the program keeps the old value.
+- **A link to a folder of headers.** One step links gen/asm to arch/x86 or arch/arm. A compile awaits gen/asm, and lists gen/asm/io.h. After the choice changes, make renews the link, and the program keeps the old header's value. The rule for awaited files allows that, but rule 9 reads as if it didn't.
+
+This one isn't named anywhere: if the environment has `short_name` or `step_number`, the steps' commands get another value. With `short_name=proj make`, it's empty.
