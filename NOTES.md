@@ -1,8 +1,7 @@
 # Notes
 
 ## Open questions about the spec
-- **Should an extra file that's a source be removed?** The ticket has cleaning remove each extra file, but rules 6 and 8 spare sources, and they win. Planning refuses an extra file that a step reads or awaits and no step writes. If it's such a file by another path to its folder, cleaning leaves it and fails.
-- **Should a marker or a flag give way to an extra file of the same name?** Today it doesn't, so building uses that file as its own, although it otherwise never looks for or removes an extra file. A new name would break rule 13: adding the extra file would rerun a finished step, or forget an unfinished one.
+None.
 
 ## Rules that must always hold
 1. No file has two producers.
@@ -61,3 +60,4 @@
 - If the step that writes the makefile lists a file that stays gone, it runs once for each make. If an earlier step that the makefile needs does, make would restart forever, so it stops at the second restart and names the list.
 - An extra file is treated as an output is when paths and folders are checked. So it can't hold, or be inside, another extra file or a file of any step.
 - An extra file may have the name of the default target or the clean target, since it gets no rule.
+- A marker doesn't give way to an extra file of the same name, so building uses that file as its own. Nor does a flag.
