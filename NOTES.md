@@ -10,7 +10,7 @@ None.
 4. Expanding the pattern rules gives exactly the original commands, and make runs them with exactly the arguments that I gave.
 5. After make succeeds, every output is there and up to date, even one of several that I had deleted, and no step has run twice.
 6. Cleaning removes every file that the build makes, and never a source.
-7. Make never succeeds on an output whose step didn't finish. A step that began and didn't succeed runs again on the next make that needs it, and so do its readers.
+7. Make never succeeds on an output whose step didn't finish, even under a newer makefile. Each output of a step that began and didn't succeed is made again on the next make that needs it, by whichever step now writes it, and its readers run too.
 8. Neither building nor cleaning removes or changes a file that's its step's own input.
 9. After make succeeds, every step is up to date with every file that its dependency list names.
 10. A list is only data. Nothing in it is run, no file is removed for being listed, and no list can stop cleaning.
@@ -35,7 +35,8 @@ None.
 - Only the first problem is reported. A cycle may not be the shortest, and steps are counted from 0.
 - The two target names can't be the same, or a file of any step. The default one can't begin with `.` or have a `%`.
 - A marker is named after its step's first output, with `_` added until no step uses that name. If the name is too long for the file system, make fails.
-- A flag is named after its step's only output, or its marker. Every flag's name gets `_` added until no step's path contains its ending, and a hash stands for a name of over 200 bytes. A hard link's copy is made under the flag's name with `.copy` added.
+- Each output and each marker has a flag, whose name is a dot, its own name and `.unfinished&`. A hash stands for a name of over 200 bytes. A hard link's copy is made under its flag's name with that ending twice.
+- A path can't be a flag's, since it would end with `&`. One with a folder whose name ends with `.unfinished&` is refused too.
 - `make -i` goes on after a failed command, as it's asked to, and the next make runs that step again.
 - `make -t` runs no recipe, so it neither removes a flag nor checks for a step's own input before it touches an output.
 - An output is touched when its step ends, whatever date its command gave it. If it can't be, as when it's another user's, an only output keeps its date and the build goes on.
@@ -44,15 +45,15 @@ None.
 - An input that's a folder only counts as changed when an entry is added to it or removed, and not when a file in it is edited.
 - If a step writes the makefile itself, that's an output like any other, and cleaning removes it.
 - A stem is a file's name up to any dot, or all of it, with any of its folders. A pattern needs two rules, and has at most one gap in each word.
-- A rule isn't factored if its target has a space, or one of its files has a `%`. Stems that need shell quotes aren't put with those that don't.
+- A rule isn't factored if its target has a space, one of its files has a `%`, or an output's name is over 200 bytes. Stems that need shell quotes aren't put with those that don't.
 - Cleaning also removes markers, and the outputs' folders if they're then empty, unless their paths are absolute or begin with `..`.
 - Make's built-in rules are off, and its flags aren't passed to a command that runs another make.
 - Changing a step's command doesn't make its outputs stale. To get that, give the step the makefile as a hidden input.
 - A step that marks the same file twice as its list has one list.
-- A step with a list has a marker, even if the list is its only output. The list is checked after the marker is made and before any output is used, and a bad one costs the step its marker. So asking make for just the marker doesn't check the list.
+- A step with a list has a marker, even if the list is its only output. The list is checked after the marker is made and before any output is used, and a bad one costs the step its marker and leaves it unfinished. So asking make for just the marker doesn't check the list.
 - An awaited file is treated as an input is when paths, folders and names are checked, and it's spared if it's also its step's output by another path. The default target still asks for an output that's only awaited.
 - In a list, blank lines before the rule are skipped, a rule needs a target, and a continued line's break separates names. The file may end at a continued line. A tab or a carriage return is a control character in a name.
-- A listed name can't be watched if a step couldn't read it (apart from `..` inside it), if it's the name of the default target or the clean target, or if it's over 4,095 bytes.
+- A listed name can't be watched if a step couldn't read it (apart from `..` or a flag's name inside it), if it's the name of the default target or the clean target, or if it's over 4,095 bytes.
 - A listed marker counts as an output of its step.
 - A listed symbolic link that leads nowhere is gone. A step that keeps listing a file that's gone runs on every make.
 - Lists are read afresh by each make. So one that has been spoiled, or that a new makefile shows to have a missed dependency, makes its step run again.
@@ -60,4 +61,4 @@ None.
 - If the step that writes the makefile lists a file that stays gone, it runs once for each make. If an earlier step that the makefile needs does, make would restart forever, so it stops at the second restart and names the list.
 - An extra file is treated as an output is when paths and folders are checked. So it can't hold, or be inside, another extra file or a file of any step.
 - An extra file may have the name of the default target or the clean target, since it gets no rule.
-- A marker doesn't give way to an extra file of the same name, so building uses that file as its own. Nor does a flag.
+- A marker doesn't give way to an extra file of the same name, so building uses that file as its own.

@@ -82,7 +82,7 @@ The program gets each word exactly as you wrote it, so `$(CC)`, `*` and `&&` are
 
 An output is a file or a symbolic link, and is removed just before its step runs. If the command doesn't write it, or a folder is there, make fails and names it. The folder is left for you to remove. A hard link is replaced by a copy, since it has no date of its own.
 
-From when a step begins until it succeeds, a hidden *flag* such as `out/.a.o.unfinished` stands beside its output. So a step that failed or was killed, even by SIGKILL, runs again whatever it left, and then so do its readers. Cleaning removes flags too.
+From when a step begins until it succeeds, a hidden *flag* such as `out/.a.o.unfinished&` stands beside each of its outputs. So a step that failed or was killed, even by SIGKILL, runs again whatever it left, and then so do its readers. That holds under a new makefile too, for whichever step now writes the output. Cleaning removes flags.
 
 An output is its step's *own input* if the two paths end in the same file name and their folders are the same folder on disk, as with `cp src/a out/a` when `out` is a link to `src`. Make never removes such a file. It names both paths and stops without running the command, and `make clean` removes everything else and then fails. An output that's only a link to its input is fine.
 
@@ -131,7 +131,8 @@ Each is a single path, and never a wildcard. Cleaning treats it as it does an ou
 - As with an input, an edit to a listed file while its step is running may go unnoticed.
 - With `:stdin` or `:stdout`, `echo` is the shell's own, and may read backslashes as escapes. Use `printf`.
 - A command that needs the shell fails if it's over 128 KB. One with `:stdin` or `:stdout` needs it, and so does every command under `make -i`.
-- A file that no step mentions is overwritten, and later removed, if it has a marker's name or another name that the build keeps for itself. Those are names such as `a.marker`, `.a.unfinished` and `.a.unfinished.copy`. That goes for an extra file too.
+- A file that no step mentions is overwritten, and later removed, if it has the name of a marker or a flag, such as `a.marker` or `.a.unfinished&`. That goes for an extra file with a marker's name too.
+- Cleaning only knows the makefile's own steps. It leaves an output or a marker that only an older makefile had, along with its flag and its folder.
 - An output that's a source by any other name is removed, as when an input is a symbolic link to the output, or only another step reads the source. Just a step's own input is protected.
 - An extra file is removed even if an input is a symbolic link to it, or a dependency list names it.
 - A command sees its flag if it lists the hidden files in its output's folder. If it deletes the flag and is then killed, the next make may accept its output.
@@ -173,7 +174,7 @@ Whenever `plan` accepts your steps:
 
 Whenever `plan` refuses your steps, the `Problem` is true. For instance, two steps that are blamed for writing one file both do write it. So steps that have none of the problems are never refused.
 
-It's also proved that the ending chosen for flags, usually `.unfinished`, is in no step's path.
+It's also proved that a flag's path, as the package works it out, is never a path that a step may use, or one of that path's folders. That the makefile's shell lines work out the same path is only tested.
 
 Where the proofs stop:
 - Files are told apart by their paths, so two paths that lead to one file on disk can count as two files. That `./a//b` is taken for `a/b` is only tested.
@@ -190,7 +191,7 @@ Where the proofs stop:
 - That bad names, words and programs are refused, and so is a path that's used as both a file and a folder.
 - `folders`, the cleanup's folders, and that no marker has a folder's name.
 - Everything about `text()`: its escapes, its check of the outputs, markers, folders, and the `all` and `clean` rules. The scripts in test/ run the real make on random projects, after edits, deletions and failures, with outputs that are missing, folders, symbolic or hard links, or dated in the past or the future, and with every punctuation mark in a name.
-- That an unfinished step runs again, and that cleaning leaves no trace of it. Builds are stopped by failures and signals, and killed at each program that they call.
+- That an unfinished step runs again, and that cleaning leaves no trace of it. Builds are stopped by failures and signals, killed at each program that they call, and taken up by makefiles with other steps.
 - That a step's own input is left alone, with absolute paths, `..` and linked folders, and with make's `-B`, `-k`, `-j` and `-i`.
 - All that make does with lists and awaited files. The scripts use the real C compiler, lists of good and bad forms, every punctuation mark in a name, killed steps, and random projects that are compared with a model and with a fresh build. The only awk that was tried is mawk.
 - That cleaning removes the extra files and spares one that's a source by another path, with every punctuation mark in a name, and that extra files make no difference to building.

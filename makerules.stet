@@ -436,27 +436,21 @@ pub fn BuildFile.expanded(self) -> List<Rule> {
 // The makefile, for GNU make. Its paths are relative to the folder that make runs in.
 pub fn BuildFile.text(self) -> Text {
   all_rules = @expanded()
-  flag_suffix = flags.choose_suffix(all_rules)
-  all_flags = all_rules.filter_map(rule => if rule.outputs.is_empty() {
-    none
-  } else {
-    flags.for_target(rule.target, flag_suffix)
-  })
-
+  all_flags = all_rules.flat_map(flags.for_rule)
   groups = all_rules.flat_map(namesakes.in_rule)
   is_guarded = not groups.is_empty()
 
   var sections: List<Text> = [makefile.phony(@default_rule)]
   for rule in @patterns { sections.push(makefile.pattern_rule(rule, is_guarded)) }
   for rule in @rules { sections.push(makefile.rule(rule, is_guarded)) }
-  sections.push(makefile.forced_steps(all_rules, flag_suffix))
+  sections.push(makefile.forced_steps(all_rules))
   if is_guarded { sections.push(makefile.namesake_checks(all_rules)) }
   if all_rules.any(rule => rule.dependency_list is not none) {
-    sections.push(makefile.lists(all_rules, @default_rule.target, @cleanup.target, flag_suffix))
+    sections.push(makefile.lists(all_rules, @default_rule.target, @cleanup.target))
   }
 
   for folder in @folders { sections.push(makefile.folder(folder)) }
   extra_groups = namesakes.of_extra_files(@cleanup.files, all_rules)
   sections.push(makefile.clean(@cleanup, all_flags, groups, extra_groups))
-  makefile.file(sections, flag_suffix)
+  makefile.file(sections)
 }

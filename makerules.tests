@@ -11,14 +11,17 @@ test "a whole makefile" {
     unexport MAKEFLAGS
     .SUFFIXES:
     .DELETE_ON_ERROR:
-    flag_suffix = .unfinished
+    flag_suffix = .unfinished&
     short_name =
     quoted_target = '$(subst ','\\'',$@)'
-    find_flag = name=$$\{target\\#\\#*/}; \\
-      flag=$$\{target%"$$name"}."$(or $(short_name),$$name)"$(flag_suffix)
-    begin_step = target=$(quoted_target); $(find_flag); : > "$$flag"; begin() \{ for file; do \\
+    last_part_of = $$\{$1\\#\\#*/}
+    flag_of = "$$\{$1%"$(last_part_of)"}.$(or $2,$(last_part_of))$(flag_suffix)"
+    target_flag = $(call flag_of,target,$(short_name))
+    output_flag = $(call flag_of,file,$(value 1))
+    begin_step = target=$(quoted_target); : > $(target_flag); begin() \{ \\
+      for file; do : > $(output_flag); done; for file; do \\
       if test -e "$$file" || test -h "$$file"; then exec rm -f -- "$$@"; fi; done; }; begin
-    check_outputs = check() \{ target=$(quoted_target); $(find_flag); status=0; for file; do \\
+    check_outputs = check() \{ status=0; for file; do \\
       case $$file in /*) path=$$file;; *) path=./$$file;; esac; \\
       if test ! -e "$$file" && test ! -h "$$file"; then \\
         status=1; printf "%s: its step didn't write it\\n" "$$file" >&2; \\
@@ -27,18 +30,21 @@ test "a whole makefile" {
       else \\
         if test -n "$$(find "$$path" -prune -links +1)"; then \\
           printf "%s: making this hard link a copy, with a date of its own\\n" "$$file" >&2; \\
-          rm -f -- "$$flag.copy" && cp -pPR -- "$$path" "$$flag.copy" && \\
-            rm -f "$$path" && mv -- "$$flag.copy" "$$path" || return; \\
+          copy=$(output_flag)"$(flag_suffix)"; rm -f -- "$$copy" && cp -pPR -- "$$path" "$$copy" && \\
+            rm -f "$$path" && mv -- "$$copy" "$$path" || return; \\
         fi; touch -ch "$$path"; \\
       fi; done; return $$status; }; check
-    end_step = \{ target=$(quoted_target); $(find_flag); test ! -s "$$flag" && \\
-      rm -f -- "$$flag.copy" "$$flag" && if test "$$\{target%"$$name"}." -nt "$$target"; then \\
-        touch -ch -- "$$\{target%"$$name"}./$$name" 2>/dev/null || true; fi; }
+    end_step = target=$(quoted_target) && end() \{ test ! -s $(target_flag) || return; \\
+      for file; do flag=$(output_flag); set -- "$$@" "$$flag$(flag_suffix)" "$$flag"; shift; done; \\
+      rm -f -- "$$@" $(target_flag) || return; \\
+      for flag; do if test "$$\{flag%"$(call last_part_of,flag)"}." -nt "$$target"; then \\
+        case $$target in -) target=./-;; esac; touch -ch -- "$$target" 2>/dev/null; break; \\
+      fi; done; true; } && end
     force_unless_file = $(if $(wildcard $1),$(if $(wildcard $1/.), \\
       $(shell test -h './$(subst ','\\'',$(subst \\,,$1))' || echo .FORCE)),.FORCE)
     force_if = $(if $(wildcard $1),.FORCE)
     ifneq ($(findstring i,$(filter-out --% -I% -O%,$(firstword $(MFLAGS)))),)
-    .SHELLFLAGS = -c '$(SHELL) -c "$$1" || \{ status=$$?; target=$$0; $(find_flag); \\
+    .SHELLFLAGS = -c '$(SHELL) -c "$$1" || \{ status=$$?; target=$$0; flag=$(target_flag); \\
       test ! -e "$$flag" || echo failed > "$$flag"; exit $$status; }' $(quoted_target)
     ifneq ($(filter-out 1,$(MAKE_RESTARTS)),)
     force_if =
@@ -54,7 +60,7 @@ test "a whole makefile" {
     app: gen/a.c
     --->@$(begin_step) app
     --->cc ./gen/a.c -o app
-    --->@$(check_outputs) app && $(end_step)
+    --->@$(check_outputs) app && $(end_step) app
 
     gen/a.c.marker: a.y
     --->@$(begin_step) gen/a.c gen/a.h
@@ -62,13 +68,15 @@ test "a whole makefile" {
     --->yacc a.y gen/a.c
     --->@touch gen/a.c.marker
     --->@$(check_outputs) gen/a.c gen/a.h
-    --->@$(end_step)
+    --->@$(end_step) gen/a.c gen/a.h
     --->@touch -ch -- gen/a.c gen/a.h
 
     # Run a step if it didn't finish, or if one of its outputs is missing or is a folder.
-    app: $(call force_unless_file,app) $(call force_if,.app.unfinished)
+    app: $(call force_unless_file,app) $(call force_if,.app.unfinished&)
     gen/a.c.marker: $(call force_unless_file,gen/a.c) $(call force_unless_file,gen/a.h) \\
-        $(call force_if,gen/.a.c.marker.unfinished)
+        $(call force_if,gen/.a.c.unfinished&) \\
+        $(call force_if,gen/.a.h.unfinished&) \\
+        $(call force_if,gen/.a.c.marker.unfinished&)
     .PHONY: .FORCE
 
     gen/a.c.marker: | gen/.
@@ -77,7 +85,7 @@ test "a whole makefile" {
 
     clean:
     --->@rm -f app gen/a.c.marker gen/a.c gen/a.h 2>/dev/null || true
-    --->@for flag in .app.unfinished gen/.a.c.marker.unfinished ; do test ! -e "$$flag" || rm -f "$$flag.copy" "$$flag"; done 2>/dev/null || true
+    --->@for flag in '.app.unfinished&' 'gen/.a.c.unfinished&' 'gen/.a.h.unfinished&' 'gen/.a.c.marker.unfinished&' ; do test ! -e "$$flag" || set -- "$$@" "$$flag.unfinished&" "$$flag"; done; test $$# = 0 || rm -f "$$@" 2>/dev/null || true
     --->@rmdir gen 2>/dev/null || true
     --->rm -f app gen/a.c.marker gen/a.c gen/a.h
     .PHONY: clean
@@ -310,7 +318,7 @@ test "an awaited file's name is checked and kept clear, as an input's is" {
   expect plan([awaiting("a", "clean")]) fails :target_is_taken("clean")
   expect plan([awaiting("a", "gen"), copy_step("v", "gen/v.h")]) fails :file_is_folder("gen", _)
   expect plan([awaiting("a", "a.o.marker")]).markers[0].file == "a.o.marker_"
-  expect plan([awaiting("a", ".unfinished")]).text().contains("flag_suffix = .unfinished_\n")
+  expect plan([awaiting("a", ".a.o.unfinished&")]) fails :bad_path(_, _, :bad_end)
 }
 
 fn plan_with_extras(extra_files: List<Text>) -> BuildFile {

@@ -63,12 +63,14 @@ pub fn for_rules(target: Str, all_rules: [Rule], extras: [Text] = []) -> Cleanup
 // Make stops at the first line that fails. So everything that can be removed goes quietly first,
 // and the last lines fail if something is left, such as a folder where an output should be.
 //
-// The flags go after the files, so that a half-written file is never there without its flag.
+// The flags go after the files, so that a half-written file is never there without its flag. A
+// hard link's copy may be beside one.
 pub fn Cleanup.rule(self, flags: [Text] = []) -> Rule {
-  remove_flag = `; do test ! -e "$flag" || rm -f "$flag.copy" "$flag"; done`
+  add_flag = `set -- "$@" "$flag` + paths.flag_suffix + `" "$flag"`
+  remove_flags = `; do test ! -e "$flag" || ` + add_flag + `; done; test $# = 0 || rm -f "$@"`
   quietly: List<Text> = ["2>/dev/null", "||", "true"]
   recipe = lines(["@rm", "-f"], @files, quietly)
-    + lines(["@for", "flag", "in"], flags, [remove_flag] + quietly)
+    + lines(["@for", "flag", "in"], flags, [remove_flags] + quietly)
     + lines(["@rmdir"], @folders, quietly)
     + lines(["rm", "-f"], @files, [])
   Rule { target: @target, prerequisites: [], recipe }

@@ -45,9 +45,9 @@ const watching_definitions = [
 
 // Make expands a whole recipe before it runs any of it. So a new list is checked by another rule,
 // named by the step's key, which waits for the marker and which the outputs wait for. If the list
-// is bad, that removes the marker and fails.
+// is bad, that puts the step's flags back, removes the marker and fails.
 //
-// The step's flag is gone by then. A parallel make may start every other step before it comes back
+// The flags are gone by then. A parallel make may start every other step before it comes back
 // to this one, and they'd all run again if it were stopped. The next make checks the list anyway.
 const checking_definitions = [
   `note_new_list = $(if $(findstring n,$(filter-out --% -I% -O%,$(firstword $(MFLAGS)))),, \`,
@@ -55,7 +55,9 @@ const checking_definitions = [
   `as_shell_word = '$(subst [,%,$(subst *, ,$(subst ','\'',$1)))'`,
   `quoted_list = $(call as_shell_word,$($1file))`,
   `reload_list = $(eval $1names :=)$(if $(call load_lists,$1 $(quoted_list) '',),)`,
-  `refuse_list = rm -f -- '$(subst ','\'',$<)'; false`,
+  `write_flag = $(file >$(if $(filter /%,$1),,./)$(subst [,%,$(subst *, ,$1)))`,
+  `refuse_list = $(foreach path,$($1flags),$(call write_flag,$(path))) \`,
+  `  rm -f -- '$(subst ','\'',$<)'; false`,
   `report_missed = printf '%s: another step makes %s, so it has to be awaited or be an input\n' \`,
   `  $(quoted_list) $(call as_shell_word,$(firstword $(missed_files))) >&2;`,
   `judge_list = $(stop_restarting)$(if $($1names), \`,
@@ -74,18 +76,12 @@ const restart_definitions = [
 
 // The section for all of the steps that have lists. It's skipped if make is only to clean, so that
 // no list can stop that, even by way of a step that writes the makefile.
-pub fn lists(
-  all_rules: [Rule],
-  default_target: Text,
-  clean_target: Text,
-  flag_suffix: Str,
-) -> Text {
+pub fn lists(all_rules: [Rule], default_target: Text, clean_target: Text) -> Text {
   var keys = List<Text>(), arguments = List<Text>(), steps = List<Text>()
   for number, rule in all_rules {
     list = rule.dependency_list else continue
     key = "list//{number}/"
-    flag = flags.for_target(rule.target, flag_suffix)
-    arguments.push("{key} {shlex.quote(list)} {shlex.quote(flag)}")
+    arguments.push("{key} {shlex.quote(list)} {shlex.quote(flags.for_file(list))}")
     steps.push(watch(rule, list, key))
     keys.push(key)
   }
@@ -121,6 +117,7 @@ fn watch(rule: Rule, list: Text, key: Str) -> Text {
     "\n",
     file_variable("{key}file", [list]),
     file_variable("{key}outputs", rule.outputs + [rule.target]),
+    file_variable("{key}flags", flags.for_rule(rule)),
     file_variable("{key}inputs", rule.prerequisites),
     file_variable("{key}awaited", rule.awaited),
     "{name(rule.target, :target)}: $(call with_list,{key},watched_files)\n",

@@ -7,6 +7,7 @@ import ./cleanup { Cleanup }
 import ./flags
 import ./folders { Folder }
 import ./namesakes { Namesakes }
+import ./paths
 import ./patterns { PatternRule, Template }
 import ./rules { Rule, operand }
 
@@ -24,25 +25,33 @@ const settings = """
 
 const quoted_target = `quoted_target = '$(subst ','\'',$@)'`
 
-// Sets the shell's $flag from its $target, as flags.for_target would.
-const find_flag = [
-  `find_flag = name=$${target\#\#*/};`,
-  `  flag=$${target%"$$name"}."$(or $(short_name),$$name)"$(flag_suffix)`,
-].join(" \\\n")
+// Shell words for flags, as flags.for_file would give them. `flag_of` takes the name of a shell
+// variable that holds a path, and any short name. A line that's about an output with a short name
+// gives that in a call.
+const flag_words = [
+  `last_part_of = $${$1\#\#*/}`,
+  `flag_of = "$${$1%"$(last_part_of)"}.$(or $2,$(last_part_of))$(flag_suffix)"`,
+  `target_flag = $(call flag_of,target,$(short_name))`,
+  `output_flag = $(call flag_of,file,$(value 1))`,
+].join("\n")
 
-// Writes an empty flag, and then removes the outputs, or one that was left from an earlier build
+// Writes empty flags, and then removes the outputs, or one that was left from an earlier build
 // would pass for new. That fails for a folder, which may hold sources.
 const begin_step = [
-  `begin_step = target=$(quoted_target); $(find_flag); : > "$$flag"; begin() { for file; do`,
+  `begin_step = target=$(quoted_target); : > $(target_flag); begin() {`,
+  `  for file; do : > $(output_flag); done; for file; do`,
   `  if test -e "$$file" || test -h "$$file"; then exec rm -f -- "$$@"; fi; done; }; begin`,
 ].join(" \\\n")
 
-// Removes the flag unless a failure is noted in it. That changes the folder's date, and the step
-// may read that folder by another name, so the target mustn't be left older.
+// Removes the flags unless a failure is noted. That changes their folders' dates, and the step may
+// read one of those by another name, so the target mustn't be left older.
 const end_step = [
-  `end_step = { target=$(quoted_target); $(find_flag); test ! -s "$$flag" &&`,
-  `  rm -f -- "$$flag.copy" "$$flag" && if test "$${target%"$$name"}." -nt "$$target"; then`,
-  `    touch -ch -- "$${target%"$$name"}./$$name" 2>/dev/null || true; fi; }`,
+  `end_step = target=$(quoted_target) && end() { test ! -s $(target_flag) || return;`,
+  `  for file; do flag=$(output_flag); set -- "$$@" "$$flag$(flag_suffix)" "$$flag"; shift; done;`,
+  `  rm -f -- "$$@" $(target_flag) || return;`,
+  `  for flag; do if test "$${flag%"$(call last_part_of,flag)"}." -nt "$$target"; then`,
+  `    case $$target in -) target=./-;; esac; touch -ch -- "$$target" 2>/dev/null; break;`,
+  `  fi; done; true; } && end`,
 ].join(" \\\n")
 
 // With -i, make goes on to the end of a recipe whose command has failed. So each line is then run
@@ -50,7 +59,7 @@ const end_step = [
 // its flag would restart make forever, so flags don't count from the second restart on.
 const note_ignored_failures = [
   `ifneq ($(findstring i,$(filter-out --% -I% -O%,$(firstword $(MFLAGS)))),)`,
-  `.SHELLFLAGS = -c '$(SHELL) -c "$$1" || { status=$$?; target=$$0; $(find_flag); \`,
+  `.SHELLFLAGS = -c '$(SHELL) -c "$$1" || { status=$$?; target=$$0; flag=$(target_flag); \`,
   `  test ! -e "$$flag" || echo failed > "$$flag"; exit $$status; }' $(quoted_target)`,
   `ifneq ($(filter-out 1,$(MAKE_RESTARTS)),)`,
   `force_if =`,
@@ -68,8 +77,9 @@ const note_ignored_failures = [
 // to do that doesn't stop the build, as a command may leave a file that belongs to another user.
 //
 // A hard link shares its date with another file, which may be a source. So it becomes a copy first.
+// That's made under a name with two flag suffixes, which is no file's and no flag's.
 const check_outputs = [
-  `check_outputs = check() { target=$(quoted_target); $(find_flag); status=0; for file; do`,
+  `check_outputs = check() { status=0; for file; do`,
   `  case $$file in /*) path=$$file;; *) path=./$$file;; esac;`,
   `  if test ! -e "$$file" && test ! -h "$$file"; then`,
   `    status=1; printf "%s: its step didn't write it\n" "$$file" >&2;`,
@@ -78,8 +88,8 @@ const check_outputs = [
   `  else`,
   `    if test -n "$$(find "$$path" -prune -links +1)"; then`,
   `      printf "%s: making this hard link a copy, with a date of its own\n" "$$file" >&2;`,
-  `      rm -f -- "$$flag.copy" && cp -pPR -- "$$path" "$$flag.copy" &&`,
-  `        rm -f "$$path" && mv -- "$$flag.copy" "$$path" || return;`,
+  `      copy=$(output_flag)"$(flag_suffix)"; rm -f -- "$$copy" && cp -pPR -- "$$path" "$$copy" &&`,
+  `        rm -f "$$path" && mv -- "$$copy" "$$path" || return;`,
   `    fi; touch -ch "$$path";`,
   `  fi; done; return $$status; }; check`,
 ].join(" \\\n")
@@ -94,9 +104,10 @@ const force_unless_file = [
 const force_if = `force_if = $(if $(wildcard $1),.FORCE)`
 
 const step_definitions = [
+  "flag_suffix = {paths.flag_suffix}",
   "short_name =",
   quoted_target,
-  find_flag,
+  flag_words,
   begin_step,
   check_outputs,
   end_step,
@@ -198,19 +209,50 @@ fn recipe_line(words: [Text]) -> Text { "\t{words.join(" ")}\n" }
 
 fn recipe_text(text: Str) -> Text { text.replace("$", "$$") }
 
+// Some of a step's outputs, as shell words. One whose flag has a short name is in a batch by
+// itself.
+data Batch { words: List<Text>, short_name: Text? = none }
+
+fn batches_of(words: [Text]) -> List<Batch> {
+  words.chunks(max_outputs_per_line).map(chunk => Batch { words: chunk })
+}
+
+fn output_batches(outputs: [Text]) -> List<Batch> {
+  var ordinary = List<Text>(), long = List<Batch>()
+  for file in outputs {
+    word = recipe_text(shlex.quote(file))
+    short_name = flags.short_name(file)
+    if short_name is none {
+      ordinary.push(word)
+    } else {
+      long.push(Batch { words: [word], short_name })
+    }
+  }
+
+  batches_of(ordinary) + long
+}
+
+// The command that passes the batch to the shell function in one of the makefile's variables.
+fn Batch.command(self, variable: Str) -> Text {
+  reference = if @short_name is some(short) { "call {variable},{short}" } else { "{variable}" }
+  "$({reference}) {@words.join(" ")}"
+}
+
+fn batch_lines(variable: Str, outputs: [Batch]) -> List<Text> {
+  outputs.map(batch => "\t@{batch.command(variable)}\n")
+}
+
 // Puts the beginning of a step before a recipe's lines, and its check and its end after them.
-fn checked(lines: [Text], outputs: [Text], has_list: Bool = false) -> Text {
-  batches = outputs.chunks(max_outputs_per_line).map(batch => batch.join(" "))
-  var recipe = batches.map(batch => recipe_line(["@$(begin_step)", batch])) + lines
+fn checked(lines: [Text], outputs: [Batch], has_list: Bool = false) -> Text {
+  var recipe = batch_lines("begin_step", outputs) + lines
   if has_list { recipe.push(recipe_line(["$(note_new_list)"])) }
-  if outputs is [output] and not has_list {
-    recipe.push(recipe_line(["@$(check_outputs)", output, "&& $(end_step)"]))
-  } else if not outputs.is_empty() {
-    recipe += batches.map(batch => recipe_line(["@$(check_outputs)", batch]))
-    recipe.push(recipe_line(["@$(end_step)"]))
+  if outputs is [only] and only.words.size == 1 and not has_list {
+    recipe.push("\t@{only.command("check_outputs")} && {only.command("end_step")}\n")
+  } else {
+    recipe += batch_lines("check_outputs", outputs) + batch_lines("end_step", outputs)
 
     // That may have touched the marker.
-    recipe += batches.map(batch => recipe_line(["@touch -ch --", batch]))
+    recipe += outputs.map(batch => recipe_line(["@touch -ch --"] + batch.words))
   }
 
   recipe.join("")
@@ -224,7 +266,7 @@ fn recipe_lines(rule: Rule) -> List<Text> {
 pub fn rule(rule: Rule, is_guarded: Bool = false) -> Text {
   prerequisites = rule.prerequisites.map(file => name(file, :prerequisite))
     + order_only(rule.awaited.map(file => name(file, :order_only)))
-  outputs = rule.outputs.map(file => recipe_text(shlex.quote(file)))
+  outputs = output_batches(rule.outputs)
   recipe =
     guard(is_guarded) + checked(recipe_lines(rule), outputs, rule.dependency_list is not none)
   "{name(rule.target, :target)}:{after_colon(prerequisites)}{recipe}"
@@ -237,7 +279,7 @@ pub fn pattern_rule(rule: PatternRule, is_guarded: Bool) -> Text {
   prerequisites = pattern.prerequisites.map(file => name_pattern(file, :prerequisite))
     + order_only(pattern.awaited.map(file => name_pattern(file, :order_only)))
   lines = pattern.recipe.map(line => recipe_line(line.map(word_pattern)))
-  outputs = pattern.outputs.map(file => quoted_pattern(file, rule.stems))
+  outputs = batches_of(pattern.outputs.map(file => quoted_pattern(file, rule.stems)))
   recipe = guard(is_guarded) + checked(lines, outputs, pattern.dependency_list is not none)
   "{targets}: {name_pattern(pattern.target, :target)}:{after_colon(prerequisites)}{recipe}"
 }
@@ -289,15 +331,14 @@ pub fn folder(folder: Folder) -> Text {
 // Dates don't show that a step didn't finish, that a folder is in an output's place, or that one of
 // a marker's outputs has been deleted. So the step is forced to run, which fails if a folder is in
 // the way.
-pub fn forced_steps(all_rules: [Rule], flag_suffix: Str) -> Text {
+pub fn forced_steps(all_rules: [Rule]) -> Text {
   var text =
     "# Run a step if it didn't finish, or if one of its outputs is missing or is a folder.\n"
   for rule in all_rules {
     if rule.outputs.is_empty() { continue }
     target = name(rule.target, :target)
-    flag = escaped(flags.for_target(rule.target, flag_suffix), :wildcard)
     var checks = rule.outputs.map(output => "$(call force_unless_file,{name(output, :wildcard)})")
-    checks.push("$(call force_if,{flag})")
+    checks += flags.for_rule(rule).map(flag => "$(call force_if,{escaped(flag, :wildcard)})")
     text.add("{target}:{after_colon(checks)}")
     if flags.short_name(rule.target) is some(short) {
       text.add("{target}: private short_name = {short}\n")
@@ -308,13 +349,11 @@ pub fn forced_steps(all_rules: [Rule], flag_suffix: Str) -> Text {
 }
 
 // A whole makefile, whose default goal is the target of the first section.
-pub fn file(sections: [Text], flag_suffix: Str) -> Text {
+pub fn file(sections: [Text]) -> Text {
   body = sections.join("\n")
   used = Variable.all.filter(variable => body.contains("$({variable.name})"))
   var definitions = used.map(variable => "{variable.name} := {variable.definition}\n")
-  if body.contains("$(check_outputs)") {
-    definitions.push("flag_suffix = {flag_suffix}\n{step_definitions}\n")
-  }
+  if body.contains("$(call force_if,") { definitions.push("{step_definitions}\n") }
 
   if body.contains("$(refuse_own_inputs)") or body.contains("\nall_namesakes = ") {
     definitions.push("{own_input_definitions}\n")

@@ -5,7 +5,7 @@ test "a name is escaped for where it stands" {
 }
 
 test "a variable is defined only if it's used" {
-  text = file([rule(Rule { target: "a=b", prerequisites: [], recipe: [] })], ".unfinished")
+  text = file([rule(Rule { target: "a=b", prerequisites: [], recipe: [] })])
   expect text.ends_with(".DELETE_ON_ERROR:\nchar_equals := =\n\na$(char_equals)b:\n")
 }
 
@@ -17,9 +17,14 @@ test "a long list goes on over several lines, and loses nothing" {
 
 test "every output is removed and checked, over as many lines as that takes" {
   outputs = List.filled_by(60, at => "file{at}")
-  lines = checked(["\tgen\n"], outputs).lines()
-  expect lines.size == 11 and lines[3] == "\tgen" and lines[7] == "\t@$(end_step)"
-  for (start, program) in [(0, "$(begin_step)"), (4, "$(check_outputs)"), (8, "touch -ch --")] {
+  lines = checked(["\tgen\n"], batches_of(outputs)).lines()
+  expect lines.size == 13 and lines[3] == "\tgen"
+  for (start, program) in [
+    (0, "$(begin_step)"),
+    (4, "$(check_outputs)"),
+    (7, "$(end_step)"),
+    (10, "touch -ch --"),
+  ] {
     expect lines[start..start + 3].map(line => line.trim_prefix("\t@{program} ")).join(" ")
       == outputs.join(" ")
   }

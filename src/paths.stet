@@ -8,6 +8,7 @@ pub table Flaw | reason: Str {
   has_wildcard | "make would treat its *, ?, [ or \\ as part of a wildcard"
   bad_start    | "make treats a leading ~ as a home folder, and a leading -l as a library"
   bad_end      | "make misreads a name that ends with a space, & or )"
+  inside_flag  | "one of its folders has a name that's kept for the flags of unfinished steps"
   is_special   | "it's the name of a special target"
   is_device    | "it's a device, which cleaning would remove"
   not_a_goal   | "make passes over a leading . or a % when it chooses its default target"
@@ -21,10 +22,16 @@ pub const special_targets: List<Text> = [
   ".WAIT",
 ]
 
+// What the name of a flag ends with. No path that a step may use does, and nor do its folders.
+pub const flag_suffix = ".unfinished&"
+const flag_folder = "{flag_suffix}/"
+
 const wildcards = ascii_set("*?[\\")
 
 // Returns the path without its "." parts and repeated slashes.
 pub fn canonical(path: Str) -> Text fails Flaw {
+  claim if succeeds { is_clear_of_flags(result) }
+
   if path.split('/').last() is some("" | "." | "..") { fail :not_a_file }
 
   var name = if path.starts_with("/") { "/" } else { "" }
@@ -37,7 +44,27 @@ pub fn canonical(path: Str) -> Text fails Flaw {
   }
 
   if flaw_for_make(name) is some(flaw) { fail flaw }
+  if name.contains(flag_folder) { fail :inside_flag }
+  proof no_flag_in(name)
   name
+}
+
+pub spec fn is_clear_of_flags(name: Text) -> Bool {
+  every flag: Text {
+    if flag.ends_with(flag_suffix) { name != flag and not is_inside(name, flag) }
+  }
+}
+
+proof fn no_flag_in(name: Text) {
+  require name.bytes.last() is not some('&'), not name.contains(flag_folder)
+  claim is_clear_of_flags(name)
+
+  prove every flag: Text {
+    if flag.ends_with(flag_suffix) and is_inside(name, flag) {
+      name.bytes[flag.size - flag_suffix.size..flag.size + 1] == flag_folder.bytes
+        and appears_at(name.bytes, flag_folder.bytes, flag.size - flag_suffix.size)
+    }
+  }
 }
 
 pub spec fn is_refused(path: Str, flaw: Flaw) -> Bool {

@@ -5,6 +5,7 @@
 // patterns.factor checks.
 
 import xxh
+import ./flags
 import ./patterns { Member, Pattern, Proposal, Template }
 import ./rules { Rule }
 
@@ -32,12 +33,13 @@ pub fn propose(rules: [Rule]) -> List<Proposal> {
 }
 
 // In a pattern rule, make takes a % for the gap, and splits a target at its spaces to find the
-// stem.
+// stem. A flag's short name can't be worked out from a stem.
 fn can_be_factored(rule: Rule) -> Bool {
   not rule.target.has(' ')
     and not rule.target.has('%')
     and rule.prerequisites.all(file => not file.has('%'))
     and rule.awaited.all(file => not file.has('%'))
+    and rule.outputs.all(file => flags.short_name(file) is none)
 }
 
 fn shape(rule: Rule) -> List<Int> {
