@@ -37,6 +37,8 @@ None.
 - A marker is named after its step's first output, with `_` added until no step uses that name. If the name is too long for the file system, make fails.
 - Each output and each marker has a flag, whose name is a dot, its own name and `.unfinished&`. A hash stands for a name of over 200 bytes. A hard link's copy is made under its flag's name with that ending twice.
 - A path can't be a flag's, since it would end with `&`. One with a folder whose name ends with `.unfinished&` is refused too.
+- When a step fails, its flags are put back wherever its outputs' folders still are. If its command left one of those read-only and without the flag, the folder is made writable for that.
+- A shell starts each command, so make reports one that's killed by a signal as an exit code of 128 or more. A command of over 120,000 bytes is printed with the shell's script before it.
 - `make -i` goes on after a failed command, as it's asked to, and the next make runs that step again.
 - `make -t` runs no recipe, so it neither removes a flag nor checks for a step's own input before it touches an output.
 - An output is touched when its step ends, whatever date its command gave it. If it can't be, as when it's another user's, an only output keeps its date and the build goes on.

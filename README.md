@@ -82,7 +82,7 @@ The program gets each word exactly as you wrote it, so `$(CC)`, `*` and `&&` are
 
 An output is a file or a symbolic link, and is removed just before its step runs. If the command doesn't write it, or a folder is there, make fails and names it. The folder is left for you to remove. A hard link is replaced by a copy, since it has no date of its own.
 
-From when a step begins until it succeeds, a hidden *flag* such as `out/.a.o.unfinished&` stands beside each of its outputs. So a step that failed or was killed, even by SIGKILL, runs again whatever it left, and then so do its readers. That holds under a new makefile too, for whichever step now writes the output. Cleaning removes flags.
+From when a step begins until it succeeds, a hidden *flag* such as `out/.a.o.unfinished&` stands beside each of its outputs. So a step that failed or was killed, even by SIGKILL, runs again whatever it left, and then so do its readers. If the command deleted its flags before it failed, as `rm -rf out` would, they're put back. That all holds under a new makefile too, for whichever step now writes the output. Cleaning removes flags.
 
 An output is its step's *own input* if the two paths end in the same file name and their folders are the same folder on disk, as with `cp src/a out/a` when `out` is a link to `src`. Make never removes such a file. It names both paths and stops without running the command, and `make clean` removes everything else and then fails. An output that's only a link to its input is fine.
 
@@ -129,13 +129,14 @@ Each is a single path, and never a wildcard. Cleaning treats it as it does an ou
 ## Limits
 - A listed path is compared with outputs by its spelling, so `./gen//v.h` is `gen/v.h`, but `src/../gen/v.h` or an absolute path isn't. A missed dependency that's spelled in such a way isn't reported, and the step doesn't wait for it. A step that lists its own output in such a way may run on every make.
 - As with an input, an edit to a listed file while its step is running may go unnoticed.
-- With `:stdin` or `:stdout`, `echo` is the shell's own, and may read backslashes as escapes. Use `printf`.
-- A command that needs the shell fails if it's over 128 KB. One with `:stdin` or `:stdout` needs it, and so does every command under `make -i`.
+- `echo` is the shell's own, and may read backslashes as escapes. Use `printf`.
+- A shell starts each command, and may drop an environment variable with a name that it can't use, such as `a.b`. It closes file descriptor 7. Without GNU's `env`, Ctrl-C reaches a command as SIGTERM.
+- A command of over 128 KB fails if it has `:stdin` or `:stdout`, and under `make -i`.
 - A file that no step mentions is overwritten, and later removed, if it has the name of a marker or a flag, such as `a.marker` or `.a.unfinished&`. That goes for an extra file with a marker's name too.
 - Cleaning only knows the makefile's own steps. It leaves an output or a marker that only an older makefile had, along with its flag and its folder.
 - An output that's a source by any other name is removed, as when an input is a symbolic link to the output, or only another step reads the source. Just a step's own input is protected.
 - An extra file is removed even if an input is a symbolic link to it, or a dependency list names it.
-- A command sees its flag if it lists the hidden files in its output's folder. If it deletes the flag and is then killed, the next make may accept its output.
+- A command sees its flag if it lists the hidden files in its output's folder. If it deletes the flag and the whole build is then killed, the next make may accept its output.
 - What a power failure loses from the disk isn't noticed.
 
 ## The result
@@ -191,7 +192,8 @@ Where the proofs stop:
 - That bad names, words and programs are refused, and so is a path that's used as both a file and a folder.
 - `folders`, the cleanup's folders, and that no marker has a folder's name.
 - Everything about `text()`: its escapes, its check of the outputs, markers, folders, and the `all` and `clean` rules. The scripts in test/ run the real make on random projects, after edits, deletions and failures, with outputs that are missing, folders, symbolic or hard links, or dated in the past or the future, and with every punctuation mark in a name.
-- That an unfinished step runs again, and that cleaning leaves no trace of it. Builds are stopped by failures and signals, killed at each program that they call, and taken up by makefiles with other steps.
+- That an unfinished step runs again, and that cleaning leaves no trace of it. Builds are stopped by failures and signals, killed at each program that they call, and taken up by makefiles with other steps. Commands wipe their folders in several ways before they fail.
+- That a command gets make's standard input, environment and signals.
 - That a step's own input is left alone, with absolute paths, `..` and linked folders, and with make's `-B`, `-k`, `-j` and `-i`.
 - All that make does with lists and awaited files. The scripts use the real C compiler, lists of good and bad forms, every punctuation mark in a name, killed steps, and random projects that are compared with a model and with a fresh build. The only awk that was tried is mawk.
 - That cleaning removes the extra files and spares one that's a source by another path, with every punctuation mark in a name, and that extra files make no difference to building.

@@ -14,14 +14,18 @@ test "a whole makefile" {
     flag_suffix = .unfinished&
     short_name =
     quoted_target = '$(subst ','\\'',$@)'
+    make_letters = $(filter-out --% -I% -O%,$(firstword $(MFLAGS)))
     last_part_of = $$\{$1\\#\\#*/}
     flag_of = "$$\{$1%"$(last_part_of)"}.$(or $2,$(last_part_of))$(flag_suffix)"
     target_flag = $(call flag_of,target,$(short_name))
     output_flag = $(call flag_of,file,$(value 1))
-    begin_step = target=$(quoted_target); : > $(target_flag); begin() \{ \\
-      for file; do : > $(output_flag); done; for file; do \\
-      if test -e "$$file" || test -h "$$file"; then exec rm -f -- "$$@"; fi; done; }; begin
-    check_outputs = check() \{ status=0; for file; do \\
+    flag_folder = "$$\{flag%"$(call last_part_of,flag)"}."
+    begin_step = target=$(quoted_target); : > $(target_flag); $(begin_outputs)
+    begin_outputs = target=$(quoted_target); begin() \{ for file; do : > $(output_flag); \\
+      test "$$file" = "$$target" || printf '%s\\n' $(output_flag) >> $(target_flag) || return; done; \\
+      for file; do if test -e "$$file" || test -h "$$file"; then rm -f -- "$$@"; return; fi; done; \\
+      }; begin
+    check_outputs = target=$(quoted_target); check() \{ status=0; for file; do \\
       case $$file in /*) path=$$file;; *) path=./$$file;; esac; \\
       if test ! -e "$$file" && test ! -h "$$file"; then \\
         status=1; printf "%s: its step didn't write it\\n" "$$file" >&2; \\
@@ -33,19 +37,39 @@ test "a whole makefile" {
           copy=$(output_flag)"$(flag_suffix)"; rm -f -- "$$copy" && cp -pPR -- "$$path" "$$copy" && \\
             rm -f "$$path" && mv -- "$$copy" "$$path" || return; \\
         fi; touch -ch "$$path"; \\
-      fi; done; return $$status; }; check
-    end_step = target=$(quoted_target) && end() \{ test ! -s $(target_flag) || return; \\
-      for file; do flag=$(output_flag); set -- "$$@" "$$flag$(flag_suffix)" "$$flag"; shift; done; \\
+      fi; done; test $$status = 0 || for file; do echo >> $(output_flag); done 2>/dev/null; \\
+      return $$status; }; check
+    end_step = target=$(quoted_target) && end() \{ for file; do flag=$(output_flag); \\
+        test ! -s "$$flag" || return; set -- "$$@" "$$flag$(flag_suffix)" "$$flag"; shift; done; \\
       rm -f -- "$$@" $(target_flag) || return; \\
-      for flag; do if test "$$\{flag%"$(call last_part_of,flag)"}." -nt "$$target"; then \\
+      for flag; do if test $(flag_folder) -nt "$$target"; then \\
         case $$target in -) target=./-;; esac; touch -ch -- "$$target" 2>/dev/null; break; \\
       fi; done; true; } && end
     force_unless_file = $(if $(wildcard $1),$(if $(wildcard $1/.), \\
       $(shell test -h './$(subst ','\\'',$(subst \\,,$1))' || echo .FORCE)),.FORCE)
     force_if = $(if $(wildcard $1),.FORCE)
-    ifneq ($(findstring i,$(filter-out --% -I% -O%,$(firstword $(MFLAGS)))),)
-    .SHELLFLAGS = -c '$(SHELL) -c "$$1" || \{ status=$$?; target=$$0; flag=$(target_flag); \\
-      test ! -e "$$flag" || echo failed > "$$flag"; exit $$status; }' $(quoted_target)
+    allow_interrupts := $(shell undo='env --default-signal=INT,QUIT'; \\
+      trap '$$undo true 2>/dev/null && echo $$undo' INT; kill -INT $$$$; true)
+    watch_line = step_flag=$(call flag_of,0,$(short_name)); step_flags=; \\
+      all_flags() \{ test ! -f "$$step_flag" || printf "%s\\n" "$$step_flag"; \\
+        test ! -s "$$step_flag" || cat < "$$step_flag"; }; \\
+      note() \{ printf "%s\\n" "$$\{step_flags:-$$(all_flags)}" | while IFS= read -r flag; do \\
+        case $$flag in *"$(flag_suffix)") echo >> "$$flag" || \{ test -d $(flag_folder) && \\
+          chmod -- u+wx $(flag_folder) && echo >> "$$flag"; };; esac; done; }; \\
+      trap "test \\$$? = 0 || note 2>/dev/null" EXIT; \\
+      case $$1 in target=*|"own() "*|"rm -f "*|"touch "*) eval "$$1"; exit;; esac; \\
+      step_flags=$$(all_flags); \\
+      trap "kill \\$$!; wait; exit 1" TERM; \\
+      trap "$(if $(allow_interrupts),,kill \\$$!;) wait; exit 1" HUP INT QUIT; \\
+      step_line="exec $$1"; case $$\{1%% *} in "'\\''"-*) step_line=$$1;; */*) ;; \\
+        *) if PATH=/dev/null command -v -- "$$\{1%% *}" > /dev/null; then step_line=$$1; fi;; esac; \\
+      shift; \{ true 7<&0; } 2>/dev/null || exec < /dev/null; \\
+      \{ $(allow_interrupts) $(SHELL) -c "$$step_line" "$$@" <&7 7<&- & } 7<&0; wait $$!
+    watched = -c '$(watch_line)' $(quoted_target)
+    watch_words = $(SHELL) $(watched) '"$$@"' sh
+    watched_if_ignoring = -c
+    ifneq ($(findstring i,$(make_letters)),)
+    watched_if_ignoring = $(watched)
     ifneq ($(filter-out 1,$(MAKE_RESTARTS)),)
     force_if =
     endif
@@ -78,6 +102,9 @@ test "a whole makefile" {
         $(call force_if,gen/.a.h.unfinished&) \\
         $(call force_if,gen/.a.c.marker.unfinished&)
     .PHONY: .FORCE
+
+    # If a step fails, note that in its flags, even if it deleted them.
+    app gen/a.c.marker: private .SHELLFLAGS = $(watched)
 
     gen/a.c.marker: | gen/.
     gen/.:

@@ -50,12 +50,12 @@ const watching_definitions = [
 // The flags are gone by then. A parallel make may start every other step before it comes back
 // to this one, and they'd all run again if it were stopped. The next make checks the list anyway.
 const checking_definitions = [
-  `note_new_list = $(if $(findstring n,$(filter-out --% -I% -O%,$(firstword $(MFLAGS)))),, \`,
-  `  $(eval ran/$$@ := yes))`,
+  `note_new_list = $(if $(findstring n,$(make_letters)),,$(eval ran/$$@ := yes))`,
   `as_shell_word = '$(subst [,%,$(subst *, ,$(subst ','\'',$1)))'`,
   `quoted_list = $(call as_shell_word,$($1file))`,
   `reload_list = $(eval $1names :=)$(if $(call load_lists,$1 $(quoted_list) '',),)`,
-  `write_flag = $(file >$(if $(filter /%,$1),,./)$(subst [,%,$(subst *, ,$1)))`,
+  `write_flag = $(if $(wildcard $(subst [,%,$(subst *,\ ,$(dir $1))).), \`,
+  `  $(file >$(if $(filter /%,$1),,./)$(subst [,%,$(subst *, ,$1))))`,
   `refuse_list = $(foreach path,$($1flags),$(call write_flag,$(path))) \`,
   `  rm -f -- '$(subst ','\'',$<)'; false`,
   `report_missed = printf '%s: another step makes %s, so it has to be awaited or be an input\n' \`,

@@ -1,6 +1,6 @@
 // The syntax of GNU make. Everything that's escaped for make is escaped here.
 
-part list_reader, lists, own_inputs
+part failures, list_reader, lists, own_inputs
 
 import shlex
 import ./cleanup { Cleanup }
@@ -25,6 +25,9 @@ const settings = """
 
 const quoted_target = `quoted_target = '$(subst ','\'',$@)'`
 
+// Make's options that are single letters.
+const make_letters = `make_letters = $(filter-out --% -I% -O%,$(firstword $(MFLAGS)))`
+
 // Shell words for flags, as flags.for_file would give them. `flag_of` takes the name of a shell
 // variable that holds a path, and any short name. A line that's about an output with a short name
 // gives that in a call.
@@ -33,39 +36,30 @@ const flag_words = [
   `flag_of = "$${$1%"$(last_part_of)"}.$(or $2,$(last_part_of))$(flag_suffix)"`,
   `target_flag = $(call flag_of,target,$(short_name))`,
   `output_flag = $(call flag_of,file,$(value 1))`,
+  `flag_folder = "$${flag%"$(call last_part_of,flag)"}."`,
 ].join("\n")
 
-// Writes empty flags, and then removes the outputs, or one that was left from an earlier build
-// would pass for new. That fails for a folder, which may hold sources.
+// Writes empty flags, and names the outputs' in a marker's. Then it removes the outputs, or one
+// that was left from an earlier build would pass for new. That fails for a folder, which may hold
+// sources. `begin_outputs` is for a step's later batches.
 const begin_step = [
-  `begin_step = target=$(quoted_target); : > $(target_flag); begin() {`,
-  `  for file; do : > $(output_flag); done; for file; do`,
-  `  if test -e "$$file" || test -h "$$file"; then exec rm -f -- "$$@"; fi; done; }; begin`,
-].join(" \\\n")
+  `begin_step = target=$(quoted_target); : > $(target_flag); $(begin_outputs)`,
+  `begin_outputs = target=$(quoted_target); begin() { for file; do : > $(output_flag); \`,
+  `  test "$$file" = "$$target" || printf '%s\n' $(output_flag) >> $(target_flag) || return; done; \`,
+  `  for file; do if test -e "$$file" || test -h "$$file"; then rm -f -- "$$@"; return; fi; done; \`,
+  `  }; begin`,
+].join("\n")
 
-// Removes the flags unless a failure is noted. That changes their folders' dates, and the step may
-// read one of those by another name, so the target mustn't be left older.
+// Removes the flags unless a failure is noted in one. That changes their folders' dates, and the
+// step may read one of those by another name, so the target mustn't be left older.
 const end_step = [
-  `end_step = target=$(quoted_target) && end() { test ! -s $(target_flag) || return;`,
-  `  for file; do flag=$(output_flag); set -- "$$@" "$$flag$(flag_suffix)" "$$flag"; shift; done;`,
+  `end_step = target=$(quoted_target) && end() { for file; do flag=$(output_flag);`,
+  `    test ! -s "$$flag" || return; set -- "$$@" "$$flag$(flag_suffix)" "$$flag"; shift; done;`,
   `  rm -f -- "$$@" $(target_flag) || return;`,
-  `  for flag; do if test "$${flag%"$(call last_part_of,flag)"}." -nt "$$target"; then`,
+  `  for flag; do if test $(flag_folder) -nt "$$target"; then`,
   `    case $$target in -) target=./-;; esac; touch -ch -- "$$target" 2>/dev/null; break;`,
   `  fi; done; true; } && end`,
 ].join(" \\\n")
-
-// With -i, make goes on to the end of a recipe whose command has failed. So each line is then run
-// by a shell that notes a failure in the flag. If a step that keeps failing writes the makefile,
-// its flag would restart make forever, so flags don't count from the second restart on.
-const note_ignored_failures = [
-  `ifneq ($(findstring i,$(filter-out --% -I% -O%,$(firstword $(MFLAGS)))),)`,
-  `.SHELLFLAGS = -c '$(SHELL) -c "$$1" || { status=$$?; target=$$0; flag=$(target_flag); \`,
-  `  test ! -e "$$flag" || echo failed > "$$flag"; exit $$status; }' $(quoted_target)`,
-  `ifneq ($(filter-out 1,$(MAKE_RESTARTS)),)`,
-  `force_if =`,
-  `endif`,
-  `endif`,
-].join("\n")
 
 // Make takes a command that succeeds to have written its target, and doesn't look.
 //
@@ -78,8 +72,10 @@ const note_ignored_failures = [
 //
 // A hard link shares its date with another file, which may be a source. So it becomes a copy first.
 // That's made under a name with two flag suffixes, which is no file's and no flag's.
+//
+// It notes its own failure, since a command that succeeded may have deleted every flag.
 const check_outputs = [
-  `check_outputs = check() { status=0; for file; do`,
+  `check_outputs = target=$(quoted_target); check() { status=0; for file; do`,
   `  case $$file in /*) path=$$file;; *) path=./$$file;; esac;`,
   `  if test ! -e "$$file" && test ! -h "$$file"; then`,
   `    status=1; printf "%s: its step didn't write it\n" "$$file" >&2;`,
@@ -91,7 +87,8 @@ const check_outputs = [
   `      copy=$(output_flag)"$(flag_suffix)"; rm -f -- "$$copy" && cp -pPR -- "$$path" "$$copy" &&`,
   `        rm -f "$$path" && mv -- "$$copy" "$$path" || return;`,
   `    fi; touch -ch "$$path";`,
-  `  fi; done; return $$status; }; check`,
+  `  fi; done; test $$status = 0 || for file; do echo >> $(output_flag); done 2>/dev/null;`,
+  `  return $$status; }; check`,
 ].join(" \\\n")
 
 // Gives .FORCE unless a file or a symbolic link has this name. It only needs a shell to tell a
@@ -107,13 +104,14 @@ const step_definitions = [
   "flag_suffix = {paths.flag_suffix}",
   "short_name =",
   quoted_target,
+  make_letters,
   flag_words,
   begin_step,
   check_outputs,
   end_step,
   force_unless_file,
   force_if,
-  note_ignored_failures,
+  failure_definitions,
 ].join("\n")
 
 // Linux limits a path to 4 KB, and a line that's passed to the shell to 128 KB.
@@ -244,7 +242,10 @@ fn batch_lines(variable: Str, outputs: [Batch]) -> List<Text> {
 
 // Puts the beginning of a step before a recipe's lines, and its check and its end after them.
 fn checked(lines: [Text], outputs: [Batch], has_list: Bool = false) -> Text {
-  var recipe = batch_lines("begin_step", outputs) + lines
+  if outputs.is_empty() { return lines.join("") }
+
+  var recipe =
+    batch_lines("begin_step", outputs[..1]) + batch_lines("begin_outputs", outputs[1..]) + lines
   if has_list { recipe.push(recipe_line(["$(note_new_list)"])) }
   if outputs is [only] and only.words.size == 1 and not has_list {
     recipe.push("\t@{only.command("check_outputs")} && {only.command("end_step")}\n")
@@ -259,7 +260,7 @@ fn checked(lines: [Text], outputs: [Batch], has_list: Bool = false) -> Text {
 }
 
 fn recipe_lines(rule: Rule) -> List<Text> {
-  rule.recipe.map(line => recipe_line(line.map(text => recipe_text(text))))
+  rule.recipe.map(line => recipe_line(watch_prefix(line) + line.map(text => recipe_text(text))))
 }
 
 // A guarded rule first makes sure that none of its step's outputs is its own input.
@@ -278,7 +279,13 @@ pub fn pattern_rule(rule: PatternRule, is_guarded: Bool) -> Text {
   targets = target_list(rule.stems.map(stem => pattern.target.expand(stem)))
   prerequisites = pattern.prerequisites.map(file => name_pattern(file, :prerequisite))
     + order_only(pattern.awaited.map(file => name_pattern(file, :order_only)))
-  lines = pattern.recipe.map(line => recipe_line(line.map(word_pattern)))
+  longest = rule.stems.max_by(stem => stem.size) else panic("a pattern has a stem")
+  lines = pattern.recipe.map(
+    line => recipe_line(
+      watch_prefix(line.map(word => word.expand(longest))) + line.map(word_pattern)
+    )
+  )
+
   outputs = batches_of(pattern.outputs.map(file => quoted_pattern(file, rule.stems)))
   recipe = guard(is_guarded) + checked(lines, outputs, pattern.dependency_list is not none)
   "{targets}: {name_pattern(pattern.target, :target)}:{after_colon(prerequisites)}{recipe}"

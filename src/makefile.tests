@@ -19,14 +19,14 @@ test "every output is removed and checked, over as many lines as that takes" {
   outputs = List.filled_by(60, at => "file{at}")
   lines = checked(["\tgen\n"], batches_of(outputs)).lines()
   expect lines.size == 13 and lines[3] == "\tgen"
-  for (start, program) in [
-    (0, "$(begin_step)"),
-    (4, "$(check_outputs)"),
-    (7, "$(end_step)"),
-    (10, "touch -ch --"),
+  for (start, first, later) in [
+    (0, "$(begin_step)", "$(begin_outputs)"),
+    (4, "$(check_outputs)", "$(check_outputs)"),
+    (7, "$(end_step)", "$(end_step)"),
+    (10, "touch -ch --", "touch -ch --"),
   ] {
-    expect lines[start..start + 3].map(line => line.trim_prefix("\t@{program} ")).join(" ")
-      == outputs.join(" ")
+    rest = lines[start + 1..start + 3].map(line => line.trim_prefix("\t@{later} "))
+    expect "{lines[start].trim_prefix("\t@{first} ")} {rest.join(" ")}" == outputs.join(" ")
   }
 }
 
