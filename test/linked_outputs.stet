@@ -1,14 +1,43 @@
 // A step whose only output is a symbolic link has to run when an input has changed, whatever
 // happened to the file that the link leads to.
 
-import makerules { Step }
+import makerules { Argument, Step }
+import tasks
 import ./support/project { Project, script, with_project }
+
+// The link's step reads `choice`. `prepare` has that name the file a, and `change` the file b.
+table Choice | prepare: Str                             | change: Str {
+  source     | "echo a > choice"                        | "echo b > choice"
+  generated  | "echo a > choice.in"                     | "echo b > choice.in"
+  one_of_two | "echo a > choice.in"                     | "echo b > choice.in"
+  linked     | "echo a > real; ln -s real choice"       | "echo b > real"
+  relinked   | "echo a > 1; echo b > 2; ln -s 1 choice" | "ln -sf 2 choice"
+  chained    | "echo a > 1; echo b > 2; ln -s $PWD/1 mid; ln -s mid choice" | "ln -sf 2 mid"
+}
+
+// What then happens to the file a, which is generated.
+const fates: List<Text> = [
+  "true",
+  "touch a",
+  "touch a.in",
+  "touch -t 209901010000 a",
+  "rm a",
+  "rm a; ln -s b.in a",
+]
 
 fn main() {
   with_project(edited_old_theme)
   for make in ["make -s", "make -s -j4"] {
     with_project(project => rebuilt_old_theme(project, make))
   }
+
+  _ = tasks.map(Choice.all, 4, choice => {
+    for fate in fates {
+      for link in ["l", "out/l"] {
+        with_project(project => check_runs_when_due(project, choice, fate, link))
+      }
+    }
+  })
 }
 
 fn logged_copy(from: Str, to: Str) -> Step {
@@ -51,5 +80,44 @@ fn rebuilt_old_theme(project: Project, make: Str) {
   project.check(
     "{make} > log; make -q; LC_ALL=C sort log; cat out/site.css",
     "dark.css\nout/dark.css\nout/site.css\ntheme.css\nlight\n",
+  )
+}
+
+fn steps_for(choice: Choice, link: Str) -> List<Step> {
+  var steps: List<Step> = [
+    logged_copy("a.in", "a"),
+    logged_copy("b.in", "b"),
+    script(`echo link; ln -s "$PWD/$(cat $1)" $2`, [:input("choice"), :output(link)]),
+    script("echo read; cp $1 $2", [:input(link), :output("result")]),
+  ]
+
+  files: List<Argument> = [:input("choice.in"), :output("choice")]
+  if choice is :generated { steps.push(script("cp $1 $2", files)) }
+  if choice is :one_of_two {
+    steps.push(script("cp $1 $2", files + [:stdout("choice.log")]))
+  }
+
+  steps
+}
+
+// The file a is made first, so that make sees its new date when it looks at the link.
+fn check_runs_when_due(project: Project, choice: Choice, fate: Str, link: Str) {
+  label = "# {choice}, {fate}"
+  _ = project.generate(steps_for(choice, link))
+  _ = project.run("echo a > a.in; echo b > b.in; {choice.prepare}; make a b result")
+
+  // The file's fate is no reason to run the link's step, though it may be one to run its reader.
+  change(project, [fate])
+  project.check(
+    "make -s a b result > log 2>&1; grep -c link log || true; cmp a result {label}",
+    "0\n",
+  )
+
+  change(project, [choice.change, fate])
+  project.check("make -n a b result 2>&1 | grep -c 'echo link' {label}", "1\n")
+  project.check("make -q {link} 2> /dev/null || echo $? {label}", "1\n")
+  project.check(
+    "make -s a b result > log 2>&1; make -q result; grep -x -e link -e read log; cat result {label}",
+    "link\nread\nb\n",
   )
 }
