@@ -8,7 +8,7 @@ None.
 2. Steps that wait on each other are refused, and the report names the steps of a real cycle.
 3. Every input that a command mentions is a prerequisite of its rule.
 4. Expanding the pattern rules gives exactly the original commands, and make runs them with exactly the arguments that I gave.
-5. After make succeeds, every output is there and up to date, even one of several that I had deleted, and no step has run twice.
+5. After make succeeds, every output is there and up to date, even one of several that I had deleted or one that's a symbolic link, and no step has run twice.
 6. Cleaning removes every file that the build makes, and never a source.
 7. Make never succeeds on an output whose step didn't finish, even under a newer makefile. Each output of a step that began and didn't succeed is made again on the next make that needs it, by whichever step now writes it, and its readers run too.
 8. Neither building nor cleaning removes or changes a file that's its step's own input.
@@ -40,10 +40,10 @@ None.
 - When a step fails, its flags are put back wherever its outputs' folders still are. If its command left one of those read-only and without the flag, the folder is made writable for that.
 - A shell starts each command, so make reports one that's killed by a signal as an exit code of 128 or more. A command of over 120,000 bytes is printed with the shell's script before it.
 - `make -i` goes on after a failed command, as it's asked to, and the next make runs that step again.
-- `make -t` runs no recipe, so it neither removes a flag nor checks for a step's own input before it touches an output.
+- `make -t` runs no recipe, so it neither removes a flag nor checks for a step's own input before it touches an output. Nor can it renew a link's own date, so a link's step may still be due after it.
 - An output is touched when its step ends, whatever date its command gave it. If it can't be, as when it's another user's, an only output keeps its date and the build goes on.
 - Since a step's outputs are removed before it runs, a command can't add to what it wrote last time, and one that fails leaves no older output behind.
-- A symbolic link's date is the later of its own and its file's. One that leads nowhere counts as there. After `make -B`, a step that reads a link from one output to another of the same step may run once more.
+- To its readers, a symbolic link's date is the later of its own and its file's. The step that makes it goes by the link's own date, so it runs again if its file is one of its inputs and has changed. A link that leads nowhere counts as there. After `make -B`, a step that reads a link from one output to another of the same step may run once more.
 - An input that's a folder only counts as changed when an entry is added to it or removed, and not when a file in it is edited.
 - If a step writes the makefile itself, that's an output like any other, and cleaning removes it.
 - A stem is a file's name up to any dot, or all of it, with any of its folders. A pattern needs two rules, and has at most one gap in each word.

@@ -80,7 +80,7 @@ A command begins with its program, which is a `:word`, or an `:input` such as `.
 
 The program gets each word exactly as you wrote it, so `$(CC)`, `*` and `&&` are just characters. For a pipeline, run `sh -c` and pass it the files as arguments. A file that's only named in a `:word` isn't a dependency.
 
-An output is a file or a symbolic link, and is removed just before its step runs. If the command doesn't write it, or a folder is there, make fails and names it. The folder is left for you to remove. A hard link is replaced by a copy, since it has no date of its own.
+An output is a file or a symbolic link, and is removed just before its step runs. If the command doesn't write it, or a folder is there, make fails and names it. The folder is left for you to remove. A hard link is replaced by a copy, since it has no date of its own. A symbolic link is made again when one of its step's inputs changes, and its readers also run when the file that it leads to does.
 
 From when a step begins until it succeeds, a hidden *flag* such as `out/.a.o.unfinished&` stands beside each of its outputs. So a step that failed or was killed, even by SIGKILL, runs again whatever it left, and then so do its readers. If the command deleted its flags before it failed, as `rm -rf out` would, they're put back. That all holds under a new makefile too, for whichever step now writes the output. Cleaning removes flags.
 
@@ -137,6 +137,7 @@ Each is a single path, and never a wildcard. Cleaning treats it as it does an ou
 - An output that's a source by any other name is removed, as when an input is a symbolic link to the output, or only another step reads the source. Just a step's own input is protected.
 - An extra file is removed even if an input is a symbolic link to it, or a dependency list names it.
 - A command sees its flag if it lists the hidden files in its output's folder. If it deletes the flag and the whole build is then killed, the next make may accept its output.
+- Without Linux's /proc, a link that's made from a generated file, directly in the folder that make runs in, needs that folder's path to have no spaces or punctuation that make reads.
 - What a power failure loses from the disk isn't noticed.
 
 ## The result
@@ -193,10 +194,11 @@ Where the proofs stop:
 - `folders`, the cleanup's folders, and that no marker has a folder's name.
 - Everything about `text()`: its escapes, its check of the outputs, markers, folders, and the `all` and `clean` rules. The scripts in test/ run the real make on random projects, after edits, deletions and failures, with outputs that are missing, folders, symbolic or hard links, or dated in the past or the future, and with every punctuation mark in a name.
 - That an unfinished step runs again, and that cleaning leaves no trace of it. Builds are stopped by failures and signals, killed at each program that they call, and taken up by makefiles with other steps. Commands wipe their folders in several ways before they fail.
+- That a step whose only output is a symbolic link runs just when an input has changed, whether the link's file is edited, rebuilt, removed or dated in the future.
 - That a command gets make's standard input, environment and signals.
 - That a step's own input is left alone, with absolute paths, `..` and linked folders, and with make's `-B`, `-k`, `-j` and `-i`.
 - All that make does with lists and awaited files. The scripts use the real C compiler, lists of good and bad forms, every punctuation mark in a name, killed steps, and random projects that are compared with a model and with a fresh build. The only awk that was tried is mawk.
 - That cleaning removes the extra files and spares one that's a source by another path, with every punctuation mark in a name, and that extra files make no difference to building.
 - That steps with no list get a makefile with nothing of lists in it.
 - That similar steps are found. It's a heuristic, and a step that it misses keeps a rule of its own.
-- Size: 100,000 compile steps take about 2 seconds and 500 MB. Make compares each output with each input of its step that has the same file name, which for 1,000 of each takes about 2 seconds. Cleaning compares extra files with sources in the same way, and removes 20,000 extra files in under a second. With 5,000 lists of 50 headers, a make with nothing to do takes about a second, and checking a new list adds about 4 ms to its step.
+- Size: 100,000 compile steps take about 2 seconds and 500 MB. With 5,000 outputs that are symbolic links, a make with nothing to do takes under half a second, and each input of theirs that's a link too adds two processes. Make compares each output with each input of its step that has the same file name, which for 1,000 of each takes about 2 seconds. Cleaning compares extra files with sources in the same way, and removes 20,000 extra files in under a second. With 5,000 lists of 50 headers, a make with nothing to do takes about a second, and checking a new list adds about 4 ms to its step.

@@ -445,6 +445,7 @@ pub fn BuildFile.text(self) -> Text {
   for rule in @rules { sections.push(makefile.rule(rule, is_guarded)) }
   sections.push(makefile.forced_steps(all_rules))
   sections.push(makefile.watched_steps(all_rules))
+  if makefile.linked_outputs(all_rules) is some(section) { sections.push(section) }
   if is_guarded { sections.push(makefile.namesake_checks(all_rules)) }
   if all_rules.any(rule => rule.dependency_list is not none) {
     sections.push(makefile.lists(all_rules, @default_rule.target, @cleanup.target))

@@ -20,7 +20,9 @@ test "a whole makefile" {
     target_flag = $(call flag_of,target,$(short_name))
     output_flag = $(call flag_of,file,$(value 1))
     flag_folder = "$$\{flag%"$(call last_part_of,flag)"}."
-    begin_step = target=$(quoted_target); : > $(target_flag); $(begin_outputs)
+    link_readers =
+    begin_step = target=$(quoted_target); : > $(target_flag); \\
+      $(foreach number,$(link_readers),$(eval due/$(number) := yes))$(begin_outputs)
     begin_outputs = target=$(quoted_target); begin() \{ for file; do : > $(output_flag); \\
       test "$$file" = "$$target" || printf '%s\\n' $(output_flag) >> $(target_flag) || return; done; \\
       for file; do if test -e "$$file" || test -h "$$file"; then rm -f -- "$$@"; return; fi; done; \\
@@ -42,12 +44,15 @@ test "a whole makefile" {
     end_step = target=$(quoted_target) && end() \{ for file; do flag=$(output_flag); \\
         test ! -s "$$flag" || return; set -- "$$@" "$$flag$(flag_suffix)" "$$flag"; shift; done; \\
       rm -f -- "$$@" $(target_flag) || return; \\
-      for flag; do if test $(flag_folder) -nt "$$target"; then \\
+      for flag; do if test -h "$$target" || test $(flag_folder) -nt "$$target"; then \\
         case $$target in -) target=./-;; esac; touch -ch -- "$$target" 2>/dev/null; break; \\
       fi; done; true; } && end
     force_unless_file = $(if $(wildcard $1),$(if $(wildcard $1/.), \\
       $(shell test -h './$(subst ','\\'',$(subst \\,,$1))' || echo .FORCE)),.FORCE)
     force_if = $(if $(wildcard $1),.FORCE)
+    as_words = $(subst \\, ,$(subst %,[,$(subst $(if ,, ),*,$1)))
+    as_names = $(subst *,\\ ,$(subst :,\\:,$(subst ;,\\;,$1)))
+    as_targets = $(subst [,\\%,$(call as_names,$1))
     allow_interrupts := $(shell undo='env --default-signal=INT,QUIT'; \\
       trap '$$undo true 2>/dev/null && echo $$undo' INT; kill -INT $$$$; true)
     watch_line = step_flag=$(call flag_of,0,$(short_name)); step_flags=; \\
@@ -105,6 +110,31 @@ test "a whole makefile" {
 
     # If a step fails, note that in its flags, even if it deleted them.
     app gen/a.c.marker: private .SHELLFLAGS = $(watched)
+
+    # Run a step if its output is a link that's older than an input.
+    may_be_link = $(and $(subst $(abspath $1)?,,$(realpath $1)?),$(wildcard $1), \\
+      $(subst $(realpath $(dir $1))/$(notdir $1)?,,$(realpath $1)?), \\
+      $(if $(findstring t,$(make_letters)),,yes))
+    compare_links = newer() \{ inputs=; tests=; while test $$\\# -gt 0; do \\
+        test -h "$$1" && for input in $$2; do \\
+          inputs=$$inputs$$input?; tests=$$tests-o?-path?$$input?-newer?$$1?; hops=0; \\
+          while test -h "$$input" && test $$((hops += 1)) -le 40; do next=$$(readlink "$$input"); \\
+            case $$next in /*) input=$$next;; *) input=$$\{input%/*}/$$next;; esac; \\
+            find "$$input" -prune -newer "$$1"; done; done; shift 2; done; \\
+        test -z "$$inputs" || find $$inputs ! -prune $$tests; } 2>/dev/null; \\
+      stale() \{ IFS=?; test -z "$$(newer "$$@")" || while test $$\\# -gt 0; do \\
+        test -z "$$(newer "$$1" "$$2")" || printf '%s\\\\' "$$1"; shift 2; done; }; stale
+    stale_links = $(if $(strip $1),$(call as_targets,$(call as_words,$(shell $(compare_links) $1))))
+    this_folder := $(or $(wildcard /proc/self/cwd),$(CURDIR))
+    $(call stale_links,$(if $(call may_be_link,app),./app ./gen/a.c)): .FORCE
+    ifeq ($(findstring n,$(make_letters))$(findstring q,$(make_letters)),)
+    ifneq ($(call may_be_link,app),)
+    gen/a.c.marker: private link_readers += 2
+    app: $(this_folder)/./app
+    $(this_folder)/./app: .FORCE gen/a.c.marker
+    --->$(if $(value due/2),@rm -f app)
+    endif
+    endif
 
     gen/a.c.marker: | gen/.
     gen/.:

@@ -82,10 +82,10 @@ fn lines(start: [Text], files: [Text], end: [Text]) -> List<List<Text>> {
 }
 
 // Splits some words into runs that each fit on a line for the shell.
-pub fn batches(words: [Text]) -> List<List<Text>> {
+pub fn batches(words: [Text], max_bytes: Int = max_line_bytes) -> List<List<Text>> {
   var all = List<List<Text>>(), size = 0
   for word in words {
-    if all.is_empty() or size + word.size > max_line_bytes {
+    if all.is_empty() or size + word.size > max_bytes {
       all.push([])
       size = 0
     }

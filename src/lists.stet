@@ -6,14 +6,11 @@
 
 part of makefile
 
-// In these variables a file is one word, with a * for each space and a [ for each %.
+// In these variables a file is one word, as `as_words` gives it.
 //
 // `load_lists` runs read_lists, sets `names` for each good list and `gone/FILE` for each file
 // that's gone, and gives all the files. Only a key is expanded before an eval, and never a name.
 const loading_definitions = [
-  `as_words = $(subst \, ,$(subst %,[,$(subst $(if ,, ),*,$1)))`,
-  `as_names = $(subst *,\ ,$(subst :,\:,$(subst ;,\;,$1)))`,
-  `as_targets = $(subst [,\%,$(call as_names,$1))`,
   `as_prerequisites = $(subst [,%,$(subst |,\|,$(call as_names,$1)))`,
   `is_any_gone :=`,
   `load_lists = $(call load_fields,$(call as_words,$(shell $(read_lists) $1 $2)))`,

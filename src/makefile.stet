@@ -1,6 +1,6 @@
 // The syntax of GNU make. Everything that's escaped for make is escaped here.
 
-part failures, list_reader, lists, own_inputs
+part failures, link_dates, list_reader, lists, own_inputs
 
 import shlex
 import ./cleanup { Cleanup }
@@ -42,8 +42,12 @@ const flag_words = [
 // Writes empty flags, and names the outputs' in a marker's. Then it removes the outputs, or one
 // that was left from an earlier build would pass for new. That fails for a folder, which may hold
 // sources. `begin_outputs` is for a step's later batches.
+//
+// It also tells the steps with linked outputs that read these, as link_dates.stet asks.
 const begin_step = [
-  `begin_step = target=$(quoted_target); : > $(target_flag); $(begin_outputs)`,
+  `link_readers =`,
+  `begin_step = target=$(quoted_target); : > $(target_flag); \`,
+  `  $(foreach number,$(link_readers),$(eval due/$(number) := yes))$(begin_outputs)`,
   `begin_outputs = target=$(quoted_target); begin() { for file; do : > $(output_flag); \`,
   `  test "$$file" = "$$target" || printf '%s\n' $(output_flag) >> $(target_flag) || return; done; \`,
   `  for file; do if test -e "$$file" || test -h "$$file"; then rm -f -- "$$@"; return; fi; done; \`,
@@ -51,12 +55,13 @@ const begin_step = [
 ].join("\n")
 
 // Removes the flags unless a failure is noted in one. That changes their folders' dates, and the
-// step may read one of those by another name, so the target mustn't be left older.
+// step may read one of those by another name, so the target mustn't be left older. The shell can't
+// tell if a link is.
 const end_step = [
   `end_step = target=$(quoted_target) && end() { for file; do flag=$(output_flag);`,
   `    test ! -s "$$flag" || return; set -- "$$@" "$$flag$(flag_suffix)" "$$flag"; shift; done;`,
   `  rm -f -- "$$@" $(target_flag) || return;`,
-  `  for flag; do if test $(flag_folder) -nt "$$target"; then`,
+  `  for flag; do if test -h "$$target" || test $(flag_folder) -nt "$$target"; then`,
   `    case $$target in -) target=./-;; esac; touch -ch -- "$$target" 2>/dev/null; break;`,
   `  fi; done; true; } && end`,
 ].join(" \\\n")
@@ -100,6 +105,14 @@ const force_unless_file = [
 
 const force_if = `force_if = $(if $(wildcard $1),.FORCE)`
 
+// Where make handles files as a list, each is one word, with a * for each space and a [ for each %.
+// `as_words` takes names that are each followed by a backslash.
+const word_definitions = [
+  `as_words = $(subst \, ,$(subst %,[,$(subst $(if ,, ),*,$1)))`,
+  `as_names = $(subst *,\ ,$(subst :,\:,$(subst ;,\;,$1)))`,
+  `as_targets = $(subst [,\%,$(call as_names,$1))`,
+].join("\n")
+
 const step_definitions = [
   "flag_suffix = {paths.flag_suffix}",
   "short_name =",
@@ -111,11 +124,12 @@ const step_definitions = [
   end_step,
   force_unless_file,
   force_if,
+  word_definitions,
   failure_definitions,
 ].join("\n")
 
 // Linux limits a path to 4 KB, and a line that's passed to the shell to 128 KB.
-const max_outputs_per_line = 25
+const max_files_per_line = 25
 
 // The characters that can't be written in some places, except through a variable.
 table Variable   | definition: Str {
@@ -212,7 +226,7 @@ fn recipe_text(text: Str) -> Text { text.replace("$", "$$") }
 data Batch { words: List<Text>, short_name: Text? = none }
 
 fn batches_of(words: [Text]) -> List<Batch> {
-  words.chunks(max_outputs_per_line).map(chunk => Batch { words: chunk })
+  words.chunks(max_files_per_line).map(chunk => Batch { words: chunk })
 }
 
 fn output_batches(outputs: [Text]) -> List<Batch> {

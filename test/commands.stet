@@ -71,7 +71,7 @@ fn long_commands(project: Project) {
   for count in [119, 121, 130, 132, 500] {
     words = List.filled(count, Argument.word("x".repeat(999)))
     _ = project.generate(
-      ["a", "b"].map(file => script(`echo $# > $1`, [Argument.output(file)] + words))
+      ["a", "b"].map(file => script(`echo $# > $1`, [Argument.output(file)] + copy words))
     )
     project.check("make -sB; make -q; cat a b", "{count + 1}\n".repeat(2))
   }

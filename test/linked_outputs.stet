@@ -31,6 +31,9 @@ fn main() {
     with_project(project => rebuilt_old_theme(project, make))
   }
 
+  with_project(own_input)
+  with_project(link_reads_its_folder)
+  with_project(many_links)
   _ = tasks.map(Choice.all, 4, choice => {
     for fate in fates {
       for link in ["l", "out/l"] {
@@ -81,6 +84,36 @@ fn rebuilt_old_theme(project: Project, make: Str) {
     "{make} > log; make -q; LC_ALL=C sort log; cat out/site.css",
     "dark.css\nout/dark.css\nout/site.css\ntheme.css\nlight\n",
   )
+}
+
+// The link is a source, by another path to its folder.
+fn own_input(project: Project) {
+  copy_link = script("cp -P $1 $3", [:input("src/a"), :input("made"), :output("out/a")])
+  _ = project.generate([logged_copy("s", "made"), copy_link])
+  _ = project.run("mkdir src; touch s real; make made; ln -s ../real src/a; ln -s src out")
+  change(project, ["touch s"])
+  project.check_fails("make", "out/a: this is its step's own input, src/a\n")
+  project.check("readlink src/a", "../real\n")
+}
+
+// Removing the flag changes the folder, which mustn't make the step due again.
+fn link_reads_its_folder(project: Project) {
+  _ = project.generate([script("ln -s . $2", [:input(project.absolute("out")), :output("out/l")])])
+  project.check("mkdir out; for _ in $(seq 20); do rm -f out/l; make -s; make -q; done", "")
+}
+
+// Links that weren't made by this makefile count too, and are compared in a few batches.
+fn many_links(project: Project) {
+  _ = project.generate(List.filled_by(2_000, at => script("echo $2; ln -s ../$1 $2", [
+    :input("src/{at}"),
+    :output("out/{at}"),
+  ])))
+
+  _ = project.run("mkdir src out spy; seq -f src/%g 0 1999 | xargs touch; cd out; ln -s ../src/* .")
+  project.write("spy/find", "#!/bin/sh\n" + `echo >> spy/calls; PATH=${PATH#*:}; exec find "$@"`)
+  project.check(`chmod +x spy/find; PATH=spy:$PATH make -s; test $(wc -l < spy/calls) -lt 40`, "")
+  change(project, ["touch src/7 src/1999"])
+  project.check("make -s; make -q", "out/7\nout/1999\n")
 }
 
 fn steps_for(choice: Choice, link: Str) -> List<Step> {
