@@ -39,7 +39,7 @@ fn layouts(text: Str) -> List<(Text, Text)> {
   ]
 }
 
-fn is_accepted(file: Str) -> Bool {
+pub fn is_accepted(file: Str) -> Bool {
   _ = makerules.plan([Step { name: "try", command: [:word("true"), :output(file)] }]) catch _ {
     return false
   }
