@@ -18,6 +18,7 @@ None.
 12. After cleaning succeeds, no extra file is there.
 13. Extra files never change which of the steps' commands a build runs.
 14. With no extra files, the makefile has nothing of them in it.
+15. `make -n` runs no step's command, apart from those that make needs to renew the makefile itself.
 
 ## Other rules that a user would notice
 - The text is for GNU make with a POSIX shell.

@@ -78,7 +78,7 @@ A command begins with its program, which is a `:word`, or an `:input` such as `.
 | `:dependency_list(path)`, `:joined_dependency_list(prefix, path)`, `:hidden_dependency_list(path)` | as for an output | written, and lists the files that were read |
 | `:awaited(path)` | nothing | made first, and perhaps read |
 
-The program gets each word exactly as you wrote it, so `$(CC)`, `*` and `&&` are just characters. For a pipeline, run `sh -c` and pass it the files as arguments. A file that's only named in a `:word` isn't a dependency.
+The program gets each word exactly as you wrote it, so `$(CC)`, `$(MAKE)`, `*` and `&&` are just characters. For a pipeline, run `sh -c` and pass it the files as arguments. A file that's only named in a `:word` isn't a dependency.
 
 An output is a file or a symbolic link, and is removed just before its step runs. If the command doesn't write it, or a folder is there, make fails and names it. The folder is left for you to remove. A hard link is replaced by a copy, since it has no date of its own. A symbolic link is made again when one of its step's inputs changes, and its readers also run when the file that it leads to does.
 
@@ -195,6 +195,7 @@ Where the proofs stop:
 - Everything about `text()`: its escapes, its check of the outputs, markers, folders, and the `all` and `clean` rules. The scripts in test/ run the real make on random projects, after edits, deletions and failures, with outputs that are missing, folders, symbolic or hard links, or dated in the past or the future, and with every punctuation mark in a name.
 - That an unfinished step runs again, and that cleaning leaves no trace of it. Builds are stopped by failures and signals, killed at each program that they call, and taken up by makefiles with other steps. Commands wipe their folders in several ways before they fail.
 - That a step whose only output is a symbolic link runs just when an input has changed, whether the link's file is edited, rebuilt, removed or dated in the future.
+- That `make -n`, `-q` and `-t` run no command, whatever its words and paths are.
 - That a command gets make's standard input, environment and signals.
 - That a step's own input is left alone, with absolute paths, `..` and linked folders, and with make's `-B`, `-k`, `-j` and `-i`.
 - All that make does with lists and awaited files. The scripts use the real C compiler, lists of good and bad forms, every punctuation mark in a name, killed steps, and random projects that are compared with a model and with a fresh build. The only awk that was tried is mawk.

@@ -140,6 +140,7 @@ table Variable   | definition: Str {
   char_hash      | "\\#"
   char_open      | "("
   char_close     | ")"
+  char_dollar    | "$$"
 }
 
 const directives: List<Text> = [
@@ -369,9 +370,15 @@ pub fn forced_steps(all_rules: [Rule]) -> Text {
   text + ".PHONY: .FORCE\n"
 }
 
+// Even -n, -q and -t run a line that mentions the variable MAKE, and make finds that in a $$ too.
+// This is done last, so that it covers every line however it was escaped.
+fn hide_make(text: Str) -> Text {
+  text.replace("$$(MAKE)", "$(char_dollar)(MAKE)").replace(`$${MAKE}`, `$(char_dollar){MAKE}`)
+}
+
 // A whole makefile, whose default goal is the target of the first section.
 pub fn file(sections: [Text]) -> Text {
-  body = sections.join("\n")
+  body = hide_make(sections.join("\n"))
   used = Variable.all.filter(variable => body.contains("$({variable.name})"))
   var definitions = used.map(variable => "{variable.name} := {variable.definition}\n")
   if body.contains("$(call force_if,") { definitions.push("{step_definitions}\n") }
