@@ -202,4 +202,4 @@ Where the proofs stop:
 - That cleaning removes the extra files and spares one that's a source by another path, with every punctuation mark in a name, and that extra files make no difference to building.
 - That steps with no list get a makefile with nothing of lists in it.
 - That similar steps are found. It's a heuristic, and a step that it misses keeps a rule of its own.
-- Size: 100,000 compile steps take about 2 seconds and 500 MB. With 5,000 outputs that are symbolic links, a make with nothing to do takes under half a second, and each input of theirs that's a link too adds two processes. Make compares each output with each input of its step that has the same file name, which for 1,000 of each takes about 2 seconds. Cleaning compares extra files with sources in the same way, and removes 20,000 extra files in under a second. With 5,000 lists of 50 headers, a make with nothing to do takes about a second, and checking a new list adds about 4 ms to its step.
+- Size: 100,000 compile steps take about 2 seconds and 500 MB. With 5,000 outputs that are symbolic links, a make with nothing to do takes under half a second, and each input of theirs that's a link too adds two processes. Make compares each output with each input of its step that has the same file name, which for 1,000 of each takes about 2 seconds. Cleaning compares extra files with sources in the same way, and removes 20,000 extra files in under a second. With 5,000 lists of 50 headers, a make with nothing to do takes about a second, and checking a new list adds about 4 ms to its step. With lists that name 400,000 different files, it takes about 6 seconds, on an 8 MB stack.

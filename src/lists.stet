@@ -6,6 +6,21 @@
 
 part of makefile
 
+// Make's filter and filter-out take some 50 bytes of its stack for each pattern and each word, and
+// it crashes if there's too little. `matching` and `without` do the same in parts, and have to be
+// used for anything that grows with the lists or the steps.
+const filtering_definitions = [
+  `is_long = $(word 40001,$1)`,
+  `first_part = $(wordlist 1,40000,$1)`,
+  `other_parts = $(wordlist 40001,$(words $1),$1)`,
+  `in_parts = $(if $(is_long),$(strip $(call $3,$2,$(first_part)) \`,
+  `  $(call in_parts,$(other_parts),$2,$3)),$(call $3,$2,$1))`,
+  `matching = $(if $(is_long),$(strip $(call matching,$(first_part),$2) \`,
+  `  $(call matching,$(other_parts),$2)),$(call in_parts,$2,$1,filter))`,
+  `without = $(if $(is_long),$(call without,$(other_parts),$(call without,$(first_part),$2)),$(call \`,
+  `  in_parts,$2,$1,filter-out))`,
+].join("\n")
+
 // In these variables a file is one word, as `as_words` gives it.
 //
 // `load_lists` runs read_lists, sets `names` for each good list and `gone/FILE` for each file
@@ -15,11 +30,11 @@ const loading_definitions = [
   `is_any_gone :=`,
   `load_lists = $(call load_fields,$(call as_words,$(shell $(read_lists) $1 $2)))`,
   `load_quietly = $(call load_lists,$1,2>/dev/null)`,
-  `load_fields = $(foreach field,$(filter %/,$1),$(call load_names,$(subst ?, ,$(field)))) \`,
-  `  $(call load_files,$(filter-out ?%,$1))`,
+  `load_fields = $(foreach field,$(call matching,%/,$1),$(call load_names,$(subst ?, ,$(field)))) \`,
+  `  $(call load_files,$(call without,?%,$1))`,
   `load_names = $(eval $(lastword $1)names := $$1)`,
-  `load_files = $(foreach path,$(filter %?,$1),$(eval gone/$$(subst ?,,$$(path)) := yes)) \`,
-  `  $(if $(filter %?,$1),$(eval is_any_gone := yes))$(filter-out %?,$1)`,
+  `load_files = $(foreach path,$(call matching,%?,$1),$(eval gone/$$(subst ?,,$$(path)) := yes)) \`,
+  `  $(if $(findstring ?,$1),$(eval is_any_gone := yes))$(call without,%?,$1)`,
 ].join("\n")
 
 // These take a step's key, and most also take its `listed_files`, which `with_list` works out once.
@@ -28,14 +43,14 @@ const loading_definitions = [
 // has the file name of a listed one. If the list is bad, or names a file that's gone or a missed
 // dependency, the step is forced to run instead. So a list never makes one step wait for another.
 const watching_definitions = [
-  `listed_files = $(filter-out $1 $($1outputs),$($1names))`,
+  `listed_files = $(call without,$1 $($1outputs),$($1names))`,
   `with_list = $(call $2,$1,$(listed_files))`,
   `gone_files = $(if $(is_any_gone),$(strip $(foreach path,$2,$(value gone/$(path)))))`,
-  `missed_files = $(filter-out $($1inputs) $($1awaited),$(foreach path,$2,$(value made/$(path))))`,
+  `missed_files = $(call without,$($1inputs) $($1awaited),$(foreach path,$2,$(value made/$(path))))`,
   `is_list_due = $(if $($1names),$(gone_files)$(missed_files),yes)`,
-  `awaited_endings = $(addprefix %/,$(filter $(notdir $($1awaited)),$(notdir $2)))`,
+  `awaited_endings = $(addprefix %/,$(call matching,$(notdir $($1awaited)),$(notdir $2)))`,
   `awaited_and_listed = $(if $($1awaited), \`,
-  `  $(patsubst /%,%,$(filter $(awaited_endings),$(addprefix /,$($1awaited)))))`,
+  `  $(patsubst /%,%,$(call matching,$(awaited_endings),$(addprefix /,$($1awaited)))))`,
   `watched_files = $(if $(is_list_due),$(if $(has_restarted_make),,.FORCE), \`,
   `  $(call as_prerequisites,$(awaited_and_listed) $2))`,
 ].join("\n")
@@ -66,7 +81,7 @@ const checking_definitions = [
 // file that's gone. So a list doesn't force the step that has just written the makefile. If it's
 // the list of an earlier step, make stops at the second restart.
 const restart_definitions = [
-  `has_restarted_make = $(and $(MAKE_RESTARTS),$(filter $(MAKEFILE_LIST),$($1outputs)))`,
+  `has_restarted_make = $(and $(MAKE_RESTARTS),$(call matching,$(MAKEFILE_LIST),$($1outputs)))`,
   `stop_restarting = $(if $(and $(filter-out 1,$(MAKE_RESTARTS)),$(is_list_due)), \`,
   `  $(error $(quoted_list) keeps the makefile out of date))`,
 ].join("\n")
@@ -86,7 +101,8 @@ pub fn lists(all_rules: [Rule], default_target: Text, clean_target: Text) -> Tex
   [
     "# Run a step if a file in its dependency list has changed or is gone.\n",
     reader_definitions([default_target, clean_target]),
-    "{loading_definitions}\n{watching_definitions}\n{checking_definitions}\n{restart_definitions}\n",
+    "{filtering_definitions}\n{loading_definitions}\n{watching_definitions}\n",
+    "{checking_definitions}\n{restart_definitions}\n",
     "ifneq (?$(MAKECMDGOALS),?{escaped(clean_target, :argument)})\n",
     load(arguments, all_rules),
     steps.join(""),
@@ -105,7 +121,7 @@ fn load(arguments: [Text], all_rules: [Rule]) -> Text {
     file_variable("made_files", targets.keys()),
     "$(foreach path,$(made_files),$(eval made/$$(path) := $$(path)))\n",
     "all_listed := $(sort {wrapped(calls("load_quietly", arguments))})\n",
-    "$(call as_targets,$(filter-out $(needed_sources),$(all_listed))):\n",
+    "$(call as_targets,$(call without,$(needed_sources),$(all_listed))):\n",
   ].join("")
 }
 

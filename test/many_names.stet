@@ -11,7 +11,7 @@ type Kind = plain | gone | with_awaited_file | inputs
 
 fn main() {
   with_project(asset_packs)
-  _ = tasks.map(Kind.all, 2, kind => with_project(project => one_list(project, kind)))
+  _ = tasks.map(Kind.all, 4, kind => with_project(project => one_list(project, kind)))
 }
 
 fn asset_packs(project: Project) {
