@@ -49,6 +49,7 @@ pub fn canonical(path: Str) -> Text fails Flaw {
   name
 }
 
+// Whether neither the file nor any of its folders could be a flag.
 pub spec fn is_clear_of_flags(name: Text) -> Bool {
   every flag: Text {
     if flag.ends_with(flag_suffix) { name != flag and not is_inside(name, flag) }

@@ -92,6 +92,7 @@ fn Argument.stream(self) -> Stream? {
 
 // Whether `file` is the canonical name of `path`.
 pub spec fn is_named(path: Str, file: Text) -> Bool {
+  opaque
   paths.canonical(path) returns name and name == file
 }
 
