@@ -8,8 +8,6 @@ proof fn survives_factoring(step: Step, job: steps.Job, all: [Rule], build: Buil
   claim any rule: Rule { build.carries_out(step, rule) }
 
   if all.first_where(rule => rules.is_rule_for(rule, job, all)) is some(own) {
-    prove is_rule_of(step, own)
-    prove every file in job.outputs { rules.leads_to(file, own, all) }
     prove build.carries_out(step, own)
   }
 }
@@ -40,11 +38,6 @@ proof fn same_rules_are_distinct(all: [Rule], listed: [Rule]) {
   pigeonhole(all, rule => rule.target, listed.map(rule => rule.target))
 }
 
-proof fn runs_step(rule: Rule, job: steps.Job, step: Step) {
-  require steps.is_job_for(job, step), rules.runs_job(rule, job)
-  claim is_rule_of(step, rule)
-}
-
 proof fn no_other_rules(
   all_steps: [Step],
   jobs: [steps.Job],
@@ -56,14 +49,6 @@ proof fn no_other_rules(
   require rules.are_markers_for(build.markers, jobs, targets), build.is_listed_by(all)
   claim every rule: Rule {
     if build.includes(rule) { build.accounts_for(rule, all_steps) }
-  }
-
-  prove every rule in all {
-    every index, job in jobs {
-      if rules.belongs_to(rule, job, targets[index]) { build.accounts_for(rule, all_steps) }
-    }
-  } by {
-    if rules.runs_job(rule, job) { runs_step(rule, job, all_steps[index]) }
   }
 }
 
