@@ -33,20 +33,34 @@ all: app
 out/a.o out/b.o: out/%.o: %.c
 	@$(begin_step) out/$*.o
 	cc -c $*.c -o out/$*.o
-	@$(check_outputs) out/$*.o && $(end_step)
+	@$(check_outputs) out/$*.o && $(end_step) out/$*.o
 
 app: out/a.o out/b.o
 	@$(begin_step) app
 	cc out/a.o out/b.o -o app
-	@$(check_outputs) app && $(end_step)
+	@$(check_outputs) app && $(end_step) app
 
 # Run a step if it didn't finish, or if one of its outputs is missing or is a folder.
-out/a.o: $(call force_unless_file,out/a.o) \
-    $(call force_if,out/.a.o.unfinished)
-out/b.o: $(call force_unless_file,out/b.o) \
-    $(call force_if,out/.b.o.unfinished)
-app: $(call force_unless_file,app) $(call force_if,.app.unfinished)
+out/a.o: $(call force_unless_file,out/a.o) $(call force_if,out/.a.o.unfinished&)
+out/b.o: $(call force_unless_file,out/b.o) $(call force_if,out/.b.o.unfinished&)
+app: $(call force_unless_file,app) $(call force_if,.app.unfinished&)
 .PHONY: .FORCE
+
+# If a step fails, note that in its flags, even if it deleted them.
+out/a.o out/b.o app: private .SHELLFLAGS = $(watched)
+
+# Run a step if its output is a link that's older than an input.
+$(call stale_links,$(if $(call may_be_link,out/a.o),./out/a.o ./a.c) \
+    $(if $(call may_be_link,out/b.o),./out/b.o ./b.c) \
+    $(if $(call may_be_link,app),./app ./out/a.o\?./out/b.o)): .FORCE
+ifeq ($(findstring n,$(make_letters))$(findstring q,$(make_letters)),)
+ifneq ($(call may_be_link,app),)
+out/a.o out/b.o: private link_readers += 2
+app: $(this_folder)/./app
+$(this_folder)/./app: .FORCE out/a.o out/b.o
+	$(if $(value due/2),@rm -f app)
+endif
+endif
 
 out/a.o out/b.o: | out/.
 out/.:
@@ -54,7 +68,7 @@ out/.:
 
 clean:
 	@rm -f app out/a.o out/b.o 2>/dev/null || true
-	@for flag in out/.a.o.unfinished out/.b.o.unfinished .app.unfinished ; do test ! -e "$$flag" || rm -f "$$flag.copy" "$$flag"; done 2>/dev/null || true
+	@for flag in 'out/.a.o.unfinished&' 'out/.b.o.unfinished&' '.app.unfinished&' ; do test ! -e "$$flag" || set -- "$$@" "$$flag.unfinished&" "$$flag"; done; test $$# = 0 || rm -f "$$@" 2>/dev/null || true
 	@rmdir out 2>/dev/null || true
 	rm -f app out/a.o out/b.o
 .PHONY: clean
@@ -157,7 +171,7 @@ Or it fails with a `Problem`, which you can match or print:
     b is written by both step 0 (first) and step 1 (second)
     cycle: step 0 (first) needs b from step 1 (second) needs a from step 0 (first)
 
-It also refuses a path along with a file inside it when either is an output or an extra file, a word with a line break, and the few names that make would misread. NOTES.md lists those. It can't tell that any other path is a folder, which only shows when make runs.
+It also refuses a path along with a file inside it when either is an output or an extra file, a word with a line break, and the few names that make would misread or that are kept for flags. NOTES.md lists those. It can't tell that any other path is a folder, which only shows when make runs.
 
 ## What's proved
 The proofs are about the data that `plan` and `expanded()` return. The makefile that `text()` writes from it, and all that make then does, are only tested.

@@ -79,6 +79,20 @@ test "a whole makefile" {
     force_if =
     endif
     endif
+    may_be_link = $(and $(subst $(abspath $1)?,,$(realpath $1)?),$(wildcard $1), \\
+      $(subst $(realpath $(dir $1))/$(notdir $1)?,,$(realpath $1)?), \\
+      $(if $(findstring t,$(make_letters)),,yes))
+    compare_links = newer() \{ inputs=; tests=; while test $$\\# -gt 0; do \\
+        test -h "$$1" && for input in $$2; do \\
+          inputs=$$inputs$$input?; tests=$$tests-o?-path?$$input?-newer?$$1?; hops=0; \\
+          while test -h "$$input" && test $$((hops += 1)) -le 40; do next=$$(readlink "$$input"); \\
+            case $$next in /*) input=$$next;; *) input=$$\{input%/*}/$$next;; esac; \\
+            find "$$input" -prune -newer "$$1"; done; done; shift 2; done; \\
+        test -z "$$inputs" || find $$inputs ! -prune $$tests; } 2>/dev/null; \\
+      stale() \{ IFS=?; test -z "$$(newer "$$@")" || while test $$\\# -gt 0; do \\
+        test -z "$$(newer "$$1" "$$2")" || printf '%s\\\\' "$$1"; shift 2; done; }; stale
+    stale_links = $(if $(strip $1),$(call as_targets,$(call as_words,$(shell $(compare_links) $1))))
+    this_folder := $(or $(wildcard /proc/self/cwd),$(CURDIR))
 
     all: app gen/a.h
     .PHONY: all
@@ -112,20 +126,6 @@ test "a whole makefile" {
     app gen/a.c.marker: private .SHELLFLAGS = $(watched)
 
     # Run a step if its output is a link that's older than an input.
-    may_be_link = $(and $(subst $(abspath $1)?,,$(realpath $1)?),$(wildcard $1), \\
-      $(subst $(realpath $(dir $1))/$(notdir $1)?,,$(realpath $1)?), \\
-      $(if $(findstring t,$(make_letters)),,yes))
-    compare_links = newer() \{ inputs=; tests=; while test $$\\# -gt 0; do \\
-        test -h "$$1" && for input in $$2; do \\
-          inputs=$$inputs$$input?; tests=$$tests-o?-path?$$input?-newer?$$1?; hops=0; \\
-          while test -h "$$input" && test $$((hops += 1)) -le 40; do next=$$(readlink "$$input"); \\
-            case $$next in /*) input=$$next;; *) input=$$\{input%/*}/$$next;; esac; \\
-            find "$$input" -prune -newer "$$1"; done; done; shift 2; done; \\
-        test -z "$$inputs" || find $$inputs ! -prune $$tests; } 2>/dev/null; \\
-      stale() \{ IFS=?; test -z "$$(newer "$$@")" || while test $$\\# -gt 0; do \\
-        test -z "$$(newer "$$1" "$$2")" || printf '%s\\\\' "$$1"; shift 2; done; }; stale
-    stale_links = $(if $(strip $1),$(call as_targets,$(call as_words,$(shell $(compare_links) $1))))
-    this_folder := $(or $(wildcard /proc/self/cwd),$(CURDIR))
     $(call stale_links,$(if $(call may_be_link,app),./app ./gen/a.c)): .FORCE
     ifeq ($(findstring n,$(make_letters))$(findstring q,$(make_letters)),)
     ifneq ($(call may_be_link,app),)

@@ -57,8 +57,7 @@ pub fn linked_outputs(all_rules: [Rule]) -> Text? {
 
   if pairs.is_empty() { return none }
 
-  var text =
-    "# Run a step if its output is a link that's older than an input.\n{link_definitions}\n"
+  var text = "# Run a step if its output is a link that's older than an input.\n"
   for batch in cleanup.batches(pairs, max_comparison_bytes) {
     text.add("$(call stale_links,{wrapped(batch)}): .FORCE\n")
   }

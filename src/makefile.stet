@@ -383,6 +383,8 @@ pub fn file(sections: [Text]) -> Text {
   var definitions = used.map(variable => "{variable.name} := {variable.definition}\n")
   if body.contains("$(call force_if,") { definitions.push("{step_definitions}\n") }
 
+  if body.contains("$(call stale_links,") { definitions.push("{link_definitions}\n") }
+
   if body.contains("$(refuse_own_inputs)") or body.contains("\nall_namesakes = ") {
     definitions.push("{own_input_definitions}\n")
   }
