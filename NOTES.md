@@ -7,18 +7,14 @@ None.
 1. No file has two producers.
 2. Steps that wait on each other are refused, and the report names the steps of a real cycle.
 3. Every input that a command mentions is a prerequisite of its rule.
-4. Expanding the pattern rules gives exactly the original commands, and make runs them with exactly the arguments that I gave.
-5. After make succeeds, every output is there and up to date, even one of several that I had deleted or one that's a symbolic link, and no step has run twice.
-6. Cleaning removes every file that the build makes, and never a source.
-7. Make never succeeds on an output whose step didn't finish, even under a newer makefile. Each output of a step that began and didn't succeed is made again on the next make that needs it, by whichever step now writes it, and its readers run too.
-8. Neither building nor cleaning removes or changes a file that's its step's own input.
-9. After make succeeds, every step is up to date with every file that its dependency list names.
-10. A list is only data. Nothing in it is run, no file is removed for being listed, and no list can stop cleaning.
-11. Steps with no list and no awaited file give a makefile that has nothing of either in it.
-12. After cleaning succeeds, no extra file is there.
-13. Extra files never change which of the steps' commands a build runs.
-14. With no extra files, the makefile has nothing of them in it.
-15. `make -n` runs no step's command, apart from those that make needs to renew the makefile itself.
+4. Expanding the pattern rules gives exactly the original commands, and make runs them with exactly the arguments that were given.
+5. After make succeeds, every output is there and is up to date with its step's inputs and with every file that its dependency list names, and no step has run twice. That goes for a symbolic link too, and for one of several outputs that had been deleted.
+6. Make never succeeds on an output whose step didn't finish, even under a newer makefile. Each output of a step that began and didn't succeed is made again on the next make that needs it, by whichever step now writes it, and its readers run too.
+7. Cleaning removes every file that the build makes and every extra file, or else it fails.
+8. Cleaning never removes a source, and neither building nor cleaning removes or changes a file that's its step's own input.
+9. A list is only data. Nothing in it is run, no file is removed for being listed, and no list can stop cleaning.
+10. Extra files never change which of the steps' commands a build runs.
+11. `make -n` runs no step's command, apart from those that make needs to renew the makefile itself.
 
 ## Other rules that a user would notice
 - The text is for GNU make with a POSIX shell.
