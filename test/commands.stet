@@ -1,11 +1,12 @@
 // A command has to run as if make had started it, though a shell watches for its failure.
 
 import makerules { Argument, Step }
-import ./support/project { Project, script, with_project }
+import ./support/project { Project, list_files, script, with_project }
 
 fn main() {
   with_project(input_and_environment)
   with_project(exit_code)
+  with_project(missing_program_and_crash)
   with_project(programs)
   with_project(terminated_make)
   with_project(interrupted_make)
@@ -23,6 +24,16 @@ fn input_and_environment(project: Project) {
 fn exit_code(project: Project) {
   _ = project.generate([script("exit 7", [:output("a")])])
   project.check_fails("make -s", "a] Error 7")
+}
+
+fn missing_program_and_crash(project: Project) {
+  missing = Step { name: "missing", command: [:word("no-such-tool"), :output("o")] }
+  crash = script("echo half > o; kill -SEGV $$", [:hidden_output("o")])
+  for (step, error) in [(missing, "o] Error 127"), (crash, "o] Error 139")] {
+    _ = project.generate([copy step])
+    for _ in 0..2 { project.check_fails("ulimit -c 0; make", error) }
+    project.check("make -s clean; {list_files}", ".\n./Makefile\n")
+  }
 }
 
 // The first is built into the shell, and bash's exec would take the second for an option.

@@ -3,7 +3,7 @@
 
 import makerules { Argument, Step }
 import tasks
-import ./support/project { Project, script, with_project }
+import ./support/project { Project, copy_step, list_files, script, with_project }
 
 // The link's step reads `choice`. `prepare` has that name the file a, and `change` the file b.
 table Choice | prepare: Str                             | change: Str {
@@ -31,6 +31,7 @@ fn main() {
     with_project(project => rebuilt_old_theme(project, make))
   }
 
+  with_project(library_links)
   with_project(own_input)
   with_project(link_reads_its_folder)
   with_project(many_links)
@@ -84,6 +85,47 @@ fn rebuilt_old_theme(project: Project, make: Str) {
     "{make} > log; make -q; LC_ALL=C sort log; cat out/site.css",
     "dark.css\nout/dark.css\nout/site.css\ntheme.css\nlight\n",
   )
+}
+
+fn link_in_lib(file: Str, link: Str) -> Step {
+  Step {
+    name: "link",
+    command: [
+      :word("ln"),
+      :word("-s"),
+      :word(file),
+      :output("lib/{link}"),
+      :hidden_input("lib/{file}"),
+    ],
+  }
+}
+
+// A change has to pass along a chain of links, and run each step once.
+fn library_links(project: Project) {
+  compile = Step {
+    name: "compile",
+    command: [
+      :word("cc"),
+      :word("-shared"),
+      :word("-fPIC"),
+      :input("f.c"),
+      :word("-o"),
+      :output("lib/libf.so.1.0"),
+    ],
+  }
+
+  _ = project.generate([
+    compile,
+    link_in_lib("libf.so.1.0", "libf.so.1"),
+    link_in_lib("libf.so.1", "libf.so"),
+    copy_step("lib/libf.so", "ship"),
+  ])
+
+  _ = project.run("echo 'int f = 1;' > f.c; make; cp ship before")
+  change(project, ["echo 'int f = 2;' > f.c"])
+  project.check("make -j4 | sed 's/.* //'", "lib/libf.so.1.0\nlib/libf.so.1\nlib/libf.so\nship\n")
+  project.check("make -q; cmp ship lib/libf.so.1.0; cmp -s ship before || echo $?", "1\n")
+  project.check("rm before; make -s clean; {list_files}", ".\n./Makefile\n./f.c\n")
 }
 
 // The link is a source, by another path to its folder.

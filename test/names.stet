@@ -1,15 +1,17 @@
 // Puts every punctuation mark in every part of a name or a word, and checks what the real make
 // does.
 
-import makerules { Argument, Step }
+import makerules { Argument, Options, Step }
 import shlex
 import tasks
 import ./support/odd_names
-import ./support/project { Project, script, with_project }
+import ./support/project { Project, list_files, script, with_project }
 
 fn main() {
   with_project(project => check_words(project, odd_names.texts()))
   with_project(check_programs)
+  with_project(check_makefile_words)
+  with_project(check_space_and_percent)
 
   _ = tasks.map(
     odd_names.pairs(),
@@ -119,4 +121,41 @@ fn check_programs(project: Project) {
     )
     project.check(`rm -f one two; PATH="$PWD:$PATH" make -s`, "one\ntwo\n")
   }
+}
+
+// These words are also the makefile's own calls and variables.
+fn check_makefile_words(project: Project) {
+  words: List<Text> = ["$(call stale_links,x)", "$(refuse_own_inputs)", "$(char_equals)"]
+  start: List<Argument> = [:word("printf"), :word(`%s\n`), :stdout("o")]
+  _ = project.generate([
+    Step { name: "print", command: start + words.map(word => Argument.word(word)) },
+  ])
+  project.check("make -s; make -q; cat o", words.join("\n") + "\n")
+}
+
+// Links, lists and cleaning all have make handle these names as single words.
+fn check_space_and_percent(project: Project) {
+  steps = [
+    Step { name: "copy", command: [:word("cp"), :input("in/5% a"), :output("out/5% a")] },
+    Step {
+      name: "link",
+      command: [
+        :word("ln"),
+        :word("-s"),
+        :word("5% a"),
+        :output("out/5% l"),
+        :hidden_input("out/5% a"),
+      ],
+    },
+    Step { name: "list", command: [:word("cp"), :input("given"), :dependency_list("out/5% d")] },
+  ]
+
+  _ = project.generate(steps, Options { extra_files: ["logs/5% a"] })
+  project.write("given", `x: 5%\ h` + "\n")
+  _ = project.run("mkdir in logs; touch 'in/5% a' '5% h' 'logs/5% a'; make")
+  project.wait_for_clock()
+  project.check("touch 'in/5% a'; make", "cp 'in/5% a' 'out/5% a'\nln -s '5% a' 'out/5% l'\n")
+  project.wait_for_clock()
+  project.check("touch '5% h'; make", "cp given 'out/5% d'\n")
+  project.check("make -s clean; {list_files}", ".\n./5% h\n./Makefile\n./given\n./in\n./in/5% a\n")
 }

@@ -7,6 +7,7 @@ fn main() {
   with_project(killed_step)
   with_project(killed_pattern)
   with_project(failed_links)
+  with_project(failed_touch)
   with_project(longest_names)
   with_project(source_named_like_flag)
   with_project(step_reads_its_folder)
@@ -54,6 +55,16 @@ fn failed_links(project: Project) {
     for _ in 0..2 { project.check_fails("make -s", "l] Error 1") }
     project.check("cat log; rm log; make -s clean; ls -A", "ran\nran\nMakefile\n")
   }
+}
+
+// The command writes its output and fails, and it begins as some of the makefile's own lines do.
+fn failed_touch(project: Project) {
+  _ = project.generate([
+    Step { name: "touch", command: [:word("touch"), :output("a"), :word("missing/b")] },
+  ])
+  _ = project.run("make -i")
+  project.check_fails("make", "touch a missing/b\n")
+  project.check("mkdir missing; make; make -q", "touch a missing/b\n")
 }
 
 // A flag's name can't be made by adding to these. Each still has a flag of its own.
