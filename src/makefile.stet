@@ -1,6 +1,7 @@
 // The syntax of GNU make. Everything that's escaped for make is escaped here.
 
-part failures, link_dates, list_reader, lists, own_inputs
+part makefile/failures, makefile/link_dates, makefile/list_reader, makefile/lists
+part makefile/own_inputs
 
 import shlex
 import ./cleanup { Cleanup }

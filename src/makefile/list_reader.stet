@@ -3,8 +3,6 @@
 
 part of makefile
 
-import ./paths
-
 // As paths.canonical, but it allows .. anywhere, and gives "" for a name that make can't watch.
 // $reserved has the names of the targets that aren't files, each between two ?s. Linux allows 4,095
 // bytes in a path.
