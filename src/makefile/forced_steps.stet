@@ -1,0 +1,32 @@
+// Runs a step that's due for a reason that dates don't show.
+
+part of makefile
+
+// Gives .FORCE unless a file or a symbolic link has this name. It only needs a shell to tell a
+// folder from a link to one. The name's only backslashes are those that escape its spaces.
+const force_unless_file = [
+  `force_unless_file = $(if $(wildcard $1),$(if $(wildcard $1/.),`,
+  `  $(shell test -h './$(subst ','\'',$(subst \,,$1))' || echo .FORCE)),.FORCE)`,
+].join(" \\\n")
+
+const force_if = `force_if = $(if $(wildcard $1),.FORCE)`
+
+// Dates don't show that a step didn't finish, that a folder is in an output's place, or that one of
+// a marker's outputs has been deleted. So the step is forced to run, which fails if a folder is in
+// the way.
+pub fn forced_steps(all_rules: [Rule]) -> Text {
+  var text =
+    "# Run a step if it didn't finish, or if one of its outputs is missing or is a folder.\n"
+  for rule in all_rules {
+    if rule.outputs.is_empty() { continue }
+    target = name(rule.target, :target)
+    var checks = rule.outputs.map(output => "$(call force_unless_file,{name(output, :wildcard)})")
+    checks += flags.for_rule(rule).map(flag => "$(call force_if,{escaped(flag, :wildcard)})")
+    text.add("{target}:{after_colon(checks)}")
+    if flags.short_name(rule.target) is some(short) {
+      text.add("{target}: private short_name = {short}\n")
+    }
+  }
+
+  text + ".PHONY: .FORCE\n"
+}

@@ -1,0 +1,79 @@
+// Writes rules and pattern rules, each with its recipe.
+
+part of makefile
+
+fn recipe_lines(rule: Rule) -> List<Text> {
+  rule.recipe.map(line => recipe_line(watch_prefix(line) + line.map(text => recipe_text(text))))
+}
+
+// A guarded rule first makes sure that none of its step's outputs is its own input.
+pub fn rule(rule: Rule, is_guarded: Bool = false) -> Text {
+  prerequisites = rule.prerequisites.map(file => name(file, :prerequisite))
+    + order_only(rule.awaited.map(file => name(file, :order_only)))
+  outputs = output_batches(rule.outputs)
+  recipe =
+    guard(is_guarded) + checked(recipe_lines(rule), outputs, rule.dependency_list is not none)
+  "{name(rule.target, :target)}:{after_colon(prerequisites)}{recipe}"
+}
+
+// A static pattern rule, which lists the targets that it's for.
+pub fn pattern_rule(rule: PatternRule, is_guarded: Bool) -> Text {
+  pattern = rule.pattern
+  targets = target_list(rule.stems.map(stem => pattern.target.expand(stem)))
+  prerequisites = pattern.prerequisites.map(file => name_pattern(file, :prerequisite))
+    + order_only(pattern.awaited.map(file => name_pattern(file, :order_only)))
+  longest = rule.stems.max_by(stem => stem.size) else panic("a pattern has a stem")
+  lines = pattern.recipe.map(
+    line => recipe_line(
+      watch_prefix(line.map(word => word.expand(longest))) + line.map(word_pattern)
+    )
+  )
+
+  outputs = batches_of(pattern.outputs.map(file => quoted_pattern(file, rule.stems)))
+  recipe = guard(is_guarded) + checked(lines, outputs, pattern.dependency_list is not none)
+  "{targets}: {name_pattern(pattern.target, :target)}:{after_colon(prerequisites)}{recipe}"
+}
+
+fn name_pattern(template: Template, place: Place) -> Text {
+  match template {
+    :fixed(file) => name(file, place)
+    :around(before, after) => "{escaped(before, place)}%{escaped(after, place)}"
+  }
+}
+
+// The word was quoted before its stem was cut out, so make's $* needs no quotes of its own.
+fn word_pattern(template: Template) -> Text {
+  match template {
+    :fixed(text) => recipe_text(text)
+    :around(before, after) => "{recipe_text(before)}$*{recipe_text(after)}"
+  }
+}
+
+// A file as one shell word, for each of these stems. They may have quotes of their own to escape.
+fn quoted_pattern(template: Template, stems: [Text]) -> Text {
+  match template {
+    :fixed(file) => recipe_text(shlex.quote(file))
+    :around(_, _) if stems.all(stem => is_plain(template.expand(stem))) => word_pattern(template)
+    :around(before, after) => {
+      stem = `$(subst ','\'',$*)`
+      "'{inside_quotes(before)}{stem}{inside_quotes(after)}'"
+    }
+  }
+}
+
+fn is_plain(word: Str) -> Bool { shlex.quote(word) == word }
+
+fn inside_quotes(text: Str) -> Text { recipe_text(text.replace("'", `'\''`)) }
+
+// A rule whose target isn't a file.
+pub fn phony(action: Rule) -> Text {
+  "{rule(action)}.PHONY: {name(action.target, :prerequisite)}\n"
+}
+
+// The prerequisite is order-only, since a folder's date changes whenever a file is added to it. The
+// /. keeps its name apart from every other target, so a folder can be called "all".
+pub fn folder(folder: Folder) -> Text {
+  target = "{folder.path}/."
+  create = Rule { target, prerequisites: [], recipe: [["@mkdir", "-p", operand(folder.path)]] }
+  "{target_list(folder.targets)}: | {name(target, :order_only)}\n{rule(create)}"
+}
