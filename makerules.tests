@@ -51,6 +51,8 @@ test "a whole makefile" {
       $(shell test -h './$(subst ','\\'',$(subst \\,,$1))' || echo .FORCE)),.FORCE)
     force_if = $(if $(wildcard $1),.FORCE)
     as_words = $(subst \\, ,$(subst %,[,$(subst $(if ,, ),*,$1)))
+    as_path = $(subst [,%,$(subst *, ,$1))
+    as_shell_word = '$(subst ','\\'',$(as_path))'
     as_names = $(subst *,\\ ,$(subst :,\\:,$(subst ;,\\;,$1)))
     as_targets = $(subst [,\\%,$(call as_names,$1))
     allow_interrupts := $(shell undo='env --default-signal=INT,QUIT'; \\

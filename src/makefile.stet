@@ -1,6 +1,6 @@
 // Assembles a makefile for GNU make. The parts in makefile/ write its sections.
 
-part makefile/escapes, makefile/rule_text, makefile/step_lines
+part makefile/escapes, makefile/words, makefile/rule_text, makefile/step_lines
 part makefile/failures, makefile/forced_steps, makefile/link_dates
 part makefile/list_reader, makefile/lists, makefile/own_inputs
 
@@ -25,18 +25,10 @@ const settings = """
 
   """
 
-const quoted_target = `quoted_target = '$(subst ','\'',$@)'`
+const quoted_target = "quoted_target = '{escaping_quotes("$@")}'"
 
 // Make's options that are single letters.
 const make_letters = `make_letters = $(filter-out --% -I% -O%,$(firstword $(MFLAGS)))`
-
-// Where make handles files as a list, each is one word, with a * for each space and a [ for each %.
-// `as_words` takes names that are each followed by a backslash.
-const word_definitions = [
-  `as_words = $(subst \, ,$(subst %,[,$(subst $(if ,, ),*,$1)))`,
-  `as_names = $(subst *,\ ,$(subst :,\:,$(subst ;,\;,$1)))`,
-  `as_targets = $(subst [,\%,$(call as_names,$1))`,
-].join("\n")
 
 const step_definitions = [
   "flag_suffix = {paths.flag_suffix}",

@@ -93,6 +93,10 @@ fn recipe_line(words: [Text]) -> Text { "\t{words.join(" ")}\n" }
 
 fn recipe_text(text: Str) -> Text { text.replace("$", "$$") }
 
+// An expression that gives the value of this one, escaped to stand between the shell's single
+// quotes.
+fn escaping_quotes(expression: Str) -> Text { `$(subst ','\'',` + expression + ")" }
+
 // Even -n, -q and -t run a line that mentions the variable MAKE, and make finds that in a $$ too.
 // This is done last, so that it covers every line however it was escaped.
 fn hide_make(text: Str) -> Text {

@@ -6,7 +6,7 @@ part of makefile
 // folder from a link to one. The name's only backslashes are those that escape its spaces.
 const force_unless_file = [
   `force_unless_file = $(if $(wildcard $1),$(if $(wildcard $1/.),`,
-  `  $(shell test -h './$(subst ','\'',$(subst \,,$1))' || echo .FORCE)),.FORCE)`,
+  "  $(shell test -h './{escaping_quotes(`$(subst \,,$1)`)}' || echo .FORCE)),.FORCE)",
 ].join(" \\\n")
 
 const force_if = `force_if = $(if $(wildcard $1),.FORCE)`

@@ -21,12 +21,11 @@ const filtering_definitions = [
   `  in_parts,$2,$1,filter-out))`,
 ].join("\n")
 
-// In these variables a file is one word, as `as_words` gives it.
+// In these variables a file is one word, as words.stet describes.
 //
 // `load_lists` runs read_lists, sets `names` for each good list and `gone/FILE` for each file
 // that's gone, and gives all the files. Only a key is expanded before an eval, and never a name.
 const loading_definitions = [
-  `as_prerequisites = $(subst [,%,$(subst |,\|,$(call as_names,$1)))`,
   `is_any_gone :=`,
   `load_lists = $(call load_fields,$(call as_words,$(shell $(read_lists) $1 $2)))`,
   `load_quietly = $(call load_lists,$1,2>/dev/null)`,
@@ -63,13 +62,12 @@ const watching_definitions = [
 // to this one, and they'd all run again if it were stopped. The next make checks the list anyway.
 const checking_definitions = [
   `note_new_list = $(if $(findstring n,$(make_letters)),,$(eval ran/$$@ := yes))`,
-  `as_shell_word = '$(subst [,%,$(subst *, ,$(subst ','\'',$1)))'`,
   `quoted_list = $(call as_shell_word,$($1file))`,
   `reload_list = $(eval $1names :=)$(if $(call load_lists,$1 $(quoted_list) '',),)`,
-  `write_flag = $(if $(wildcard $(subst [,%,$(subst *,\ ,$(dir $1))).), \`,
-  `  $(file >$(if $(filter /%,$1),,./)$(subst [,%,$(subst *, ,$1))))`,
+  `write_flag = $(if $(wildcard $(call as_wildcard,$(dir $1)).), \`,
+  `  $(file >$(if $(filter /%,$1),,./)$(as_path)))`,
   `refuse_list = $(foreach path,$($1flags),$(call write_flag,$(path))) \`,
-  `  rm -f -- '$(subst ','\'',$<)'; false`,
+  "  rm -f -- '{escaping_quotes("$<")}'; false",
   `report_missed = printf '%s: another step makes %s, so it has to be awaited or be an input\n' \`,
   `  $(quoted_list) $(call as_shell_word,$(firstword $(missed_files))) >&2;`,
   `judge_list = $(stop_restarting)$(if $($1names), \`,
@@ -101,7 +99,7 @@ pub fn lists(all_rules: [Rule], default_target: Text, clean_target: Text) -> Tex
   [
     "# Run a step if a file in its dependency list has changed or is gone.\n",
     reader_definitions([default_target, clean_target]),
-    "{filtering_definitions}\n{loading_definitions}\n{watching_definitions}\n",
+    "{listed_word_definitions}\n{filtering_definitions}\n{loading_definitions}\n{watching_definitions}\n",
     "{checking_definitions}\n{restart_definitions}\n",
     "ifneq (?$(MAKECMDGOALS),?{escaped(clean_target, :argument)})\n",
     load(arguments, all_rules),

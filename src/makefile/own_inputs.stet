@@ -4,21 +4,20 @@
 part of makefile
 
 // `own_inputs` takes pairs of lists, of outputs and of their namesakes among the inputs. It reports
-// each output that's in the same folder as one of those, and gives its name and a ?, which no path
-// has. The lists are joined by that too.
+// each output that's in the same folder as one of those, and gives its name and a backslash, as
+// `as_words` needs. The files in a list are joined by ?, which no path has.
 //
 // `refuse_own_inputs` stops make itself. If it only failed the recipe, make -i would go on to the
 // command, and .DELETE_ON_ERROR might remove the file. It asks once for all of a step's rules.
 //
-// `unless_kept` gives, as shell words, those of its names that aren't in `kept`. Make would misread
-// a space or a % in those lists, so they have a * or a [ in its place.
+// `unless_kept` gives, as shell words, those of its words that aren't in `kept`.
 const own_input_definitions = [
   `compare_folders = own() { IFS=?; while test $$\# -gt 0; do for output in $$1; do \`,
   `  test -e "$$output" || test -h "$$output" || continue; \`,
   `  name=$${output\#\#*/}; for input in $$2; do \`,
   `    if test "$${output%"$$name"}." -ef "$${input%"$$name"}."; then \`,
   `      printf "%s: this is its step's own input, %s\n" "$$output" "$$input" >&2; \`,
-  `      printf '%s?' "$$output"; break; \`,
+  `      printf '%s\\' "$$output"; break; \`,
   `    fi; done; done; shift 2; done; }; own`,
   `own_inputs = $(shell $(compare_folders) $1)$(if $(filter-out 0,$(.SHELLSTATUS)), \`,
   `  $(error Can't compare outputs with inputs))`,
@@ -26,9 +25,7 @@ const own_input_definitions = [
   `namesakes_ =`,
   `refuse_own_inputs = $(if $(namesakes_$(step_number)), \`,
   `  $(error A step would overwrite its own input),$(eval namesakes_$(step_number) =))`,
-  `as_list = $(subst ?, ,$(subst %,[,$(subst $(if ,, ),*,$1)))`,
-  `unless_kept = $(foreach path,$(filter-out $(kept),$1), \`,
-  `  '$(subst [,%,$(subst *, ,$(subst ','\'',$(path))))')`,
+  `unless_kept = $(foreach path,$(filter-out $(kept),$1), $(call as_shell_word,$(path)))`,
 ].join("\n")
 
 // As `own_inputs`, but for extra files and sources, and so with another message.
@@ -36,8 +33,6 @@ const extra_sources_definition = [
   `extra_sources = $(shell $(subst its step's own input,a source,$(compare_folders)) $1)$(if \`,
   `  $(filter-out 0,$(.SHELLSTATUS)),$(error Can't compare extra files with sources))`,
 ].join("\n")
-
-fn as_word(file: Str) -> Text { file.replace(" ", "*").replace("%", "[") }
 
 fn guard(is_guarded: Bool) -> Text {
   if is_guarded { "\t$(refuse_own_inputs)\n" } else { "" }
@@ -99,7 +94,7 @@ pub fn clean(
     if of_extras.is_empty() { "" } else { "{extra_sources_definition}\n" },
     "all_namesakes = {checks}\n",
     "{name(all.target, :target)}:\n",
-    "\t$(eval kept := $$(call as_list,$$(all_namesakes)))\n",
+    "\t$(eval kept := $$(call as_words,$$(all_namesakes)))\n",
     lists.map(list => "\t@rm -f -- {list} 2>/dev/null || true\n").join(""),
     recipe_lines(rest).join(""),
     lists.map(list => "\trm -f -- {list}\n").join(""),

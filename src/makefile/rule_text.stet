@@ -54,10 +54,8 @@ fn quoted_pattern(template: Template, stems: [Text]) -> Text {
   match template {
     :fixed(file) => recipe_text(shlex.quote(file))
     :around(_, _) if stems.all(stem => is_plain(template.expand(stem))) => word_pattern(template)
-    :around(before, after) => {
-      stem = `$(subst ','\'',$*)`
-      "'{inside_quotes(before)}{stem}{inside_quotes(after)}'"
-    }
+    :around(before, after) =>
+      "'{inside_quotes(before)}{escaping_quotes("$*")}{inside_quotes(after)}'"
   }
 }
 
