@@ -2,36 +2,60 @@
 
 part of makefile
 
-fn recipe_lines(rule: Rule) -> List<Text> {
-  rule.recipe.map(line => recipe_line(watch_prefix(line) + line.map(text => recipe_text(text))))
+// What a rule and a pattern rule have in common, with each piece already escaped for its place.
+data RuleBody {
+  prerequisites: List<Text>,
+  awaited: List<Text>,
+  lines: List<Text>,
+  outputs: List<Batch>,
+  has_list: Bool,
 }
 
-// A guarded rule first makes sure that none of its step's outputs is its own input.
+// All that comes after the rule's colon. A guarded rule first makes sure that none of its step's
+// outputs is its own input.
+fn RuleBody.text(take self, is_guarded: Bool) -> Text {
+  recipe = checked(@lines, @outputs, @has_list)
+  "{after_colon(@prerequisites + order_only(@awaited))}{guard(is_guarded)}{recipe}"
+}
+
 pub fn rule(rule: Rule, is_guarded: Bool = false) -> Text {
-  prerequisites = rule.prerequisites.map(file => name(file, :prerequisite))
-    + order_only(rule.awaited.map(file => name(file, :order_only)))
-  outputs = output_batches(rule.outputs)
-  recipe =
-    guard(is_guarded) + checked(recipe_lines(rule), outputs, rule.dependency_list is not none)
-  "{name(rule.target, :target)}:{after_colon(prerequisites)}{recipe}"
+  body = RuleBody {
+    prerequisites: rule.prerequisites.map(file => name(file, :prerequisite)),
+    awaited: rule.awaited.map(file => name(file, :order_only)),
+    lines: recipe_lines(rule),
+    outputs: output_batches(rule.outputs),
+    has_list: rule.dependency_list is not none,
+  }
+
+  "{name(rule.target, :target)}:{body.text(is_guarded)}"
+}
+
+fn recipe_lines(rule: Rule) -> List<Text> {
+  rule.recipe.map(line => recipe_line(watch_prefix(line) + line.map(text => recipe_text(text))))
 }
 
 // A static pattern rule, which lists the targets that it's for.
 pub fn pattern_rule(rule: PatternRule, is_guarded: Bool) -> Text {
   pattern = rule.pattern
-  targets = target_list(rule.stems.map(stem => pattern.target.expand(stem)))
-  prerequisites = pattern.prerequisites.map(file => name_pattern(file, :prerequisite))
-    + order_only(pattern.awaited.map(file => name_pattern(file, :order_only)))
-  longest = rule.stems.max_by(stem => stem.size) else panic("a pattern has a stem")
-  lines = pattern.recipe.map(
-    line => recipe_line(
-      watch_prefix(line.map(word => word.expand(longest))) + line.map(word_pattern)
-    )
-  )
+  body = RuleBody {
+    prerequisites: pattern.prerequisites.map(file => name_pattern(file, :prerequisite)),
+    awaited: pattern.awaited.map(file => name_pattern(file, :order_only)),
+    lines: pattern_lines(rule),
+    outputs: batches_of(pattern.outputs.map(file => quoted_pattern(file, rule.stems))),
+    has_list: pattern.dependency_list is not none,
+  }
 
-  outputs = batches_of(pattern.outputs.map(file => quoted_pattern(file, rule.stems)))
-  recipe = guard(is_guarded) + checked(lines, outputs, pattern.dependency_list is not none)
-  "{targets}: {name_pattern(pattern.target, :target)}:{after_colon(prerequisites)}{recipe}"
+  targets = target_list(rule.stems.map(stem => pattern.target.expand(stem)))
+  "{targets}: {name_pattern(pattern.target, :target)}:{body.text(is_guarded)}"
+}
+
+// A line is written in the way that its longest expansion needs.
+fn pattern_lines(rule: PatternRule) -> List<Text> {
+  longest = rule.stems.max_by(stem => stem.size) else panic("a pattern has a stem")
+  rule.pattern.recipe.map(line => {
+    prefix = watch_prefix(line.map(word => word.expand(longest)))
+    recipe_line(prefix + line.map(word_pattern))
+  })
 }
 
 fn name_pattern(template: Template, place: Place) -> Text {
