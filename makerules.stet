@@ -440,11 +440,13 @@ pub fn BuildFile.text(self) -> Text {
   groups = all_rules.flat_map(namesakes.in_rule)
   is_guarded = not groups.is_empty()
 
-  var sections: List<Text> = [makefile.phony(@default_rule)]
-  for rule in @patterns { sections.push(makefile.pattern_rule(rule, is_guarded)) }
-  for rule in @rules { sections.push(makefile.rule(rule, is_guarded)) }
-  sections.push(makefile.forced_steps(all_rules))
-  sections.push(makefile.watched_steps(all_rules))
+  var sections: List<makefile.Section> = [makefile.phony(@default_rule)]
+  if not all_rules.is_empty() {
+    sections.push(makefile.step_rules(@patterns, @rules, is_guarded))
+    sections.push(makefile.forced_steps(all_rules))
+    sections.push(makefile.watched_steps(all_rules))
+  }
+
   if makefile.linked_outputs(all_rules) is some(section) { sections.push(section) }
   if is_guarded { sections.push(makefile.namesake_checks(all_rules)) }
   if all_rules.any(rule => rule.dependency_list is not none) {

@@ -11,10 +11,9 @@ test "a whole makefile" {
     unexport MAKEFLAGS
     .SUFFIXES:
     .DELETE_ON_ERROR:
+    quoted_target = '$(subst ','\\'',$@)'
     flag_suffix = .unfinished&
     short_name =
-    quoted_target = '$(subst ','\\'',$@)'
-    make_letters = $(filter-out --% -I% -O%,$(firstword $(MFLAGS)))
     last_part_of = $$\{$1\\#\\#*/}
     flag_of = "$$\{$1%"$(last_part_of)"}.$(or $2,$(last_part_of))$(flag_suffix)"
     target_flag = $(call flag_of,target,$(short_name))
@@ -47,14 +46,15 @@ test "a whole makefile" {
       for flag; do if test -h "$$target" || test $(flag_folder) -nt "$$target"; then \\
         case $$target in -) target=./-;; esac; touch -ch -- "$$target" 2>/dev/null; break; \\
       fi; done; true; } && end
+    make_letters = $(filter-out --% -I% -O%,$(firstword $(MFLAGS)))
     force_unless_file = $(if $(wildcard $1),$(if $(wildcard $1/.), \\
       $(shell test -h './$(subst ','\\'',$(subst \\,,$1))' || echo .FORCE)),.FORCE)
     force_if = $(if $(wildcard $1),.FORCE)
-    as_words = $(subst \\, ,$(subst %,[,$(subst $(if ,, ),*,$1)))
-    as_path = $(subst [,%,$(subst *, ,$1))
-    as_shell_word = '$(subst ','\\'',$(as_path))'
-    as_names = $(subst *,\\ ,$(subst :,\\:,$(subst ;,\\;,$1)))
-    as_targets = $(subst [,\\%,$(call as_names,$1))
+    ifneq ($(findstring i,$(make_letters)),)
+    ifneq ($(filter-out 1,$(MAKE_RESTARTS)),)
+    force_if =
+    endif
+    endif
     allow_interrupts := $(shell undo='env --default-signal=INT,QUIT'; \\
       trap '$$undo true 2>/dev/null && echo $$undo' INT; kill -INT $$$$; true)
     watch_line = step_flag=$(call flag_of,0,$(short_name)); step_flags=; \\
@@ -77,10 +77,12 @@ test "a whole makefile" {
     watched_if_ignoring = -c
     ifneq ($(findstring i,$(make_letters)),)
     watched_if_ignoring = $(watched)
-    ifneq ($(filter-out 1,$(MAKE_RESTARTS)),)
-    force_if =
     endif
-    endif
+    as_words = $(subst \\, ,$(subst %,[,$(subst $(if ,, ),*,$1)))
+    as_path = $(subst [,%,$(subst *, ,$1))
+    as_shell_word = '$(subst ','\\'',$(as_path))'
+    as_names = $(subst *,\\ ,$(subst :,\\:,$(subst ;,\\;,$1)))
+    as_targets = $(subst [,\\%,$(call as_names,$1))
     may_be_link = $(and $(subst $(abspath $1)?,,$(realpath $1)?),$(wildcard $1), \\
       $(subst $(realpath $(dir $1))/$(notdir $1)?,,$(realpath $1)?), \\
       $(if $(findstring t,$(make_letters)),,yes))
@@ -154,6 +156,29 @@ test "a whole makefile" {
 
 test "no steps make a file that does nothing" {
   expect plan([]).text().contains("\nall:\n.PHONY: all\n")
+}
+
+const variable_characters = ascii_set("abcdefghijklmnopqrstuvwxyz_")
+
+// Make takes a variable that isn't defined to be empty, and says nothing.
+test "a makefile defines each variable that it uses" {
+  all_steps: List<Step> = each(
+    [],
+    [step([:word("touch"), :output("a=b")])],
+    [step([:word("cc"), :dependency_list("a.d")])],
+    [copy_step("src/a", "b")],
+    [copy_step("src/a", "out/a")],
+  )
+
+  text = plan(all_steps, Options { extra_files: [each("logs/a", "core")] }).text()
+  for use in text.replace("$$", "").split_text("$(") {
+    rest = use.trim_prefix("call ")
+    end = rest.bytes.skip(0, variable_characters)
+    name = rest[..end]
+    if name.is_empty() or rest.get(end) is not some(')' | ',') { continue }
+    is_local = name is "path" | "field" | "number"
+    expect is_local or text.contains("\n{name} =") or text.contains("{name} :=")
+  }
 }
 
 test "two spellings of a file are one file" {

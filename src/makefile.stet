@@ -30,33 +30,22 @@ const quoted_target = "quoted_target = '{escaping_quotes("$@")}'"
 // Make's options that are single letters.
 const make_letters = `make_letters = $(filter-out --% -I% -O%,$(firstword $(MFLAGS)))`
 
-const step_definitions = [
-  "flag_suffix = {paths.flag_suffix}",
-  "short_name =",
-  quoted_target,
-  make_letters,
-  flag_words,
-  begin_step,
-  check_outputs,
-  end_step,
-  force_unless_file,
-  force_if,
-  word_definitions,
-  failure_definitions,
-].join("\n")
+// A piece of a makefile, and the blocks of definitions that it uses. A block comes after any that
+// it needs as make reads it.
+pub data Section { text: Text, definitions: List<Text> = [] }
 
-// A whole makefile, whose default goal is the target of the first section.
-pub fn file(sections: [Text]) -> Text {
-  body = hide_make(sections.join("\n"))
-  used = Variable.all.filter(variable => body.contains("$({variable.name})"))
-  var definitions = used.map(variable => "{variable.name} := {variable.definition}\n")
-  if body.contains("$(call force_if,") { definitions.push("{step_definitions}\n") }
+// A whole makefile, whose default goal is the target of the first section. The definitions go at
+// the top, once each, however many sections use them.
+pub fn file(sections: [Section]) -> Text {
+  var blocks = Set<Text>()
+  for section in sections { blocks.extend(section.definitions) }
 
-  if body.contains("$(call stale_links,") { definitions.push("{link_definitions}\n") }
-
-  if body.contains("$(refuse_own_inputs)") or body.contains("\nall_namesakes = ") {
-    definitions.push("{own_input_definitions}\n")
+  var body = blocks.map(block => "{block}\n").join("")
+  for section in sections {
+    body.push('\n')
+    body.add(section.text)
   }
 
-  "{settings}{definitions.join("")}\n{body}"
+  body = hide_make(body)
+  "{settings}{character_definitions(body)}{body}"
 }

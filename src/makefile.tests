@@ -5,8 +5,14 @@ test "a name is escaped for where it stands" {
 }
 
 test "a variable is defined only if it's used" {
-  text = file([rule(Rule { target: "a=b", prerequisites: [], recipe: [] })])
+  text = file([Section { text: rule(Rule { target: "a=b", prerequisites: [], recipe: [] }) }])
   expect text.ends_with(".DELETE_ON_ERROR:\nchar_equals := =\n\na$(char_equals)b:\n")
+}
+
+test "a block of definitions is written once, where it's first asked for" {
+  first = Section { text: "a:\n", definitions: ["x = 1", "y = 2"] }
+  second = Section { text: "b:\n", definitions: ["z = 3", "x = 1"] }
+  expect file([first, second]) == settings + "x = 1\ny = 2\nz = 3\n\na:\n\nb:\n"
 }
 
 test "a long list goes on over several lines, and loses nothing" {

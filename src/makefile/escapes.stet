@@ -14,6 +14,13 @@ table Variable   | definition: Str {
   char_dollar    | "$$"
 }
 
+// Any section may use these, wherever it escapes a name, so they're looked for in the finished
+// text. A command that only seems to use one costs a spare definition.
+fn character_definitions(text: Str) -> Text {
+  used = Variable.all.filter(variable => text.contains("$({variable.name})"))
+  used.map(variable => "{variable.name} := {variable.definition}\n").join("")
+}
+
 const directives: List<Text> = [
   "-include", "-load", "define", "else", "endef", "endif", "export", "ifdef", "ifeq", "ifndef",
   "ifneq", "include", "load", "override", "private", "sinclude", "undefine", "unexport", "vpath",

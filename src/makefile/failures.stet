@@ -46,9 +46,6 @@ const allow_interrupts = [
 // Make only runs a line without a shell if .SHELLFLAGS is -c. So a line that's too long for a shell
 // has that, and begins with `watch_words`. With -i its recipe's other lines have to be watched, so
 // it fails.
-//
-// If a step that keeps failing writes the makefile, its flag would restart make -i forever, so
-// flags don't count from the second restart on.
 const failure_definitions = [
   allow_interrupts,
   watch_line,
@@ -57,9 +54,6 @@ const failure_definitions = [
   `watched_if_ignoring = -c`,
   `ifneq ($(findstring i,$(make_letters)),)`,
   `watched_if_ignoring = $(watched)`,
-  `ifneq ($(filter-out 1,$(MAKE_RESTARTS)),)`,
-  `force_if =`,
-  `endif`,
   `endif`,
 ].join("\n")
 
@@ -71,16 +65,17 @@ fn watch_prefix(line: [Text]) -> List<Text> {
 }
 
 // Has each step's lines watched.
-pub fn watched_steps(all_rules: [Rule]) -> Text {
+pub fn watched_steps(all_rules: [Rule]) -> Section {
   var ordinary = List<Text>(), long = List<Text>()
   for rule in all_rules {
     if rule.outputs.is_empty() { continue }
     if rule.recipe.any(is_too_long) { long.push(rule.target) } else { ordinary.push(rule.target) }
   }
 
-  "# If a step fails, note that in its flags, even if it deleted them.\n"
+  text = "# If a step fails, note that in its flags, even if it deleted them.\n"
     + shell_flags(ordinary, "watched")
     + shell_flags(long, "watched_if_ignoring")
+  Section { text, definitions: [quoted_target, make_letters, flag_words, failure_definitions] }
 }
 
 fn shell_flags(targets: [Text], variable: Str) -> Text {

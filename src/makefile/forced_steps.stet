@@ -9,12 +9,21 @@ const force_unless_file = [
   "  $(shell test -h './{escaping_quotes(`$(subst \,,$1)`)}' || echo .FORCE)),.FORCE)",
 ].join(" \\\n")
 
-const force_if = `force_if = $(if $(wildcard $1),.FORCE)`
+// Gives .FORCE if this flag is there. If a step that keeps failing writes the makefile, its flag
+// would restart make -i forever, so then flags don't count from the second restart on.
+const force_if = [
+  `force_if = $(if $(wildcard $1),.FORCE)`,
+  `ifneq ($(findstring i,$(make_letters)),)`,
+  `ifneq ($(filter-out 1,$(MAKE_RESTARTS)),)`,
+  `force_if =`,
+  `endif`,
+  `endif`,
+].join("\n")
 
 // Dates don't show that a step didn't finish, that a folder is in an output's place, or that one of
 // a marker's outputs has been deleted. So the step is forced to run, which fails if a folder is in
 // the way.
-pub fn forced_steps(all_rules: [Rule]) -> Text {
+pub fn forced_steps(all_rules: [Rule]) -> Section {
   var text =
     "# Run a step if it didn't finish, or if one of its outputs is missing or is a folder.\n"
   for rule in all_rules {
@@ -28,5 +37,6 @@ pub fn forced_steps(all_rules: [Rule]) -> Text {
     }
   }
 
-  text + ".PHONY: .FORCE\n"
+  text.add(".PHONY: .FORCE\n")
+  Section { text, definitions: [make_letters, force_unless_file, force_if] }
 }

@@ -34,7 +34,7 @@ const link_definitions = [
 ].join("\n")
 
 // The section for the steps that have inputs and no marker, if there are any.
-pub fn linked_outputs(all_rules: [Rule]) -> Text? {
+pub fn linked_outputs(all_rules: [Rule]) -> Section? {
   var producers = Map<Text, Text>()
   for rule in all_rules {
     for output in rule.outputs { producers[output] = rule.target }
@@ -68,7 +68,7 @@ pub fn linked_outputs(all_rules: [Rule]) -> Text? {
     text.add("{removals}endif\n")
   }
 
-  text
+  Section { text, definitions: [make_letters, word_definitions, link_definitions] }
 }
 
 // Find would take a name such as ! or -a for a part of its expression.

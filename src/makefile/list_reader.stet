@@ -71,5 +71,5 @@ const read_lists = [
 fn reader_definitions(goals: [Text]) -> Text {
   reserved = shlex.quote("?{(goals + paths.special_targets).join("?")}?")
   parser = (awk_canonical + awk_print_names + awk_main).join(" \\\n  ")
-  "reserved_names = {escaped(reserved, :argument)}\nlist_parser = \\\n  {parser}\n{read_lists}\n"
+  "reserved_names = {escaped(reserved, :argument)}\nlist_parser = \\\n  {parser}\n{read_lists}"
 }

@@ -86,7 +86,7 @@ const restart_definitions = [
 
 // The section for all of the steps that have lists. It's skipped if make is only to clean, so that
 // no list can stop that, even by way of a step that writes the makefile.
-pub fn lists(all_rules: [Rule], default_target: Text, clean_target: Text) -> Text {
+pub fn lists(all_rules: [Rule], default_target: Text, clean_target: Text) -> Section {
   var keys = List<Text>(), arguments = List<Text>(), steps = List<Text>()
   for number, rule in all_rules {
     list = rule.dependency_list else continue
@@ -96,11 +96,8 @@ pub fn lists(all_rules: [Rule], default_target: Text, clean_target: Text) -> Tex
     keys.push(key)
   }
 
-  [
+  text = [
     "# Run a step if a file in its dependency list has changed or is gone.\n",
-    reader_definitions([default_target, clean_target]),
-    "{listed_word_definitions}\n{filtering_definitions}\n{loading_definitions}\n{watching_definitions}\n",
-    "{checking_definitions}\n{restart_definitions}\n",
     "ifneq (?$(MAKECMDGOALS),?{escaped(clean_target, :argument)})\n",
     load(arguments, all_rules),
     steps.join(""),
@@ -108,6 +105,18 @@ pub fn lists(all_rules: [Rule], default_target: Text, clean_target: Text) -> Tex
     "$(list_keys):\n\t@$(check_list)\n.PHONY: $(list_keys)\n",
     "endif\n",
   ].join("")
+  definitions: List<Text> = [
+    make_letters,
+    word_definitions,
+    listed_word_definitions,
+    reader_definitions([default_target, clean_target]),
+    filtering_definitions,
+    loading_definitions,
+    watching_definitions,
+    checking_definitions,
+    restart_definitions,
+  ]
+  Section { text, definitions }
 }
 
 // Reads the lists. A listed file gets an empty rule, so that make goes on if it vanishes during the

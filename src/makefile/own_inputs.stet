@@ -39,7 +39,7 @@ fn guard(is_guarded: Bool) -> Text {
 }
 
 // Tells each step's rules which of its files to compare.
-pub fn namesake_checks(all_rules: [Rule]) -> Text {
+pub fn namesake_checks(all_rules: [Rule]) -> Section {
   var text = "# The outputs that may be their step's own input.\n"
   for number, rule in all_rules {
     groups = namesakes.in_rule(rule)
@@ -51,7 +51,7 @@ pub fn namesake_checks(all_rules: [Rule]) -> Text {
     text.add("namesakes_{number} = {comparisons("own_inputs", groups)}\n")
   }
 
-  text
+  Section { text, definitions: [own_input_definitions] }
 }
 
 // As many calls of the function as it takes to compare each output with each of its namesakes.
@@ -82,7 +82,7 @@ pub fn clean(
   all_flags: [Text],
   of_steps: [Namesakes],
   of_extras: [Namesakes],
-) -> Text {
+) -> Section {
   groups = of_steps + of_extras
   if groups.is_empty() { return phony(all.rule(all_flags)) }
 
@@ -90,8 +90,7 @@ pub fn clean(
   lists = calls("unless_kept", doubtful.map(file => as_word(file)))
   rest = Cleanup { ..all, files: all.files.filter(file => not doubtful.has(file)) }.rule(all_flags)
   checks = comparisons("own_inputs", of_steps) + comparisons("extra_sources", of_extras)
-  [
-    if of_extras.is_empty() { "" } else { "{extra_sources_definition}\n" },
+  text = [
     "all_namesakes = {checks}\n",
     "{name(all.target, :target)}:\n",
     "\t$(eval kept := $$(call as_words,$$(all_namesakes)))\n",
@@ -101,4 +100,7 @@ pub fn clean(
     "\t$(if $(kept),@false)\n",
     ".PHONY: {name(all.target, :prerequisite)}\n",
   ].join("")
+  var definitions: List<Text> = [word_definitions, own_input_definitions]
+  if not of_extras.is_empty() { definitions.push(extra_sources_definition) }
+  Section { text, definitions }
 }

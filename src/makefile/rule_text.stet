@@ -2,6 +2,16 @@
 
 part of makefile
 
+// The rules that run the steps, and those that have an output wait for its marker.
+pub fn step_rules(patterns: [PatternRule], others: [Rule], is_guarded: Bool) -> Section {
+  texts = patterns.map(each => pattern_rule(each, is_guarded))
+    + others.map(each => rule(each, is_guarded))
+  Section {
+    text: texts.join("\n"),
+    definitions: [quoted_target, flag_words, begin_step, check_outputs, end_step],
+  }
+}
+
 // What a rule and a pattern rule have in common, with each piece already escaped for its place.
 data RuleBody {
   prerequisites: List<Text>,
@@ -18,7 +28,7 @@ fn RuleBody.text(take self, is_guarded: Bool) -> Text {
   "{after_colon(@prerequisites + order_only(@awaited))}{guard(is_guarded)}{recipe}"
 }
 
-pub fn rule(rule: Rule, is_guarded: Bool = false) -> Text {
+fn rule(rule: Rule, is_guarded: Bool = false) -> Text {
   body = RuleBody {
     prerequisites: rule.prerequisites.map(file => name(file, :prerequisite)),
     awaited: rule.awaited.map(file => name(file, :order_only)),
@@ -35,7 +45,7 @@ fn recipe_lines(rule: Rule) -> List<Text> {
 }
 
 // A static pattern rule, which lists the targets that it's for.
-pub fn pattern_rule(rule: PatternRule, is_guarded: Bool) -> Text {
+fn pattern_rule(rule: PatternRule, is_guarded: Bool) -> Text {
   pattern = rule.pattern
   body = RuleBody {
     prerequisites: pattern.prerequisites.map(file => name_pattern(file, :prerequisite)),
@@ -88,14 +98,14 @@ fn is_plain(word: Str) -> Bool { shlex.quote(word) == word }
 fn inside_quotes(text: Str) -> Text { recipe_text(text.replace("'", `'\''`)) }
 
 // A rule whose target isn't a file.
-pub fn phony(action: Rule) -> Text {
-  "{rule(action)}.PHONY: {name(action.target, :prerequisite)}\n"
+pub fn phony(action: Rule) -> Section {
+  Section { text: "{rule(action)}.PHONY: {name(action.target, :prerequisite)}\n" }
 }
 
 // The prerequisite is order-only, since a folder's date changes whenever a file is added to it. The
 // /. keeps its name apart from every other target, so a folder can be called "all".
-pub fn folder(folder: Folder) -> Text {
+pub fn folder(folder: Folder) -> Section {
   target = "{folder.path}/."
   create = Rule { target, prerequisites: [], recipe: [["@mkdir", "-p", operand(folder.path)]] }
-  "{target_list(folder.targets)}: | {name(target, :order_only)}\n{rule(create)}"
+  Section { text: "{target_list(folder.targets)}: | {name(target, :order_only)}\n{rule(create)}" }
 }

@@ -9,6 +9,8 @@ const max_files_per_line = 25
 // variable that holds a path, and any short name. A line that's about an output with a short name
 // gives that in a call.
 const flag_words = [
+  "flag_suffix = {paths.flag_suffix}",
+  `short_name =`,
   `last_part_of = $${$1\#\#*/}`,
   `flag_of = "$${$1%"$(last_part_of)"}.$(or $2,$(last_part_of))$(flag_suffix)"`,
   `target_flag = $(call flag_of,target,$(short_name))`,
