@@ -19,6 +19,7 @@ test "a whole makefile" {
     target_flag = $(call flag_of,target,$(short_name))
     output_flag = $(call flag_of,file,$(value 1))
     flag_folder = "$$\{flag%"$(call last_part_of,flag)"}."
+    flag_copy = "$$flag.unfinished&"
     link_readers =
     begin_step = target=$(quoted_target); : > $(target_flag); \\
       $(foreach number,$(link_readers),$(eval due/$(number) := yes))$(begin_outputs)
@@ -35,13 +36,13 @@ test "a whole makefile" {
       else \\
         if test -n "$$(find "$$path" -prune -links +1)"; then \\
           printf "%s: making this hard link a copy, with a date of its own\\n" "$$file" >&2; \\
-          copy=$(output_flag)"$(flag_suffix)"; rm -f -- "$$copy" && cp -pPR -- "$$path" "$$copy" && \\
-            rm -f "$$path" && mv -- "$$copy" "$$path" || return; \\
+          flag=$(output_flag); rm -f -- $(flag_copy) && cp -pPR -- "$$path" $(flag_copy) && \\
+            rm -f "$$path" && mv -- $(flag_copy) "$$path" || return; \\
         fi; touch -ch "$$path"; \\
       fi; done; test $$status = 0 || for file; do echo >> $(output_flag); done 2>/dev/null; \\
       return $$status; }; check
     end_step = target=$(quoted_target) && end() \{ for file; do flag=$(output_flag); \\
-        test ! -s "$$flag" || return; set -- "$$@" "$$flag$(flag_suffix)" "$$flag"; shift; done; \\
+        test ! -s "$$flag" || return; set -- "$$@" $(flag_copy) "$$flag"; shift; done; \\
       rm -f -- "$$@" $(target_flag) || return; \\
       for flag; do if test -h "$$target" || test $(flag_folder) -nt "$$target"; then \\
         case $$target in -) target=./-;; esac; touch -ch -- "$$target" 2>/dev/null; break; \\

@@ -1,5 +1,6 @@
 // The target that removes what a build made, and any extra files that the caller names.
 
+import ./flags { flag_removal_end, flag_removal_start }
 import ./paths
 import ./problems { Problem }
 import ./rules { Rule, operand }
@@ -63,14 +64,11 @@ pub fn for_rules(target: Str, all_rules: [Rule], extras: [Text] = []) -> Cleanup
 // Make stops at the first line that fails. So everything that can be removed goes quietly first,
 // and the last lines fail if something is left, such as a folder where an output should be.
 //
-// The flags go after the files, so that a half-written file is never there without its flag. A
-// hard link's copy may be beside one.
+// The flags go after the files, so that a half-written file is never there without its flag.
 pub fn Cleanup.rule(self, flags: [Text] = []) -> Rule {
-  add_flag = `set -- "$@" "$flag` + paths.flag_suffix + `" "$flag"`
-  remove_flags = `; do test ! -e "$flag" || ` + add_flag + `; done; test $# = 0 || rm -f "$@"`
   quietly: List<Text> = ["2>/dev/null", "||", "true"]
   recipe = lines(["@rm", "-f"], @files, quietly)
-    + lines(["@for", "flag", "in"], flags, [remove_flags] + quietly)
+    + lines(flag_removal_start, flags, [flag_removal_end] + quietly)
     + lines(["@rmdir"], @folders, quietly)
     + lines(["rm", "-f"], @files, [])
   Rule { target: @target, prerequisites: [], recipe }

@@ -11,9 +11,9 @@ const max_watched_bytes = 120_000
 
 // A shell script, whose $0 is the rule's target, and whose arguments are a line and any for that.
 //
-// If the line fails, a line break is added to each of the step's flags. A marker's flag names the
-// others, however many they are, and is read before the command in case it's deleted. An output
-// whose folder is gone needs no flag, since it's gone too.
+// If the line fails, that's noted in each of the step's flags, as flags.stet describes. Their paths
+// are read before a command runs, in case it deletes them. An output whose folder is gone needs no
+// flag, since it's gone too.
 //
 // The makefile's own lines are run in place, to save processes. A command is run in the background,
 // or the shell couldn't pass on the SIGTERM that make sends when it's terminated. It takes its

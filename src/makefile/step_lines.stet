@@ -1,4 +1,5 @@
 // The lines around a step's command, which begin the step, check its outputs and end it.
+// flags.stet says what they write in a flag.
 
 part of makefile
 
@@ -7,7 +8,7 @@ const max_files_per_line = 25
 
 // Shell words for flags, as flags.for_file would give them. `flag_of` takes the name of a shell
 // variable that holds a path, and any short name. A line that's about an output with a short name
-// gives that in a call.
+// gives that in a call. `flag_folder` and `flag_copy` are about the flag in $flag.
 const flag_words = [
   "flag_suffix = {paths.flag_suffix}",
   `short_name =`,
@@ -16,11 +17,12 @@ const flag_words = [
   `target_flag = $(call flag_of,target,$(short_name))`,
   `output_flag = $(call flag_of,file,$(value 1))`,
   `flag_folder = "$${flag%"$(call last_part_of,flag)"}."`,
+  "flag_copy = {recipe_text(flags.hard_link_copy)}",
 ].join("\n")
 
-// Writes empty flags, and names the outputs' in a marker's. Then it removes the outputs, or one
-// that was left from an earlier build would pass for new. That fails for a folder, which may hold
-// sources. `begin_outputs` is for a step's later batches.
+// Writes the step's flags. Then it removes the outputs, or one that was left from an earlier build
+// would pass for new. That fails for a folder, which may hold sources. `begin_outputs` is for a
+// step's later batches.
 //
 // It also tells the steps with linked outputs that read these, as link_dates.stet asks.
 const begin_step = [
@@ -38,7 +40,7 @@ const begin_step = [
 // tell if a link is.
 const end_step = [
   `end_step = target=$(quoted_target) && end() { for file; do flag=$(output_flag);`,
-  `    test ! -s "$$flag" || return; set -- "$$@" "$$flag$(flag_suffix)" "$$flag"; shift; done;`,
+  `    test ! -s "$$flag" || return; set -- "$$@" $(flag_copy) "$$flag"; shift; done;`,
   `  rm -f -- "$$@" $(target_flag) || return;`,
   `  for flag; do if test -h "$$target" || test $(flag_folder) -nt "$$target"; then`,
   `    case $$target in -) target=./-;; esac; touch -ch -- "$$target" 2>/dev/null; break;`,
@@ -55,7 +57,6 @@ const end_step = [
 // to do that doesn't stop the build, as a command may leave a file that belongs to another user.
 //
 // A hard link shares its date with another file, which may be a source. So it becomes a copy first.
-// That's made under a name with two flag suffixes, which is no file's and no flag's.
 //
 // It notes its own failure, since a command that succeeded may have deleted every flag.
 const check_outputs = [
@@ -68,8 +69,8 @@ const check_outputs = [
   `  else`,
   `    if test -n "$$(find "$$path" -prune -links +1)"; then`,
   `      printf "%s: making this hard link a copy, with a date of its own\n" "$$file" >&2;`,
-  `      copy=$(output_flag)"$(flag_suffix)"; rm -f -- "$$copy" && cp -pPR -- "$$path" "$$copy" &&`,
-  `        rm -f "$$path" && mv -- "$$copy" "$$path" || return;`,
+  `      flag=$(output_flag); rm -f -- $(flag_copy) && cp -pPR -- "$$path" $(flag_copy) &&`,
+  `        rm -f "$$path" && mv -- $(flag_copy) "$$path" || return;`,
   `    fi; touch -ch "$$path";`,
   `  fi; done; test $$status = 0 || for file; do echo >> $(output_flag); done 2>/dev/null;`,
   `  return $$status; }; check`,
