@@ -444,7 +444,7 @@ pub fn BuildFile.text(self) -> Text {
   if not all_rules.is_empty() {
     sections.push(makefile.step_rules(@patterns, @rules, is_guarded))
     sections.push(makefile.forced_steps(all_rules))
-    sections.push(makefile.watched_steps(all_rules))
+    sections.push(makefile.trapped_steps(all_rules))
   }
 
   if makefile.linked_outputs(all_rules) is some(section) { sections.push(section) }

@@ -58,7 +58,7 @@ test "a whole makefile" {
     endif
     allow_interrupts := $(shell undo='env --default-signal=INT,QUIT'; \\
       trap '$$undo true 2>/dev/null && echo $$undo' INT; kill -INT $$$$; true)
-    watch_line = step_flag=$(call flag_of,0,$(short_name)); step_flags=; \\
+    failure_trap = step_flag=$(call flag_of,0,$(short_name)); step_flags=; \\
       all_flags() \{ test ! -f "$$step_flag" || printf "%s\\n" "$$step_flag"; \\
         test ! -s "$$step_flag" || cat < "$$step_flag"; }; \\
       note() \{ printf "%s\\n" "$$\{step_flags:-$$(all_flags)}" | while IFS= read -r flag; do \\
@@ -73,11 +73,11 @@ test "a whole makefile" {
         *) if PATH=/dev/null command -v -- "$$\{1%% *}" > /dev/null; then step_line=$$1; fi;; esac; \\
       shift; \{ true 7<&0; } 2>/dev/null || exec < /dev/null; \\
       \{ $(allow_interrupts) $(SHELL) -c "$$step_line" "$$@" <&7 7<&- & } 7<&0; wait $$!
-    watched = -c '$(watch_line)' $(quoted_target)
-    watch_words = $(SHELL) $(watched) '"$$@"' sh
-    watched_if_ignoring = -c
+    trapped = -c '$(failure_trap)' $(quoted_target)
+    trap_words = $(SHELL) $(trapped) '"$$@"' sh
+    trapped_if_ignoring = -c
     ifneq ($(findstring i,$(make_letters)),)
-    watched_if_ignoring = $(watched)
+    trapped_if_ignoring = $(trapped)
     endif
     as_words = $(subst \\, ,$(subst %,[,$(subst $(if ,, ),*,$1)))
     as_path = $(subst [,%,$(subst *, ,$1))
@@ -128,7 +128,7 @@ test "a whole makefile" {
     .PHONY: .FORCE
 
     # If a step fails, note that in its flags, even if it deleted them.
-    app gen/a.c.marker: private .SHELLFLAGS = $(watched)
+    app gen/a.c.marker: private .SHELLFLAGS = $(trapped)
 
     # Run a step if its output is a link that's older than an input.
     $(call stale_links,$(if $(call may_be_link,app),./app ./gen/a.c)): .FORCE

@@ -1,4 +1,4 @@
-// A command has to run as if make had started it, though a shell watches for its failure.
+// A command has to run as if make had started it, though a shell traps its failure.
 
 import makerules { Argument, Step }
 import ./support/project { Project, list_files, script, with_project }

@@ -2,12 +2,13 @@
 //
 // A command may delete its flags, as one that empties its output's folder does, and make runs
 // nothing more of a recipe that has failed. With -i it runs all of the rest, which mustn't remove
-// the flags. So each line of a step's recipe is run by a shell that watches how it ends.
+// the flags. So each line of a step's recipe is run by the failure trap, a shell
+// script that sees how it ends.
 
 part of makefile
 
-// Linux limits an argument to 128 KB, and the watching shell is given a whole line as one.
-const max_watched_bytes = 120_000
+// Linux limits an argument to 128 KB, and the trap is given a whole line as one.
+const max_trapped_bytes = 120_000
 
 // A shell script, whose $0 is the rule's target, and whose arguments are a line and any for that.
 //
@@ -18,8 +19,8 @@ const max_watched_bytes = 120_000
 // The makefile's own lines are run in place, to save processes. A command is run in the background,
 // or the shell couldn't pass on the SIGTERM that make sends when it's terminated. It takes its
 // own shell's place for the same reason, unless it's built in or would pass for an option of exec.
-const watch_line = [
-  `watch_line = step_flag=$(call flag_of,0,$(short_name)); step_flags=;`,
+const failure_trap = [
+  `failure_trap = step_flag=$(call flag_of,0,$(short_name)); step_flags=;`,
   `  all_flags() { test ! -f "$$step_flag" || printf "%s\n" "$$step_flag";`,
   `    test ! -s "$$step_flag" || cat < "$$step_flag"; };`,
   `  note() { printf "%s\n" "$${step_flags:-$$(all_flags)}" | while IFS= read -r flag; do`,
@@ -44,28 +45,28 @@ const allow_interrupts = [
 ].join(" \\\n")
 
 // Make only runs a line without a shell if .SHELLFLAGS is -c. So a line that's too long for a shell
-// has that, and begins with `watch_words`. With -i its recipe's other lines have to be watched, so
+// has that, and begins with `trap_words`. With -i its recipe's other lines have to be trapped, so
 // it fails.
 const failure_definitions = [
   allow_interrupts,
-  watch_line,
-  `watched = -c '$(watch_line)' $(quoted_target)`,
-  `watch_words = $(SHELL) $(watched) '"$$@"' sh`,
-  `watched_if_ignoring = -c`,
+  failure_trap,
+  `trapped = -c '$(failure_trap)' $(quoted_target)`,
+  `trap_words = $(SHELL) $(trapped) '"$$@"' sh`,
+  `trapped_if_ignoring = -c`,
   `ifneq ($(findstring i,$(make_letters)),)`,
-  `watched_if_ignoring = $(watched)`,
+  `trapped_if_ignoring = $(trapped)`,
   `endif`,
 ].join("\n")
 
-fn is_too_long(line: [Text]) -> Bool { line.sum(word => word.size + 1) > max_watched_bytes }
+fn is_too_long(line: [Text]) -> Bool { line.sum(word => word.size + 1) > max_trapped_bytes }
 
 // What has to come before these words in a recipe.
-fn watch_prefix(line: [Text]) -> List<Text> {
-  if is_too_long(line) { ["$(watch_words)"] } else { [] }
+fn trap_prefix(line: [Text]) -> List<Text> {
+  if is_too_long(line) { ["$(trap_words)"] } else { [] }
 }
 
-// Has each step's lines watched.
-pub fn watched_steps(all_rules: [Rule]) -> Section {
+// Has each step's lines trapped.
+pub fn trapped_steps(all_rules: [Rule]) -> Section {
   var ordinary = List<Text>(), long = List<Text>()
   for rule in all_rules {
     if rule.outputs.is_empty() { continue }
@@ -73,8 +74,8 @@ pub fn watched_steps(all_rules: [Rule]) -> Section {
   }
 
   text = "# If a step fails, note that in its flags, even if it deleted them.\n"
-    + shell_flags(ordinary, "watched")
-    + shell_flags(long, "watched_if_ignoring")
+    + shell_flags(ordinary, "trapped")
+    + shell_flags(long, "trapped_if_ignoring")
   Section { text, definitions: [quoted_target, make_letters, flag_words, failure_definitions] }
 }
 

@@ -41,7 +41,7 @@ fn rule(rule: Rule, is_guarded: Bool = false) -> Text {
 }
 
 fn recipe_lines(rule: Rule) -> List<Text> {
-  rule.recipe.map(line => recipe_line(watch_prefix(line) + line.map(text => recipe_text(text))))
+  rule.recipe.map(line => recipe_line(trap_prefix(line) + line.map(text => recipe_text(text))))
 }
 
 // A static pattern rule, which lists the targets that it's for.
@@ -63,7 +63,7 @@ fn pattern_rule(rule: PatternRule, is_guarded: Bool) -> Text {
 fn pattern_lines(rule: PatternRule) -> List<Text> {
   longest = rule.stems.max_by(stem => stem.size) else panic("a pattern has a stem")
   rule.pattern.recipe.map(line => {
-    prefix = watch_prefix(line.map(word => word.expand(longest)))
+    prefix = trap_prefix(line.map(word => word.expand(longest)))
     recipe_line(prefix + line.map(word_pattern))
   })
 }
