@@ -65,7 +65,7 @@ test "a whole makefile" {
         case $$flag in *"$(flag_suffix)") echo >> "$$flag" || \{ test -d $(flag_folder) && \\
           chmod -- u+wx $(flag_folder) && echo >> "$$flag"; };; esac; done; }; \\
       trap "test \\$$? = 0 || note 2>/dev/null" EXIT; \\
-      case $$1 in target=*|"own() "*|"rm -f "*|"touch "*) eval "$$1"; exit;; esac; \\
+      case $$1 in "target="*|"own() "*|"rm -f "*|"touch "*) eval "$$1"; exit;; esac; \\
       step_flags=$$(all_flags); \\
       trap "kill \\$$!; wait; exit 1" TERM; \\
       trap "$(if $(allow_interrupts),,kill \\$$!;) wait; exit 1" HUP INT QUIT; \\

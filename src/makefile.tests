@@ -1,3 +1,5 @@
+import ./steps { Step }
+
 test "a name is escaped for where it stands" {
   file = "a b$#:%|"
   expect rule(Rule { target: file, prerequisites: [file, "export"], recipe: [["echo", "'$x'"]] })
@@ -40,4 +42,23 @@ test "an output's pattern is quoted only if one of its files needs that" {
   expect quoted_pattern(:around("out/", ".o"), ["a", "b"]) == "out/$*.o"
   expect quoted_pattern(:around("out/", ".o"), ["a", "it's"]) == `'out/$(subst ','\'',$*).o'`
   expect quoted_pattern(:around("'", "$"), ["a"]) == `''\''$(subst ','\'',$*)$$'`
+}
+
+test "the failure trap runs each of a step's own lines in place" {
+  command: List<steps.Argument> = [:word("gen"), :output("a"), :output("b")]
+  jobs = steps.jobs_for([Step { name: "pair", command }])
+  lines = rule(rules.for_jobs(jobs, rules.choose_targets(jobs, []))[0]).lines()
+  own_lines = lines.filter_map(line => line.strip_prefix("\t@"))
+  expect own_lines.size == 6
+
+  definitions = [begin_step, check_outputs, end_step].join("\n").lines()
+  for line in own_lines {
+    var start = line
+    if line.strip_prefix("$(") is some(reference) {
+      variable = reference.cut(')').0
+      start = definitions.filter_map(each => each.strip_prefix("{variable} = "))[0]
+    }
+
+    expect in_place_starts.any(known => start.starts_with(known))
+  }
 }

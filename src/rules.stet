@@ -212,6 +212,7 @@ fn for_job(job: Job, target: Text) -> List<Rule> {
   if not job.has_marker() { return [running(job, target, [job.words])] }
 
   // The marker is removed first, so that a command that fails or is killed never looks finished.
+  // The failure trap in makefile/failures.stet knows the marker's lines by how they begin.
   marker = operand(target)
   recipe: List<List<Text>> = [["@rm", "-f", marker], job.words, ["@touch", marker]]
   var own: List<Rule> = [running(job, target, recipe)]

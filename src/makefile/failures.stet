@@ -10,13 +10,26 @@ part of makefile
 // Linux limits an argument to 128 KB, and the trap is given a whole line as one.
 const max_trapped_bytes = 120_000
 
+// The trap runs the makefile's own lines in place, and only knows them by how they begin.
+//
+// The first two beginnings are of shell code, which would fail if it were run as a command, so
+// step_lines.stet and own_inputs.stet write theirs from these constants. The others are of the
+// lines that renew a marker or touch outputs, where it just saves a process.
+//
+// A step's own `touch` or `rm -f` matches too. Its failure is still noted, but only in the flags
+// that it has left, and no signal is passed on to it.
+const set_target = "target="
+const comparison_function = "own"
+const in_place_starts: List<Text> = [set_target, "{comparison_function}() ", "rm -f ", "touch "]
+const in_place_pattern = in_place_starts.map(start => "\"{start}\"*").join("|")
+
 // A shell script, whose $0 is the rule's target, and whose arguments are a line and any for that.
 //
 // If the line fails, that's noted in each of the step's flags, as flags.stet describes. Their paths
 // are read before a command runs, in case it deletes them. An output whose folder is gone needs no
 // flag, since it's gone too.
 //
-// The makefile's own lines are run in place, to save processes. A command is run in the background,
+// A command is run in the background,
 // or the shell couldn't pass on the SIGTERM that make sends when it's terminated. It takes its
 // own shell's place for the same reason, unless it's built in or would pass for an option of exec.
 const failure_trap = [
@@ -27,7 +40,7 @@ const failure_trap = [
   `    case $$flag in *"$(flag_suffix)") echo >> "$$flag" || { test -d $(flag_folder) &&`,
   `      chmod -- u+wx $(flag_folder) && echo >> "$$flag"; };; esac; done; };`,
   `  trap "test \$$? = 0 || note 2>/dev/null" EXIT;`,
-  `  case $$1 in target=*|"own() "*|"rm -f "*|"touch "*) eval "$$1"; exit;; esac;`,
+  "  case $$1 in {in_place_pattern}) eval \"$$1\"; exit;; esac;",
   `  step_flags=$$(all_flags);`,
   `  trap "kill \$$!; wait; exit 1" TERM;`,
   `  trap "$(if $(allow_interrupts),,kill \$$!;) wait; exit 1" HUP INT QUIT;`,

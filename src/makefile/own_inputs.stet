@@ -7,18 +7,21 @@ part of makefile
 // each output that's in the same folder as one of those, and gives its name and a backslash, as
 // `as_words` needs. The files in a list are joined by ?, which no path has.
 //
+// In a step's recipe its script is run by the failure trap, which knows it by its function's name.
+//
 // `refuse_own_inputs` stops make itself. If it only failed the recipe, make -i would go on to the
 // command, and .DELETE_ON_ERROR might remove the file. It asks once for all of a step's rules.
 //
 // `unless_kept` gives, as shell words, those of its words that aren't in `kept`.
 const own_input_definitions = [
-  `compare_folders = own() { IFS=?; while test $$\# -gt 0; do for output in $$1; do \`,
+  "compare_folders = {comparison_function}() "
+    + `{ IFS=?; while test $$\# -gt 0; do for output in $$1; do \`,
   `  test -e "$$output" || test -h "$$output" || continue; \`,
   `  name=$${output\#\#*/}; for input in $$2; do \`,
   `    if test "$${output%"$$name"}." -ef "$${input%"$$name"}."; then \`,
   `      printf "%s: this is its step's own input, %s\n" "$$output" "$$input" >&2; \`,
   `      printf '%s\\' "$$output"; break; \`,
-  `    fi; done; done; shift 2; done; }; own`,
+  `    fi; done; done; shift 2; done; }; ` + comparison_function,
   `own_inputs = $(shell $(compare_folders) $1)$(if $(filter-out 0,$(.SHELLSTATUS)), \`,
   `  $(error Can't compare outputs with inputs))`,
   `step_number =`,

@@ -20,6 +20,9 @@ const flag_words = [
   "flag_copy = {recipe_text(flags.hard_link_copy)}",
 ].join("\n")
 
+// Each of these lines has to begin with this, which is how the failure trap knows it.
+const line_start = "{set_target}$(quoted_target)"
+
 // Writes the step's flags. Then it removes the outputs, or one that was left from an earlier build
 // would pass for new. That fails for a folder, which may hold sources. `begin_outputs` is for a
 // step's later batches.
@@ -27,9 +30,9 @@ const flag_words = [
 // It also tells the steps with linked outputs that read these, as link_dates.stet asks.
 const begin_step = [
   `link_readers =`,
-  `begin_step = target=$(quoted_target); : > $(target_flag); \`,
+  "begin_step = {line_start}; " + `: > $(target_flag); \`,
   `  $(foreach number,$(link_readers),$(eval due/$(number) := yes))$(begin_outputs)`,
-  `begin_outputs = target=$(quoted_target); begin() { for file; do : > $(output_flag); \`,
+  "begin_outputs = {line_start}; " + `begin() { for file; do : > $(output_flag); \`,
   `  test "$$file" = "$$target" || printf '%s\n' $(output_flag) >> $(target_flag) || return; done; \`,
   `  for file; do if test -e "$$file" || test -h "$$file"; then rm -f -- "$$@"; return; fi; done; \`,
   `  }; begin`,
@@ -39,7 +42,7 @@ const begin_step = [
 // step may read one of those by another name, so the target mustn't be left older. The shell can't
 // tell if a link is.
 const end_step = [
-  `end_step = target=$(quoted_target) && end() { for file; do flag=$(output_flag);`,
+  "end_step = {line_start} && " + `end() { for file; do flag=$(output_flag);`,
   `    test ! -s "$$flag" || return; set -- "$$@" $(flag_copy) "$$flag"; shift; done;`,
   `  rm -f -- "$$@" $(target_flag) || return;`,
   `  for flag; do if test -h "$$target" || test $(flag_folder) -nt "$$target"; then`,
@@ -60,7 +63,7 @@ const end_step = [
 //
 // It notes its own failure, since a command that succeeded may have deleted every flag.
 const check_outputs = [
-  `check_outputs = target=$(quoted_target); check() { status=0; for file; do`,
+  "check_outputs = {line_start}; " + `check() { status=0; for file; do`,
   `  case $$file in /*) path=$$file;; *) path=./$$file;; esac;`,
   `  if test ! -e "$$file" && test ! -h "$$file"; then`,
   `    status=1; printf "%s: its step didn't write it\n" "$$file" >&2;`,
