@@ -8,7 +8,6 @@ pub module
 part proofs/plan
 
 import ./src/cleanup
-import ./src/flags
 import ./src/folders
 import ./src/links
 import ./src/makefile
@@ -436,7 +435,6 @@ pub fn BuildFile.expanded(self) -> List<Rule> {
 // The makefile, for GNU make. Its paths are relative to the folder that make runs in.
 pub fn BuildFile.text(self) -> Text {
   all_rules = @expanded()
-  all_flags = all_rules.flat_map(flags.for_rule)
   groups = all_rules.flat_map(namesakes.in_rule)
   is_guarded = not groups.is_empty()
 
@@ -454,7 +452,6 @@ pub fn BuildFile.text(self) -> Text {
   }
 
   for folder in @folders { sections.push(makefile.folder(folder)) }
-  extra_groups = namesakes.of_extra_files(@cleanup.files, all_rules)
-  sections.push(makefile.clean(@cleanup, all_flags, groups, extra_groups))
+  sections.push(makefile.clean(@cleanup, all_rules, groups))
   makefile.file(sections)
 }

@@ -2,7 +2,7 @@
 
 part makefile/escapes, makefile/words, makefile/rule_text, makefile/step_lines
 part makefile/failures, makefile/forced_steps, makefile/link_dates
-part makefile/list_reader, makefile/lists, makefile/own_inputs
+part makefile/list_reader, makefile/lists, makefile/own_inputs, makefile/cleaning
 
 import shlex
 import ./cleanup { Cleanup }

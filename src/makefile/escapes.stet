@@ -96,6 +96,12 @@ fn order_only(take names: List<Text>) -> List<Text> {
   if names.is_empty() { [] } else { ["|"] + names }
 }
 
+// As many calls of one of the makefile's functions as it takes to pass it these words, if each call
+// has to fit on a line for the shell.
+fn calls(function: Str, words: [Text]) -> List<Text> {
+  cleanup.batches(words).map(batch => "$(call {function},{escaped(batch.join(" "), :argument)})")
+}
+
 fn recipe_line(words: [Text]) -> Text { "\t{words.join(" ")}\n" }
 
 fn recipe_text(text: Str) -> Text { text.replace("$", "$$") }
