@@ -5,12 +5,10 @@ import ./paths
 import ./problems { Problem }
 import ./rules { Rule, operand }
 import ./steps
+import ./shell_lines
 
 // The folders are removed only if they're empty, and each comes before the one that it's in.
 pub data Cleanup { target: Text, files: List<Text>, folders: List<Text> }
-
-// Linux limits a line that's passed to the shell to 128 KB.
-const max_line_bytes = 32_000
 
 // Whether `file` is the canonical name of one of the paths.
 pub spec fn is_among(file: Text, given: [Text]) -> Bool {
@@ -76,21 +74,5 @@ pub fn Cleanup.rule(self, flags: [Text] = []) -> Rule {
 
 // As many commands as it takes to name all of the files.
 fn lines(start: [Text], files: [Text], end: [Text]) -> List<List<Text>> {
-  batches(files.map(file => operand(file))).map(batch => start + batch + end)
-}
-
-// Splits some words into runs that each fit on a line for the shell.
-pub fn batches(words: [Text], max_bytes: Int = max_line_bytes) -> List<List<Text>> {
-  var all = List<List<Text>>(), size = 0
-  for word in words {
-    if all.is_empty() or size + word.size > max_bytes {
-      all.push([])
-      size = 0
-    }
-
-    size += word.size + 1
-    all[all.size - 1].push(word)
-  }
-
-  all
+  shell_lines.split(files.map(file => operand(file))).map(run => start + run + end)
 }

@@ -12,6 +12,7 @@ import ./namesakes { Namesakes }
 import ./paths
 import ./patterns { PatternRule, Template }
 import ./rules { Rule, operand }
+import ./shell_lines
 
 // A source is never remade by one of make's own rules, as a.c would be from an a.y beside it. A
 // command that runs another make still gets those. A failed command leaves no output that looks

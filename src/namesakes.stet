@@ -5,14 +5,16 @@
 import ./paths
 import ./rules { Rule }
 
-// A step's outputs and inputs that all end in the same file name. Awaited files count as inputs.
-pub data Namesakes { outputs: List<Text>, inputs: List<Text> }
+// Files that all end in the same file name. Those that may be removed are a step's outputs, or
+// extra files. Those that are needed are that step's inputs and awaited files, or any step's
+// sources.
+pub data Namesakes { removable: List<Text>, needed: List<Text> }
 
 pub fn in_rule(rule: Rule) -> List<Namesakes> {
   between(rule.outputs, rule.prerequisites + rule.awaited)
 }
 
-// The cleaned files that have no rule stand for the outputs here, and all sources for the inputs.
+// The extra files are the cleaned files that have no rule.
 pub fn of_extra_files(cleaned: [Text], all_rules: [Rule]) -> List<Namesakes> {
   made = Set.of(all_rules.map(rule => rule.target))
   extras = cleaned.filter(file => not made.has(file))
@@ -21,13 +23,13 @@ pub fn of_extra_files(cleaned: [Text], all_rules: [Rule]) -> List<Namesakes> {
   between(extras, rules.sources(all_rules, made))
 }
 
-fn between(all_outputs: [Text], all_inputs: [Text]) -> List<Namesakes> {
-  outputs = all_outputs.group_by(file => "{paths.file_name(file)}")
-  var inputs = Map<Text, Set<Text>>()
-  for file in all_inputs {
+fn between(all_removable: [Text], all_needed: [Text]) -> List<Namesakes> {
+  removable = all_removable.group_by(file => "{paths.file_name(file)}")
+  var needed = Map<Text, Set<Text>>()
+  for file in all_needed {
     name = paths.file_name(file)
-    if outputs.has(name) { inputs.get_or_insert(name, Set()).add(file) }
+    if removable.has(name) { needed.get_or_insert(name, Set()).add(file) }
   }
 
-  inputs.map((name, files) => Namesakes { outputs: outputs[name], inputs: files.keys() })
+  needed.map((name, files) => Namesakes { removable: removable[name], needed: files.keys() })
 }

@@ -7,7 +7,7 @@ test "outputs are grouped with just the inputs that have their whole file name" 
   }
 
   expect in_rule(rule) == [
-    Namesakes { outputs: ["a", "out/a"], inputs: ["/src/a", "in/a"] },
-    Namesakes { outputs: ["out/b"], inputs: ["in/b"] },
+    Namesakes { removable: ["a", "out/a"], needed: ["/src/a", "in/a"] },
+    Namesakes { removable: ["out/b"], needed: ["in/b"] },
   ]
 }

@@ -347,9 +347,9 @@ fn Job.of(step: Step, index: Size) -> Job fails Problem {
     invariant every file: Text { inputs.has(file) == reads_among(step.command[..at], file) }
     invariant every file: Text { outputs.has(file) == writes_among(step.command[..at], file) }
 
-    if argument.input_path() is some(path) { inputs.push(file_name(path, id)) }
+    if argument.input_path() is some(path) { inputs.push(canonical_name(path, id)) }
     if argument.output_path() is some(path) {
-      file = file_name(path, id)
+      file = canonical_name(path, id)
       if paths.is_device(file) { fail :bad_path(id, path, :is_device) }
       outputs.add(file)
     }
@@ -385,7 +385,7 @@ fn marked_as_awaited(command: [Argument], id: StepId) -> List<Text> fails Proble
 
   var files = List<Text>()
   for argument in command {
-    if argument is :awaited(path) { files.push(file_name(path, id)) }
+    if argument is :awaited(path) { files.push(canonical_name(path, id)) }
   }
 
   files
@@ -401,7 +401,7 @@ fn only_list(command: [Argument], id: StepId) -> Text? fails Problem {
   var list: Text? = none
   for argument in command {
     path = argument.list_path() else continue
-    file = file_name(path, id)
+    file = canonical_name(path, id)
     if list is some(earlier) and earlier != file {
       prove lists_among(command, earlier) and lists_among(command, file)
       fail :two_lists(id)
@@ -433,7 +433,7 @@ fn repeated_stream(command: [Argument]) -> Stream? {
   none
 }
 
-fn file_name(path: Str, id: StepId) -> Text fails Problem {
+fn canonical_name(path: Str, id: StepId) -> Text fails Problem {
   claim if succeeds { paths.canonical(path) returns name and name == result }
   claim if fails problem {
     problem is :bad_path(step, given, flaw)

@@ -17,7 +17,7 @@ pub fn clean(all: Cleanup, all_rules: [Rule], of_steps: [Namesakes]) -> Section 
   groups = of_steps + of_extras
   if groups.is_empty() { return phony(all.rule(all_flags)) }
 
-  doubtful = Set.of(groups.flat_map(group => group.outputs))
+  doubtful = Set.of(groups.flat_map(group => group.removable))
   lists = calls("unless_kept", doubtful.map(file => as_word(file)))
   rest = Cleanup { ..all, files: all.files.filter(file => not doubtful.has(file)) }.rule(all_flags)
   checks = comparisons("own_inputs", of_steps) + comparisons("extra_sources", of_extras)

@@ -99,7 +99,7 @@ fn order_only(take names: List<Text>) -> List<Text> {
 // As many calls of one of the makefile's functions as it takes to pass it these words, if each call
 // has to fit on a line for the shell.
 fn calls(function: Str, words: [Text]) -> List<Text> {
-  cleanup.batches(words).map(batch => "$(call {function},{escaped(batch.join(" "), :argument)})")
+  shell_lines.split(words).map(run => "$(call {function},{escaped(run.join(" "), :argument)})")
 }
 
 fn recipe_line(words: [Text]) -> Text { "\t{words.join(" ")}\n" }

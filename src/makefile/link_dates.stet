@@ -5,7 +5,7 @@
 
 part of makefile
 
-// Find tries each of its tests on each of its files, so a batch is kept small.
+// Find tries each of its tests on each of its files, so each call is given few.
 const max_comparison_bytes = 8_000
 
 // `may_be_link` needs no process, but can't tell for a name with a space. It leaves links alone
@@ -15,7 +15,7 @@ const max_comparison_bytes = 8_000
 // that's newer than such a link itself. An input that's a link counts as make would count it, by
 // each link on the way to its file.
 //
-// `stale_links` gives those links as targets. It only tries them singly if the batch has one.
+// `stale_links` gives those links as targets. It only tries them singly if one of them is stale.
 const link_definitions = [
   `may_be_link = $(and $(subst $(abspath $1)?,,$(realpath $1)?),$(wildcard $1), \`,
   `  $(subst $(realpath $(dir $1))/$(notdir $1)?,,$(realpath $1)?), \`,
@@ -58,8 +58,8 @@ pub fn linked_outputs(all_rules: [Rule]) -> Section? {
   if pairs.is_empty() { return none }
 
   var text = "# Run a step if its output is a link that's older than an input.\n"
-  for batch in cleanup.batches(pairs, max_comparison_bytes) {
-    text.add("$(call stale_links,{wrapped(batch)}): .FORCE\n")
+  for run in shell_lines.split(pairs, max_comparison_bytes) {
+    text.add("$(call stale_links,{wrapped(run)}): .FORCE\n")
   }
 
   // With -n or -q, make takes a file that it would rebuild to be newer than any other.

@@ -43,7 +43,7 @@ pub fn namesake_checks(all_rules: [Rule]) -> Section {
     if groups.is_empty() { continue }
 
     // An output that waits for a marker is touched by a rule of its own.
-    targets = target_list(Set.of([rule.target] + groups.flat_map(group => group.outputs)).keys())
+    targets = target_list(Set.of([rule.target] + groups.flat_map(group => group.removable)).keys())
     text.add("{targets}: private step_number = {number}\n")
     text.add("namesakes_{number} = {comparisons("own_inputs", groups)}\n")
   }
@@ -51,13 +51,13 @@ pub fn namesake_checks(all_rules: [Rule]) -> Section {
   Section { text, definitions: [comparison_definitions, refusal_definitions] }
 }
 
-// As many calls of the function as it takes to compare each output with each of its namesakes.
+// As many calls of the function as it takes to compare each removable file with each needed one.
 fn comparisons(function: Str, groups: [Namesakes]) -> Text {
   var pairs = List<Text>()
   for group in groups {
-    input_lists = joined_lists(group.inputs)
-    for outputs in joined_lists(group.outputs) {
-      for inputs in input_lists { pairs.push("{outputs} {inputs}") }
+    needed_lists = joined_lists(group.needed)
+    for removable in joined_lists(group.removable) {
+      for needed in needed_lists { pairs.push("{removable} {needed}") }
     }
   }
 
@@ -65,5 +65,5 @@ fn comparisons(function: Str, groups: [Namesakes]) -> Text {
 }
 
 fn joined_lists(files: [Text]) -> List<Text> {
-  cleanup.batches(files.map(file => shlex.quote(file))).map(batch => batch.join(`\?`))
+  shell_lines.split(files.map(file => shlex.quote(file))).map(run => run.join(`\?`))
 }
