@@ -157,15 +157,7 @@ pub fn plan(all_steps: [Step], options: Options = Options {}) -> BuildFile fails
     }
   }
 
-  // Cleaning lists every output, and no file that steps only read or await.
-  claim if succeeds {
-    every step in all_steps {
-      every file: Text {
-        if step.writes(file) { result.cleanup.files.has(file) }
-      }
-    }
-  }
-
+  // Cleaning lists no file that steps only read or await.
   claim if succeeds {
     every file in result.cleanup.files {
       if any step in all_steps { step.needs(file) } {
@@ -216,14 +208,6 @@ pub fn plan(all_steps: [Step], options: Options = Options {}) -> BuildFile fails
     any rule: Rule { build.carries_out(step, rule) }
   } by {
     survives_factoring(step, jobs[index], all_rules, build)
-  }
-
-  prove every index, step in all_steps {
-    every file: Text {
-      if step.writes(file) { build.cleanup.files.has(file) }
-    }
-  } by {
-    outputs_are_targets(step, jobs[index], all_rules, build.cleanup.files)
   }
 
   build

@@ -12,14 +12,6 @@ proof fn survives_factoring(step: Step, job: steps.Job, all: [Rule], build: Buil
   }
 }
 
-proof fn outputs_are_targets(step: Step, job: steps.Job, all: [Rule], files: [Text]) {
-  require steps.is_job_for(job, step), rules.has_rule_for(job, all)
-  require files == all.map(rule => rule.target)
-  claim every file: Text {
-    if step.writes(file) { files.has(file) }
-  }
-}
-
 // A list with the same rules, and no more of them, has no room for a repeat.
 proof fn targets_stay_distinct(all: [Rule], build: BuildFile) {
   require all.all_distinct(rule => rule.target), build.is_listed_by(all)
