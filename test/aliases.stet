@@ -3,7 +3,7 @@
 
 import makerules { Argument, Step }
 import tasks
-import ./support/project { Project, Shape, copy_step, script, shapes, with_project }
+import ./support/project { Project, Shape, copy_step, script, shapes, snapshot, with_project }
 
 // `prepare` makes the two folders one. An input's folder that begins with / is in the project.
 table Alias     | input: Str | output: Str   | prepare: Str {
@@ -60,7 +60,7 @@ fn check(top: Project, shape: Shape, alias: Alias, source: Str) {
 
   _ = top.run("mkdir -p work/src; mv Makefile work; cd work; touch s")
   _ = top.run("cd work; for file in src/a.h src/b.h; do {source}; done; {alias.prepare}")
-  state = `cd work; find src -mindepth 1 -printf '%p %i %T@ %C@\n'; cat src/*; test ! -e ran`
+  state = "cd work; {snapshot("src -mindepth 1")}; cat src/*; test ! -e ran"
   before = top.run(state)
 
   // The step may not be due, and then make has nothing to refuse.

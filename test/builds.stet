@@ -229,7 +229,7 @@ fn cleaning(project: Project) {
   _ = project.generate([pair, copy_step("src/b", "out/c")])
   _ = project.run("mkdir src; touch src/in; make -s clean; make -s; touch out/mine")
   project.check(
-    "make -s clean; find . | LC_ALL=C sort",
+    "make -s clean; {list_files}",
     ".\n./Makefile\n./out\n./out/mine\n./src\n./src/in\n",
   )
   project.check("make -s; make -s clean all; make -q; ls clean/deep", "a\na.marker\n")

@@ -56,10 +56,10 @@ fn set_up_traps(project: Project) {
   _ = project.generate([script("exec > log; {traps}; {wait}", [:hidden_output("a")])])
 }
 
-// Starts make in a process group of its own, and signals it once the command is ready.
+// Signals make once the command is ready.
 fn stop_make(project: Project, start: Str, kill: Str) {
-  wait = "for _ in $(seq 3000); do if test -e ready; then break; fi; sleep 0.01; done"
-  _ = project.run("rm -f ready; setsid {start} & {wait}; {kill}; wait")
+  _ = project.run("rm -f ready")
+  project.signal_when(start, "test -e ready", kill)
 }
 
 fn terminated_make(project: Project) {

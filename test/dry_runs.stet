@@ -4,7 +4,7 @@ import makerules { Argument, Options, Step }
 import shlex
 import tasks
 import ./support/odd_names
-import ./support/project { Project, copy_step, list_files, script, with_project }
+import ./support/project { Project, changing_nothing, copy_step, list_files, script, with_project }
 
 // Make runs a line anyway if it begins with + or mentions the variable MAKE.
 const mentions: List<Text> = ["$(MAKE)", `${MAKE}`, "$$(MAKE)", `$(MAKE)${MAKE}`, "+"]
@@ -53,8 +53,8 @@ fn check_nothing_runs(project: Project, text: Str) {
   _ = project.run("mkdir in logs; touch source {shlex.quote("in/{text}.x")} {shlex.quote(extra)}")
   project.write("{text}.tool", "#!/bin/sh\necho tool >> ran; touch $1")
   make = `PATH="$PWD:$PATH" make`
-  state = `"$(find . -printf '%p %s %T@ %C@\n')"`
-  ask = "was={state}; {make} -nB all clean > /dev/null; {make} -qB || test $? = 1; test \"$was\" = {state} # {text}"
+  ask = changing_nothing("{make} -nB all clean > /dev/null; {make} -qB || test $? = 1")
+    + " # {text}"
   _ = project.run("chmod +x -- {shlex.quote("{text}.tool")}; {ask}")
 
   // A real build gets the text as it is.

@@ -2,7 +2,7 @@
 
 import makerules { Argument, Step }
 import tasks
-import ./support/project { Project, copy_step, script, with_project }
+import ./support/project { Project, copy_step, script, snapshot, with_project }
 
 // Shell lines that get rid of whatever the build keeps beside the outputs, or anywhere else.
 const wipes: List<Text> = [
@@ -54,7 +54,7 @@ fn bundler(project: Project) {
 fn link_to_folder(project: Project) {
   link = "rm -rf dist; mkdir dist; ln -s ../assets dist/latest; exit 1"
   _ = project.generate([script(link, [:hidden_output("dist/latest")])])
-  state = `find assets -printf '%p %T@ %C@\n'`
+  state = snapshot("assets")
   before = project.run("mkdir assets; {state}")
   for _ in 0..2 { project.check_fails("make", link) }
   project.check(state, before)

@@ -1,7 +1,7 @@
 // Cleaning has to remove the extra files, and building has to leave them alone.
 
 import makerules { Options, Step }
-import ./support/project { Project, copy_step, list_files, with_project }
+import ./support/project { Project, copy_step, list_files, snapshot, with_project }
 
 fn main() {
   with_project(coverage)
@@ -66,7 +66,7 @@ fn log_in_folders(project: Project) {
   project.check("make -s clean; make -s; test ! -e logs", "")
 
   write_log = "mkdir -p logs/run; echo mine > {log}"
-  state = "find {log} -printf '%i %T@ %C@ '; cat {log}"
+  state = "{snapshot(log)}; cat {log}"
   before = project.run("{write_log}; {state}")
   project.check("make -q; make -sB; {state}", before)
   project.check("make -s clean; {list_files}", fresh)

@@ -151,9 +151,8 @@ fn many_links(project: Project) {
     :output("out/{at}"),
   ])))
 
-  _ = project.run("mkdir src out spy; seq -f src/%g 0 1999 | xargs touch; cd out; ln -s ../src/* .")
-  project.write("spy/find", "#!/bin/sh\n" + `echo >> spy/calls; PATH=${PATH#*:}; exec find "$@"`)
-  project.check(`chmod +x spy/find; PATH=spy:$PATH make -s; test $(wc -l < spy/calls) -lt 40`, "")
+  _ = project.run("mkdir src out; seq -f src/%g 0 1999 | xargs touch; cd out; ln -s ../src/* .")
+  project.check_few_calls("make -s", "find", 40)
   change(project, ["touch src/7 src/1999"])
   project.check("make -s; make -q", "out/7\nout/1999\n")
 }

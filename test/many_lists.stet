@@ -1,14 +1,14 @@
 // Builds 5,000 steps that each list 50 out of 1,000 headers.
 
 import random
-import ./support/project { Project, script, with_project }
+import ./support/project { Project, changing_nothing, script, with_project }
 
 const size = 5_000
 
 fn main() { with_project(check) }
 
 fn check(project: Project) {
-  _ = project.run("mkdir src include spy; cd include; seq -f %g.h 0 999 | xargs touch")
+  _ = project.run("mkdir src include; cd include; seq -f %g.h 0 999 | xargs touch")
   var rng = random.new(1), headers = List.filled_by(1_000, at => "include/{at}.h"), users = ""
   for index in 0..size {
     rng.shuffle(edit headers)
@@ -27,15 +27,10 @@ fn check(project: Project) {
   if seconds >= 2.0 { panic("a make with nothing to do took {seconds} s") }
 
   // The lists are read in a few batches.
-  project.write("spy/awk", "#!/bin/sh\n" + `echo >> spy/calls; PATH=${PATH#*:}; exec awk "$@"`)
-  project.check(`chmod +x spy/awk; PATH=spy:$PATH make -s; test $(wc -l < spy/calls) -lt 20`, "")
+  project.check_few_calls("make -s", "awk", 20)
 
-  state = `"$(find . -printf '%p %s %T@ %C@\n')"`
   _ = project.run("touch include/7.h")
-  project.check(
-    "was={state}; make -n > /dev/null; make -q || echo $?; test \"$was\" = {state}",
-    "1\n",
-  )
+  project.check(changing_nothing("make -n > /dev/null; make -q || echo $?"), "1\n")
   project.check("make -s; make -q", users)
 }
 

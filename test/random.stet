@@ -4,7 +4,7 @@
 import makerules { Argument, Step }
 import random
 import tasks
-import ./support/project { Project, script, with_project }
+import ./support/project { Project, list_files, script, with_project }
 
 // It logs its arguments. Each is an input (i), an output (o) or a word, and the outputs get a
 // checksum of the inputs, which have to be there already.
@@ -69,7 +69,6 @@ fn check(project: Project, all: [Task], seed: Int) {
   _ = project.generate(all.map(task => task.step()))
   sources = stems.map(stem => "\"{file(0, stem)}\"").join(" ")
   _ = project.run("mkdir -p layer0/net; touch {sources} log")
-  list_files = "find . | LC_ALL=C sort"
   before = project.run(list_files)
   check_runs(project, all)
 

@@ -3,7 +3,9 @@
 
 import makerules { Argument, Step }
 import tasks
-import ./support/project { Project, Shape, list_files, script, shapes, with_project }
+import ./support/project {
+  Project, Shape, changing_nothing, list_files, script, shapes, with_project,
+}
 
 // Shell lines that leave something unfinished at the output $2.
 const leftovers: List<Text> = [
@@ -103,12 +105,8 @@ fn is_stopped(top: Project, make: Str) -> Bool {
 // The label is a shell comment, which shows if a check fails.
 fn check_recovery(top: Project, label: Str) {
   // Asking changes nothing, and only a build that's whole is called up to date.
-  state = `"$(find . -printf '%p %s %T@ %C@\n')"`
   ask = "if make -q 2>/dev/null; then diff -r . ../whole; else test $? = 1; fi"
-  top.check(
-    "cd work; was={state}; make -n > ../log 2>&1; {ask}; test \"$was\" = {state} # {label}",
-    "",
-  )
+  top.check("cd work; {changing_nothing("make -n > ../log 2>&1; {ask}")} # {label}", "")
 
   clean = "cp -a work cleaned; cd cleaned; make -s clean"
   top.check("{clean}; {list_files} # {label}", ".\n./Makefile\n./a.in\n./b.in\n")

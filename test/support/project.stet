@@ -18,6 +18,14 @@ pub const shapes = [false, true].flat_map(has_marker => [false, true].map(is_pat
 
 pub const list_files = "find . | LC_ALL=C sort"
 
+// A shell line that prints what would show any change to some files, given as find's operands.
+pub fn snapshot(files: Str = ".") -> Text { "find {files} " + `-printf '%p %i %s %T@ %C@\n'` }
+
+// Wraps a shell line so that it fails if anything in the current folder changes.
+pub fn changing_nothing(line: Str) -> Text {
+  "was=\"$({snapshot()})\"; {line}; test \"$was\" = \"$({snapshot()})\""
+}
+
 pub fn with_project<E>(work: fn(Project) fails E | io.Error) {
   io.with_temp_folder(folder => work(Project { folder }))
 }
@@ -65,10 +73,26 @@ pub fn Project.check_fails(self, line: Str, expected: Str) {
   }
 }
 
+// Runs a shell line that has to print nothing, and to call the program fewer times than the limit.
+pub fn Project.check_few_calls(self, line: Str, program: Str, limit: Int) {
+  _ = @run("mkdir spy")
+  @write(
+    "spy/{program}",
+    "#!/bin/sh\n" + `echo >> spy/calls; PATH=${PATH#*:}; exec ` + program + ` "$@"`,
+  )
+  @check("chmod +x spy/{program}; PATH=spy:$PATH {line}; test $(wc -l < spy/calls) -lt {limit}", "")
+}
+
+// Starts make in a process group of its own, and runs `kill` once a shell condition holds. There $!
+// is make's process.
+pub fn Project.signal_when(self, make: Str, condition: Str, kill: Str) {
+  wait = "for _ in $(seq 3000); do if {condition}; then break; fi; sleep 0.01; done"
+  _ = @run("setsid {make} & {wait}; {kill}; wait; {condition}")
+}
+
 // Starts make, and gives it and its commands SIGKILL once a shell condition holds.
 pub fn Project.kill_when(self, make: Str, condition: Str) {
-  wait = "for _ in $(seq 3000); do if {condition}; then break; fi; sleep 0.01; done"
-  _ = @run("setsid {make} & {wait}; kill -KILL -$!; wait; {condition}")
+  @signal_when(make, condition, "kill -KILL -$!")
 }
 
 // Makes every file older, so that a change is newer however coarse the file system's clock is.
