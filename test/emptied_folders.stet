@@ -1,8 +1,8 @@
 // A step whose command fails has to run again, whatever it did to its outputs' folders.
 
-import makerules { Argument, Step }
 import tasks
 import ./support/project { Project, copy_step, script, snapshot, with_project }
+import ./support/stopping { Ending, Form }
 
 // Shell lines that get rid of whatever the build keeps beside the outputs, or anywhere else.
 const wipes: List<Text> = [
@@ -13,27 +13,29 @@ const wipes: List<Text> = [
   "find . -mindepth 1 -delete; mkdir out logs",
 ]
 
-// Shell lines that leave something unfinished at the output $1.
-const leftovers: List<Text> = ["echo half > $1", "ln -s . $1", "ln -s nowhere $1"]
+// Shell lines that leave something unfinished at the output $OUT.
+const leftovers: List<Text> = ["echo half > $OUT", "ln -s . $OUT", "ln -s nowhere $OUT"]
 
-// How the command then ends, and the make that runs it.
-table Ending   | command: Str    | make: Str {
-  failed       | "exit 1"        | "make"
-  ignored      | "exit 1"        | "make -i"
-  killed_alone | "kill -KILL $$" | "make -k -j2"
-}
+const endings: List<Ending> = [:failed, :ignored, :killed_going_on]
 
-// The step that writes the output. One has a command that's too long for the shell.
-type Form = alone | at_top | in_pattern | last_of_many | with_list | long_command
+// Each form of step, and its output.
+const writers: List<(Form, Text)> = [
+  (:alone, "out/a"),
+  (:alone, "a"),
+  (:in_pattern, "out/a"),
+  (:last_of_many, "out/a"),
+  (:with_list, "out/a"),
+  (:long_command, "out/a"),
+]
 
 fn main() {
   with_project(bundler)
   with_project(link_to_folder)
-  _ = tasks.map(Form.all, 4, form => {
+  _ = tasks.map(writers, 4, ((form, output)) => {
     for wipe in wipes {
       for leftover in leftovers {
-        for ending in Ending.all {
-          with_project(top => check_runs_again(top, form, "{wipe}; {leftover}", ending))
+        for ending in endings {
+          with_project(top => check_runs_again(top, form, output, "{wipe}; {leftover}", ending))
         }
       }
     }
@@ -60,31 +62,17 @@ fn link_to_folder(project: Project) {
   project.check(state, before)
 }
 
-fn Form.output(self) -> Text {
-  if self is :at_top { "a" } else { "out/a" }
-}
-
-fn writer(arguments: [Argument]) -> Step { script(`echo ran; eval "$RUN"`, arguments) }
-
-fn Form.steps(self) -> List<Step> {
-  own = Argument.output(@output())
-  match self {
-    :alone | :at_top => [writer([own])]
-    :in_pattern => [writer([own]), writer([:output("out/b")])]
-    :last_of_many => [writer(List.filled_by(30, at => Argument.hidden_output("logs/{at}")) + [own])]
-    :with_list => [writer([own, :dependency_list("out/list")])]
-    :long_command => [writer([own] + List.filled(200, Argument.word("x".repeat(1000))))]
-  }
-}
-
 // The step has to run again under the same makefile, and under one where it has no other output.
-fn check_runs_again(top: Project, form: Form, command: Str, ending: Ending) {
-  goal = "-sf ../Makefile {form.output()}"
-  label = "# {form}, {command}, {ending}"
-  _ = top.generate(form.steps())
-  _ = top.attempt("mkdir work; cd work; RUN='{command}; {ending.command}' {ending.make} {goal}")
+fn check_runs_again(top: Project, form: Form, output: Str, command: Str, ending: Ending) {
+  writer = `echo ran; eval "$RUN"`
+  goal = "-sf ../Makefile {output}"
+  label = "# {form}, {output}, {command}, {ending}"
+  _ = top.generate(form.steps(output, writer))
+  _ = top.attempt(
+    "mkdir work; cd work; OUT={output} RUN='{command}; {ending.command}' {ending.make} {goal}"
+  )
   top.check_fails("cp -a work same; cd same; RUN=false make {goal} {label}", "ran\n")
 
-  _ = top.generate([writer([:output(form.output())])])
-  top.check("cd work; RUN='touch $1' make {goal}; make -q {goal} {label}", "ran\n")
+  _ = top.generate(Form.alone.steps(output, writer))
+  top.check("cd work; RUN='touch {output}' make {goal}; make -q {goal} {label}", "ran\n")
 }

@@ -6,6 +6,7 @@ import tasks
 import ./support/project {
   Project, Shape, changing_nothing, list_files, script, shapes, with_project,
 }
+import ./support/stopping { Ending }
 
 // Shell lines that leave something unfinished at the output $2.
 const leftovers: List<Text> = [
@@ -14,16 +15,6 @@ const leftovers: List<Text> = [
   "ln -s nowhere $2",
   "ln -s . $2",
 ]
-
-// How the step's command then ends, and the make that runs it.
-table Ending    | command: Str    | make: Str {
-  failed        | "false"         | "make -k"
-  ignored       | "false"         | "make -i"
-  ignored_alone | "false"         | "make -i MAKEFLAGS="
-  killed_alone  | "kill -KILL $$" | "make -j2"
-  terminated    | "kill -TERM 0"  | "make -j2"
-  killed        | "kill -KILL 0"  | "make"
-}
 
 // Shell lines that give the output $2 the contents of the source $1.
 const writers: List<Text> = ["echo half > $2; cp $1 $2", "ln $1 $2"]
