@@ -3,7 +3,7 @@
 
 import makerules { Argument, Step }
 import tasks
-import ./support/project { Project, Shape, script, shapes, with_project }
+import ./support/project { Project, Shape, copy_step, script, shapes, with_project }
 
 // Shell lines that give the output $out the contents of the source $from.
 const writers: List<Text> = [
@@ -24,6 +24,11 @@ const datings: List<Text> = [
 ]
 
 fn main() {
+  with_project(old_dates)
+  with_project(old_date_of_only_output)
+  with_project(archive_with_folder)
+  with_project(hard_links)
+
   commands = writers.flat_map(writer => datings.map(dating => "{writer}; {dating}")) + hard_linkers
   _ = tasks.map(commands, 4, command => {
     for shape in shapes { with_project(project => check(project, command, shape)) }
@@ -61,4 +66,63 @@ fn check(project: Project, command: Str, shape: Shape) {
       panic("build {choice} went wrong with {command} and {shape}: {printed}")
     }
   }
+}
+
+fn old_dates(project: Project) {
+  unpack = script(`cp "$1" a; cp "$1" b; touch -t 199001010000 a b`, [
+    :input("archive"),
+    :hidden_output("a"),
+    :hidden_output("b"),
+  ])
+
+  _ = project.generate([unpack, copy_step("b", "x")])
+  project.check("echo 1 > archive; make -s; make -q; cat x", "1\n")
+  project.age()
+  project.check("echo 2 > archive; make -s; make -q; cat x", "2\n")
+}
+
+fn old_date_of_only_output(project: Project) {
+  _ = project.generate([
+    script(`cp "$1" "$2"; touch -t 199001010000 "./$2"`, [:input("archive"), :output("-")]),
+    script(`cp ./- x`, [:hidden_input("-"), :hidden_output("x")]),
+    script(`ln "$1" "$2"`, [:input("archive"), :output("hard")]),
+  ])
+
+  notice = "hard: making this hard link a copy, with a date of its own\n"
+  project.check("echo 1 > archive; make -s; make -q; cat x", "{notice}1\n")
+  project.age()
+
+  // The hard link's source isn't touched.
+  project.check(
+    "echo 2 > archive; touch -t 201001010000 archive then; make -s; make -q; cat x; find archive -newer then",
+    "{notice}2\n",
+  )
+}
+
+// Tar gives the output's folder an old date too.
+fn archive_with_folder(project: Project) {
+  unpack = Step {
+    name: "unpack",
+    command: [:word("tar"), :word("xf"), :input("lib.tar"), :hidden_output("lib/a")],
+  }
+
+  _ = project.generate([unpack, copy_step("lib/a", "x")])
+  pack = "touch -t 199001010000 in/lib in/lib/a; tar cf lib.tar -C in lib"
+  for version in 1..=2 {
+    project.wait_for_clock()
+    _ = project.run("mkdir -p in/lib; echo {version} > in/lib/a; {pack}")
+    project.check("make -s; cat x", "{version}\n")
+    project.check("make -q", "")
+  }
+}
+
+// Touching a hard link would touch its source too.
+fn hard_links(project: Project) {
+  link = script(`ln "$1" "$2"; ln "$1" "$3"`, [:input("source"), :output("a"), :output("b")])
+  _ = project.generate([link])
+  _ = project.run("echo 1 > source; chmod +x source; touch then")
+  project.age()
+  _ = project.run("make -s")
+  project.check("find source -newer then; make -q; test -x a; cat a b", "1\n1\n")
+  project.check("make -s clean; ls -A", "Makefile\nsource\nthen\n")
 }

@@ -1,5 +1,5 @@
-// A step whose only output is a symbolic link has to run when an input has changed, whatever
-// happened to the file that the link leads to.
+// A step that makes a symbolic link has to run just when an input has changed, whatever happened to
+// the file that the link leads to.
 
 import makerules { Argument, Step }
 import tasks
@@ -35,6 +35,9 @@ fn main() {
   with_project(own_input)
   with_project(link_reads_its_folder)
   with_project(many_links)
+  with_project(link_to_other_output)
+  with_project(links_to_source)
+  with_project(dates_of_links)
   _ = tasks.map(Choice.all, 4, choice => {
     for fate in fates {
       for link in ["l", "out/l"] {
@@ -194,4 +197,44 @@ fn check_runs_when_due(project: Project, choice: Choice, fate: Str, link: Str) {
     "make -s a b result > log 2>&1; make -q result; grep -x -e link -e read log; cat result {label}",
     "link\nread\nb\n",
   )
+}
+
+// A link has its file's date, so touching that late in the build would leave the reader behind.
+fn link_to_other_output(project: Project) {
+  library = script(`touch "$1"; ln -s a.so.1 "$2"; touch "$3"; sleep 0.05`, [
+    :output("a.h"),
+    :output("lib/a.so"),
+    :output("lib/a.so.1"),
+  ])
+
+  app = script(`echo link; cp "$1" "$2"; sleep 0.05`, [:input("lib/a.so"), :output("app")])
+  _ = project.generate([app, library])
+  project.check("make -s; make -s", "link\n")
+}
+
+// If a source were touched through its link, it would be newer than the marker after every build.
+fn links_to_source(project: Project) {
+  link = script(`ln -s "$1" a; ln -s "$1" b`, [
+    :input("source"),
+    :hidden_output("a"),
+    :hidden_output("b"),
+  ])
+  _ = project.generate([link, copy_step("b", "x")])
+  _ = project.run("echo 1 > source; touch then")
+  project.age()
+  project.check("make -s; make -q; cat x; find source -newer then", "1\n")
+}
+
+// A link is up to date once it's made, even if it leads to an older file or to none.
+fn dates_of_links(project: Project) {
+  _ = project.generate([
+    script("ln -s old a", [:input("old"), :input("new"), :hidden_output("a")]),
+    script("ln -s nowhere b", [:input("new"), :hidden_output("b")]),
+    script("ln -s old c; ln -s nowhere d", [:hidden_output("c"), :hidden_output("d")]),
+  ])
+
+  _ = project.run("echo 1 > old; touch -t 199001010000 old; touch new")
+  project.check("make -s; make -q; cat a c; readlink b d", "1\n1\nnowhere\nnowhere\n")
+  project.age()
+  project.check("touch new; rm c; make -s; make -q; cat a c", "1\n1\n")
 }

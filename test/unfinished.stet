@@ -4,6 +4,7 @@ import makerules { Step }
 import ./support/project { Project, copy_step, list_files, script, with_project }
 
 fn main() {
+  with_project(failed_commands)
   with_project(killed_step)
   with_project(killed_pattern)
   with_project(failed_links)
@@ -98,4 +99,19 @@ fn failed_makefile(project: Project) {
   project.age()
   project.check("cp Makefile saved; timeout 60 make -si", "")
   project.check_fails("make -s", "Makefile] Error 1")
+}
+
+fn failed_commands(project: Project) {
+  write =
+    `for out; do echo half > "$out"; done; test ! -e broken; for out; do echo whole > "$out"; done`
+  _ = project.generate([
+    script(write, [:output("one")]),
+    script(write, [:output("a"), :output("b")]),
+  ])
+
+  // The second round starts from a marker that's up to date.
+  for prepare in ["true", "rm one b"] {
+    if project.attempt("{prepare}; touch broken; make -k").code != 2 { panic("make should fail") }
+    project.check("rm broken; make -s; cat one a b", "whole\nwhole\nwhole\n")
+  }
 }
