@@ -17,47 +17,43 @@ None.
 11. `make -n` runs no step's command, apart from those that make needs to renew the makefile itself.
 
 ## Other rules that a user would notice
-- The text is for GNU make with a POSIX shell.
-- Files are compared by spelling, so `./a//b` is `a/b`, and `plan` never looks at a disk. The exceptions are make's checks for a step's own input and for an extra file that's a source, which README.md gives.
-- A step that's due and would overwrite its own input stops the whole make, even with `-k`, `-i` or `-n`. A softer failure would let make run the command, or delete the file by itself. If the step isn't due, make says nothing.
-- A step with no output is refused. One such as "run the tests" can send its standard output to a log.
-- An output is never a folder, and a folder at an output's path is never removed, even if the command wrote it. Make fails until the user removes it, and cleaning removes all else and then fails.
-- An output that's a hard link is replaced by a copy, and make says so.
-- A shell's built-in commands aren't bypassed.
-- A path is refused if it has a control character, `*`, `?`, `[` or `\`, begins with `~` or `-l`, ends with a space, `&` or `)`, or is a special target such as `.PHONY` or `.FORCE`. Make can't name those reliably.
+What `plan` accepts:
+- A path is refused if it has a control character, `*`, `?`, `[` or `\`, begins with `~` or `-l`, ends with a space, `&` or `)`, or is a special target such as `.PHONY` or `.FORCE`. Make can't name those reliably. So is one with a folder whose name ends with `.unfinished&`, which is kept for flags.
 - A path has to end with a file's name, and may have `..` only at its start, since where `a/../b` leads depends on symbolic links.
 - An output can't be in /dev, apart from /dev/shm, since cleaning would remove it.
-- An input that's the program needs a `/` in its path, or the shell would search the PATH. Commands are never respelled.
-- A step that reads its own output is a cycle. One that names an output twice has one output.
+- An input that's the program needs a `/` in its path, or the shell would search the PATH.
+- A step that reads its own output is a cycle. One that names an output or its list twice has it once.
+- An awaited file is treated as an input is when paths, folders and names are checked, and it's spared if it's also its step's output by another path.
+- The two target names can't be the same, or a file of any step, though an extra file may have either. The default one can't begin with `.` or have a `%`.
 - Only the first problem is reported. A cycle may not be the shortest, and steps are counted from 0.
-- The two target names can't be the same, or a file of any step. The default one can't begin with `.` or have a `%`.
+
+Markers, flags and patterns:
 - A marker is named after its step's first output, with `_` added until no step uses that name. If the name is too long for the file system, make fails.
-- Each output and each marker has a flag, whose name is a dot, its own name and `.unfinished&`. A hash stands for a name of over 200 bytes. A hard link's copy is made under its flag's name with that ending twice.
-- A path can't be a flag's, since it would end with `&`. One with a folder whose name ends with `.unfinished&` is refused too.
-- When a step fails, its flags are put back wherever its outputs' folders still are. If its command left one of those read-only and without the flag, the folder is made writable for that.
-- A shell starts each command, so make reports one that's killed by a signal as an exit code of 128 or more. A command of over 120,000 bytes is printed with the shell's script before it.
-- `make -i` goes on after a failed command, as it's asked to, and the next make runs that step again.
-- `make -t` runs no recipe, so it neither removes a flag nor checks for a step's own input before it touches an output. Nor can it renew a link's own date, so a link's step may still be due after it.
-- An output is touched when its step ends, whatever date its command gave it. If it can't be, as when it's another user's, an only output keeps its date and the build goes on.
-- Since a step's outputs are removed before it runs, a command can't add to what it wrote last time, and one that fails leaves no older output behind.
-- To its readers, a symbolic link's date is the later of its own and its file's. The step that makes it goes by the link's own date, so it runs again if its file is one of its inputs and has changed. A link that leads nowhere counts as there. After `make -B`, a step that reads a link from one output to another of the same step may run once more.
-- An input that's a folder only counts as changed when an entry is added to it or removed, and not when a file in it is edited.
-- If a step writes the makefile itself, that's an output like any other, and cleaning removes it.
+- Each marker has a flag, as each output does. A flag's name is a dot, its file's name and `.unfinished&`, with a hash in place of a name of over 200 bytes. A hard link's copy is made under its flag's name with that ending twice.
+- A failed step's flags are put back wherever its outputs' folders still are. If its command left one of those read-only and without the flag, the folder is made writable for that.
 - A stem is a file's name up to any dot, or all of it, with any of its folders. A pattern needs two rules, and has at most one gap in each word.
 - A rule isn't factored if its target has a space, one of its files has a `%`, or an output's name is over 200 bytes. Stems that need shell quotes aren't put with those that don't.
-- Cleaning also removes markers, and the outputs' folders if they're then empty, unless their paths are absolute or begin with `..`.
-- Make's built-in rules are off, and its flags aren't passed to a command that runs another make.
-- Changing a step's command doesn't make its outputs stale. To get that, give the step the makefile as a hidden input.
-- A step that marks the same file twice as its list has one list.
-- A step with a list has a marker, even if the list is its only output. The list is checked after the marker is made and before any output is used, and a bad one costs the step its marker and leaves it unfinished. So asking make for just the marker doesn't check the list.
-- An awaited file is treated as an input is when paths, folders and names are checked, and it's spared if it's also its step's output by another path. The default target still asks for an output that's only awaited.
+
+Running make:
+- Make's built-in rules are off, and its options aren't passed to a command that runs another make.
+- A step that's due and would overwrite its own input stops the whole make, even with `-k`, `-i` or `-n`. A softer failure would let make run the command, or delete the file by itself. If the step isn't due, make says nothing.
+- Make reports a command that's killed by a signal as an exit code of 128 or more. A command of over 120,000 bytes is printed with the shell's script before it.
+- `make -i` goes on after a failed command, as it's asked to, and the step stays unfinished.
+- `make -t` runs no recipe, so it neither removes a flag nor checks for a step's own input before it touches an output. Nor can it renew a link's own date, so a link's step may still be due after it.
+- An output is touched when its step ends, whatever date its command gave it. If it can't be, as when it's another user's, an only output keeps its date and the build goes on.
+- To its readers, a symbolic link's date is the later of its own and its file's, while the step that makes it goes by the link's own date. An output that's a link to nowhere counts as there. After `make -B`, a step that reads a link from one output to another of the same step may run once more.
+- An input that's a folder only counts as changed when an entry is added to it or removed, and not when a file in it is edited.
+
+Dependency lists:
+- A list is checked after its step's marker is made and before any output is used, and a bad one costs the step its marker and leaves it unfinished. So asking make for just the marker doesn't check the list.
 - In a list, blank lines before the rule are skipped, a rule needs a target, and a continued line's break separates names. The file may end at a continued line. A tab or a carriage return is a control character in a name.
 - A listed name can't be watched if a step couldn't read it (apart from `..` or a flag's name inside it), if it's the name of the default target or the clean target, or if it's over 4,095 bytes.
 - A listed marker counts as an output of its step.
 - A listed symbolic link that leads nowhere is gone. A step that keeps listing a file that's gone runs on every make.
-- Lists are read afresh by each make. So one that has been spoiled, or that a new makefile shows to have a missed dependency, makes its step run again.
-- `make clean` reads no list.
+- Each make reads the lists afresh, apart from `make clean`, which reads none. So one that has been spoiled, or that a new makefile shows to have a missed dependency, makes its step run again.
 - If the step that writes the makefile lists a file that stays gone, it runs once for each make. If an earlier step that the makefile needs does, make would restart forever, so it stops at the second restart and names the list.
-- An extra file is treated as an output is when paths and folders are checked. So it can't hold, or be inside, another extra file or a file of any step.
-- An extra file may have the name of the default target or the clean target, since it gets no rule.
-- A marker doesn't give way to an extra file of the same name, so building uses that file as its own.
+
+Cleaning:
+- Cleaning removes the folders of outputs and extra files if they're then empty, unless their paths are absolute or begin with `..`.
+- If a folder is at an output's path, cleaning leaves it, removes all else and then fails.
+- If a step writes the makefile itself, that's an output like any other, and cleaning removes it.
