@@ -2,8 +2,8 @@
 //
 // A command may delete its flags, as one that empties its output's folder does, and make runs
 // nothing more of a recipe that has failed. With -i it runs all of the rest, which mustn't remove
-// the flags. So each line of a step's recipe is run by the failure trap, a shell
-// script that sees how it ends.
+// the flags. So each line of a step's recipe is run by the failure trap, a shell script that sees
+// how it ends.
 
 part of makefile
 
@@ -29,9 +29,9 @@ const in_place_pattern = in_place_starts.map(start => "\"{start}\"*").join("|")
 // are read before a command runs, in case it deletes them. An output whose folder is gone needs no
 // flag, since it's gone too.
 //
-// A command is run in the background,
-// or the shell couldn't pass on the SIGTERM that make sends when it's terminated. It takes its
-// own shell's place for the same reason, unless it's built in or would pass for an option of exec.
+// A command is run in the background, or the shell couldn't pass on the SIGTERM that make sends
+// when it's terminated. It takes its own shell's place for the same reason, unless it's built in or
+// would pass for an option of exec.
 const failure_trap = [
   `failure_trap = step_flag=$(call flag_of,0,$(short_name)); step_flags=;`,
   `  all_flags() { test ! -f "$$step_flag" || printf "%s\n" "$$step_flag";`,
