@@ -80,8 +80,6 @@ test "a whole makefile" {
     trapped_if_ignoring = $(trapped)
     endif
     as_words = $(subst \\, ,$(subst %,[,$(subst $(if ,, ),*,$1)))
-    as_path = $(subst [,%,$(subst *, ,$1))
-    as_shell_word = '$(subst ','\\'',$(as_path))'
     as_names = $(subst *,\\ ,$(subst :,\\:,$(subst ;,\\;,$1)))
     as_targets = $(subst [,\\%,$(call as_names,$1))
     may_be_link = $(and $(subst $(abspath $1)?,,$(realpath $1)?),$(wildcard $1), \\

@@ -5,7 +5,7 @@ part of makefile
 
 // Gives, as shell words, those of its words that aren't in `kept`.
 const unless_kept =
-  `unless_kept = $(foreach path,$(filter-out $(kept),$1), $(call as_shell_word,$(path)))`
+  "unless_kept = $(foreach path,$(filter-out $(kept),$1), {shell_word_of("$(path)")})"
 
 const extra_sources = `extra_sources = $(call same_files,$1,a source,extra files with sources)`
 

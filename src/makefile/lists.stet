@@ -64,8 +64,8 @@ const checking_definitions = [
   `note_new_list = $(if $(findstring n,$(make_letters)),,$(eval ran/$$@ := yes))`,
   `quoted_list = $(call as_shell_word,$($1file))`,
   `reload_list = $(eval $1names :=)$(if $(call load_lists,$1 $(quoted_list) '',),)`,
-  `write_flag = $(if $(wildcard $(call as_wildcard,$(dir $1)).), \`,
-  `  $(file >$(if $(filter /%,$1),,./)$(as_path)))`,
+  "write_flag = $(if $(wildcard {wildcard_of("$(dir $1)")}.), \\",
+  "  $(file >$(if $(filter /%,$1),,./){path_of("$1")}))",
   `refuse_list = $(foreach path,$($1flags),$(call write_flag,$(path))) \`,
   "  rm -f -- '{escaping_quotes("$<")}'; false",
   `report_missed = printf '%s: another step makes %s, so it has to be awaited or be an input\n' \`,
